@@ -1,0 +1,83 @@
+// A circle of chunks that holds the latest part of an endless stream of bytes.
+//
+// A position counts bytes from the start of the stream. The live bytes are those from start up to
+// end, and they fill their chunks with no gaps, so a division finds the chunk for a position.
+
+pub type ChunkSize = Size where it >= 1
+
+// A run of bytes inside one chunk.
+pub data Piece { chunk: Size, start: Size, end: Size }
+
+type Chunk { bytes: List<u8> }
+
+pub type Ring {
+  pub readonly chunk_size: ChunkSize,
+  chunks: List<Chunk>,
+  live: Deque<Size>,  // The chunks that hold the live bytes, oldest first.
+  spare: List<Size>,  // The chunks that hold nothing that's wanted.
+  pub readonly start: Int = 0,
+  pub readonly end: Int = 0,
+}
+
+// All the memory is set aside here, so that appending never has to ask for more.
+pub fn Ring.new(chunk_size: ChunkSize, chunk_count: Size) -> Ring {
+  require chunk_count >= 1
+
+  var live = Deque<Size>()
+  live.reserve(chunk_count)
+  chunks = List.filled_by(chunk_count, _ => empty_chunk(chunk_size))
+  Ring { chunk_size, chunks, live, spare: List.filled_by(chunk_count, i => Size(i)) }
+}
+
+fn empty_chunk(chunk_size: ChunkSize) -> Chunk {
+  var bytes = List<u8>()
+  bytes.reserve(chunk_size)
+  Chunk { bytes }
+}
+
+// The most bytes that are sure to be live after they've been appended. They may begin anywhere in a
+// chunk, which costs up to one more.
+pub fn Ring.largest_append(self) -> Int { (@chunks.size - 1) * @chunk_size }
+
+// Adds bytes to the stream, in place of the oldest ones if there's no other room.
+pub fn Ring.append(edit self, bytes: [u8]) {
+  var done: Size = 0
+  while done < bytes.size {
+    used = (@end - @start) - (@live.size - 1) * @chunk_size
+    room = if used == @chunk_size {
+      @open_chunk()
+      @chunk_size
+    } else {
+      @chunk_size - used
+    }
+
+    size = min(room, bytes.size - done)
+    @chunks[@live[@live.size - 1]].bytes.extend(bytes[done..done + size])
+    @end += size
+    done += size
+  }
+}
+
+fn Ring.open_chunk(edit self) {
+  chunk = @spare.pop() else { @evict() }
+  @chunks[chunk].bytes.clear()
+  @live.push_back(chunk)
+}
+
+// Gives up the oldest live chunk, and returns it.
+fn Ring.evict(edit self) -> Size {
+  @start += @chunk_size
+  @live.pop_front() else panic("a chunk that isn't spare is live")
+}
+
+// Returns where the live bytes from one position up to another are, or as many of them as are in
+// the first one's chunk.
+pub fn Ring.first_piece(self, from: Int, to: Int) -> Piece {
+  require @start <= from < to <= @end
+
+  offset = from - @start
+  start = offset % @chunk_size
+  Piece { chunk: @live[offset / @chunk_size], start, end: min(start + (to - from), @chunk_size) }
+}
+
+pub fn Ring.read(self, piece: Piece) -> [u8] { @chunks[piece.chunk].bytes[piece.start..piece.end] }
