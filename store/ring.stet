@@ -2,19 +2,23 @@
 //
 // A position counts bytes from the start of the stream. The live bytes are those from start up to
 // end, and they fill their chunks with no gaps, so a division finds the chunk for a position.
+//
+// A pinned chunk leaves the live bytes in its turn, but it isn't reused until its last pin is gone.
+// Nothing is ever moved, so a Piece of a pinned chunk stays valid.
 
 pub type ChunkSize = Size where it >= 1
 
 // A run of bytes inside one chunk.
 pub data Piece { chunk: Size, start: Size, end: Size }
 
-type Chunk { bytes: List<u8> }
+type Chunk { bytes: List<u8>, pins: Size = 0, is_live: Bool = false }
 
 pub type Ring {
   pub readonly chunk_size: ChunkSize,
   chunks: List<Chunk>,
-  live: Deque<Size>,  // The chunks that hold the live bytes, oldest first.
-  spare: List<Size>,  // The chunks that hold nothing that's wanted.
+  live: Deque<Size>,            // The chunks that hold the live bytes, oldest first.
+  spare: List<Size>,            // The chunks that are neither live nor pinned.
+  pub readonly unpinned: Size,  // How many chunks have no pin.
   pub readonly start: Int = 0,
   pub readonly end: Int = 0,
 }
@@ -26,7 +30,8 @@ pub fn Ring.new(chunk_size: ChunkSize, chunk_count: Size) -> Ring {
   var live = Deque<Size>()
   live.reserve(chunk_count)
   chunks = List.filled_by(chunk_count, _ => empty_chunk(chunk_size))
-  Ring { chunk_size, chunks, live, spare: List.filled_by(chunk_count, i => Size(i)) }
+  spare = List.filled_by(chunk_count, i => Size(i))
+  Ring { chunk_size, chunks, live, spare, unpinned: chunk_count }
 }
 
 fn empty_chunk(chunk_size: ChunkSize) -> Chunk {
@@ -37,7 +42,7 @@ fn empty_chunk(chunk_size: ChunkSize) -> Chunk {
 
 // The most bytes that are sure to be live after they've been appended. They may begin anywhere in a
 // chunk, which costs up to one more.
-pub fn Ring.largest_append(self) -> Int { (@chunks.size - 1) * @chunk_size }
+pub fn Ring.largest_append(self) -> Int { (@unpinned - 1) * @chunk_size }
 
 // Adds bytes to the stream, in place of the oldest ones if there's no other room.
 pub fn Ring.append(edit self, bytes: [u8]) {
@@ -61,13 +66,37 @@ pub fn Ring.append(edit self, bytes: [u8]) {
 fn Ring.open_chunk(edit self) {
   chunk = @spare.pop() else { @evict() }
   @chunks[chunk].bytes.clear()
+  @chunks[chunk].is_live = true
   @live.push_back(chunk)
 }
 
-// Gives up the oldest live chunk, and returns it.
+// Gives up live chunks, oldest first, as far as the first that has no pin, and returns that one.
 fn Ring.evict(edit self) -> Size {
-  @start += @chunk_size
-  @live.pop_front() else panic("a chunk that isn't spare is live")
+  loop {
+    chunk = @live.pop_front() else panic("the caller leaves a chunk unpinned")
+    @start += @chunk_size
+    @chunks[chunk].is_live = false
+    if @chunks[chunk].pins == 0 { return chunk }
+  }
+}
+
+pub fn Ring.is_pinned(self, chunk: Size) -> Bool { @chunks[chunk].pins > 0 }
+
+// Keeps the bytes that a live chunk has. If it's the newest, the rest of it is still filled.
+pub fn Ring.pin(edit self, chunk: Size) {
+  require @chunks[chunk].is_live
+
+  if @chunks[chunk].pins == 0 { @unpinned -= 1 }
+  @chunks[chunk].pins += 1
+}
+
+pub fn Ring.unpin(edit self, chunk: Size) {
+  require @is_pinned(chunk)
+
+  @chunks[chunk].pins -= 1
+  if @chunks[chunk].pins > 0 { return }
+  @unpinned += 1
+  if not @chunks[chunk].is_live { @spare.push(chunk) }
 }
 
 // Returns where the live bytes from one position up to another are, or as many of them as are in

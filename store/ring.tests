@@ -25,3 +25,41 @@ test "the live bytes are the end of the stream" (size: Few, count: Few, appends:
     expect ring.end - ring.start >= min(stream.size, ring.largest_append())
   }
 }
+
+test "appending flows around a pinned chunk, until its last pin is gone" {
+  var ring = Ring.new(2, 3)
+  ring.append("abcd")
+  piece = ring.first_piece(2, 4)
+  ring.pin(piece.chunk)
+  ring.pin(piece.chunk)
+  ring.append("efghijkl")
+  expect ring.read(piece).utf8() == "cd" and ring.live_bytes().utf8() == "ijkl"
+
+  ring.unpin(piece.chunk)
+  ring.append("mn")
+  expect ring.read(piece).utf8() == "cd" and ring.unpinned == 2
+
+  // The freed chunk is used before any live one is given up.
+  ring.unpin(piece.chunk)
+  ring.append("op")
+  expect ring.live_bytes().utf8() == "klmnop" and ring.unpinned == 3
+}
+
+test "the newest chunk is still filled after it's pinned" {
+  var ring = Ring.new(3, 3)
+  ring.append("a")
+  piece = ring.first_piece(0, 1)
+  ring.pin(piece.chunk)
+  ring.append("bcd")
+  expect ring.read(piece).utf8() == "a" and ring.live_bytes().utf8() == "abcd"
+}
+
+test "a chunk that's unpinned while it's live keeps its turn" {
+  var ring = Ring.new(2, 3)
+  ring.append("abcdef")
+  chunk = ring.first_piece(2, 4).chunk
+  ring.pin(chunk)
+  ring.unpin(chunk)
+  ring.append("gh")
+  expect ring.live_bytes().utf8() == "cdefgh"
+}
