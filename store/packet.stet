@@ -1,0 +1,41 @@
+// What the store knows about a packet. It never looks at the packet's bytes.
+
+// A key frame can be shown by itself. Any other frame needs the pictures that were recorded before
+// it, back to a key frame.
+pub type Kind = key_frame | frame | sound
+
+// Times are on the recording's own clock, which pictures and sound share. It may start anywhere.
+pub data Header {
+  kind: Kind,
+  time: Duration,      // When the packet is shown or heard.
+  duration: Duration,  // A picture's is only handed back, so it may be 0s if it isn't known.
+}
+
+pub fn Header.end(self) -> Duration { @time + @duration }
+
+// A stretch of the recording, which includes both of its ends.
+pub data Span { start: Duration, end: Duration }
+
+pub fn Span.length(self) -> Duration { @end - @start }
+
+// Why a packet wasn't recorded.
+pub type Rejected =
+  | empty
+  | too_large(Int)  // This has the largest size that there's room for.
+  | bad_timing
+  | out_of_order(Header)  // This has the header of the last packet on the same track.
+  | late_sound
+  | needs_key_frame
+
+Rejected is Shown {
+  fn text(self) -> Text {
+    match self {
+      :empty => "the packet has no bytes"
+      :too_large(limit) => "the packet is over the {limit} bytes that the unpinned chunks can take"
+      :bad_timing => "the packet's duration is impossible"
+      :out_of_order(last) => "the packet doesn't follow the one at {last.time} on its track"
+      :late_sound => "the sound is max_lag or more behind the pictures"
+      :needs_key_frame => "the frame depends on a picture that wasn't recorded"
+    }
+  }
+}

@@ -1,0 +1,133 @@
+// An index of the live packets by time, which knows what's needed to play from a given moment.
+
+import ./packet { Header, Rejected, Span }
+
+// A packet, and where its bytes are in the ring's stream.
+pub data Entry { header: Header, position: Int, size: Size }
+
+// Each Deque is in the order of recording, which is also the order of time and of position.
+pub type Timeline {
+  max_lag: Duration,
+  pictures: Deque<Entry> = Deque(),
+  key_frames: Deque<Entry> = Deque(),  // These are in pictures too. Each still has all its sound.
+  sounds: Deque<Entry> = Deque(),
+  last_picture: Header? = none,  // These two outlast their packets' bytes.
+  last_sound: Header? = none,
+  sound_lost_until: Duration? = none,  // The end of the last sound that was overwritten.
+}
+
+pub fn Timeline.new(max_lag: Duration) -> Timeline { Timeline { max_lag } }
+
+// Says why a packet can't come next, if it can't.
+pub fn Timeline.rejection(self, header: Header) -> Rejected? {
+  match header.kind {
+    :key_frame | :frame => @picture_rejection(header)
+    :sound => @sound_rejection(header)
+  }
+}
+
+fn Timeline.picture_rejection(self, header: Header) -> Rejected? {
+  if header.duration < 0s { return :bad_timing }
+  if @last_picture is some(last) and header.time <= last.time { return :out_of_order(last) }
+  none
+}
+
+fn Timeline.sound_rejection(self, header: Header) -> Rejected? {
+  if header.end() <= header.time { return :bad_timing }
+
+  // Sounds may overlap, as rounded times often do, but they're searched by their ends too.
+  if @last_sound is some(last) and (header.time <= last.time or header.end() < last.end()) {
+    return :out_of_order(last)
+  }
+
+  // A clip of this moment may have been saved already, and it can't be given more sound.
+  if @last_picture is some(picture) and header.time <= picture.time - @max_lag {
+    return :late_sound
+  }
+
+  none
+}
+
+// Adds a packet for which there's no rejection.
+pub fn Timeline.add(edit self, entry: Entry) {
+  if entry.header.kind is :sound {
+    @sounds.push_back(entry)
+    @last_sound = entry.header
+    return
+  }
+
+  if entry.header.kind is :key_frame { @key_frames.push_back(entry) }
+  @pictures.push_back(entry)
+  @last_picture = entry.header
+}
+
+// Forgets the packets that begin before a position, and the pictures that can't be played without
+// them.
+pub fn Timeline.forget_before(edit self, position: Int) {
+  while @sounds.first() is some(sound) and sound.position < position {
+    @sound_lost_until = sound.header.end()
+    @sounds.pop_front()
+  }
+
+  while @key_frames.first() is some(key) and (key.position < position or @has_lost_sound(key)) {
+    @key_frames.pop_front()
+  }
+
+  while @pictures.first() is some(picture) and not @has_key_frame(picture) { @pictures.pop_front() }
+}
+
+fn Timeline.has_lost_sound(self, key: Entry) -> Bool {
+  @sound_lost_until is some(until) and key.header.time < until
+}
+
+fn Timeline.has_key_frame(self, picture: Entry) -> Bool {
+  @key_frames.first() is some(key) and key.position <= picture.position
+}
+
+// The moments that can be played. It ends where a packet for that moment may still be on its way.
+pub fn Timeline.live(self) -> Span? {
+  start = (try @key_frames.first()).header.time
+  pictures_end = (try @last_picture).time
+  silence_end = pictures_end - @max_lag
+  sound_end = if @last_sound is some(last) { max(last.time, silence_end) } else { silence_end }
+  end = min(pictures_end, sound_end)
+  if start <= end { Span { start, end } } else { none }
+}
+
+// Returns the latest key frame at or before a moment.
+pub fn Timeline.key_frame_for(self, moment: Duration) -> Entry? {
+  @key_frames.get(count_leading(@key_frames, header => header.time <= moment) - 1)
+}
+
+// Visits the packets that play from a key frame to a moment: that frame, and then the rest in the
+// order of time, with a picture ahead of a sound that has the same time.
+pub fn Timeline.each_entry(self, key: Entry, to: Duration, visit: fn(Entry)) {
+  visit(key)
+  var sound = count_leading(@sounds, header => header.end() <= key.header.time)
+  sounds_end = count_leading(@sounds, header => header.time <= to)
+  pictures_start = count_leading(@pictures, header => header.time <= key.header.time)
+  pictures_end = count_leading(@pictures, header => header.time <= to)
+  for index in pictures_start..pictures_end {
+    picture = @pictures[index]
+    while sound < sounds_end and @sounds[sound].header.time < picture.header.time {
+      visit(@sounds[sound])
+      sound += 1
+    }
+
+    visit(picture)
+  }
+
+  for index in sound..sounds_end { visit(@sounds[index]) }
+}
+
+// Counts the entries that pass a test by binary search, so they must all come before those that
+// don't.
+fn count_leading(entries: Deque<Entry>, passes: fn(Header) -> Bool) -> Size {
+  var low: Size = 0, high = entries.size
+  while low < high {
+    middle = low + (high - low) / 2
+    if passes(entries[middle].header) { low = middle + 1 } else { high = middle }
+  }
+
+  low
+}
