@@ -1,3 +1,133 @@
 // A rolling store of match footage, in which clips are kept in place while recording continues.
+//
+// Recording copies a packet's bytes once, into a circle of chunks. Playing lends them out from
+// there. README.md has an example.
 
 pub module
+
+import ./store/packet
+import ./store/ring { Piece, Ring }
+import ./store/settings as config
+import ./store/timeline { Entry, Timeline }
+
+pub type Settings = config.Settings
+pub type BadSettings = config.BadSettings
+pub type Kind = packet.Kind
+pub type Header = packet.Header
+pub type Span = packet.Span
+pub type Rejected = packet.Rejected
+
+// A packet's bytes, or some of them. A packet that crosses from one chunk to another comes as
+// several slices in a row, with the same header, and only the last of them ends the packet.
+pub data Slice { header: Header, bytes: [u8], ends_packet: Bool }
+
+// Where a Slice is kept.
+type Place { header: Header, piece: Piece, ends_packet: Bool }
+
+// Why some footage can't be played.
+pub type Unavailable =
+  | backwards
+  | no_history
+  | too_old(Duration)           // This has the earliest moment that's live.
+  | not_recorded_yet(Duration)  // This has the latest moment that's live.
+
+Unavailable is Shown {
+  fn text(self) -> Text {
+    match self {
+      :backwards => "the footage would end before it starts"
+      :no_history => "there's no live key frame with its sound"
+      :too_old(start) => "live history only goes back to {start}"
+      :not_recorded_yet(end) => "live history has only reached {end}"
+    }
+  }
+}
+
+// It's unique so that gigabytes are never copied by accident.
+pub unique type Store { ring: Ring, timeline: Timeline }
+
+pub fn Store.new(settings: Settings) -> Store fails BadSettings {
+  settings.check()
+  Store {
+    ring: Ring.new(settings.chunk_size, settings.chunk_count),
+    timeline: Timeline.new(settings.max_lag),
+  }
+}
+
+// Records a packet, in place of the oldest live footage if there's no other room. After a picture
+// has been rejected, so are the frames that may depend on it, up to the next key frame.
+pub fn Store.record(edit self, header: Header, bytes: [u8]) fails Rejected {
+  // Empty packets would fill the index, since they never push older ones out.
+  if bytes.is_empty() { fail :empty }
+
+  limit = @ring.largest_append()
+  rejection = if bytes.size > limit { :too_large(limit) } else { @timeline.rejection(header) }
+  if rejection is some(reason) {
+    @timeline.skip(header)
+    fail reason
+  }
+
+  @timeline.add(Entry { header, position: @ring.end, size: bytes.size })
+  @ring.append(bytes)
+  @timeline.forget_before(@ring.start)
+}
+
+// The moments that can be replayed: from the oldest key frame that still has its sound, to the
+// latest moment for which both pictures and sound are in.
+pub fn Store.live(self) -> Span? { @timeline.live() }
+
+// How much live history remains. Its float_seconds() is the number to put on the screen.
+pub fn Store.live_history(self) -> Duration { @live()?.length() else 0s }
+
+// Returns the live footage from the key frame for one moment up to another moment, and pins
+// nothing. That frame comes first, and the other pictures and the sound follow in the order of
+// time.
+pub fn Store.replay(self, from: Duration, to: Duration) -> List<Slice> fails Unavailable {
+  @locate(from, to).map(place => @slice_at(place))
+}
+
+// Calls visit with each whole packet in a list of slices. It only copies those that are split.
+pub fn each_packet<E>(slices: [Slice], visit: fn(Header, [u8]) fails E) fails E {
+  require slices.last()?.ends_packet else true
+
+  var joined = List<u8>()
+  for slice in slices {
+    if slice.ends_packet and joined.is_empty() {
+      visit(slice.header, slice.bytes)
+      continue
+    }
+
+    joined.extend(slice.bytes)
+    if slice.ends_packet {
+      visit(slice.header, joined)
+      joined.clear()
+    }
+  }
+}
+
+fn Store.locate(self, from: Duration, to: Duration) -> List<Place> fails Unavailable {
+  if to < from { fail :backwards }
+  live = @live() else fail :no_history
+  if from < live.start { fail :too_old(live.start) }
+  if to > live.end { fail :not_recorded_yet(live.end) }
+
+  key = @timeline.key_frame_for(from) else panic("live history starts at a key frame")
+  var places = List<Place>()
+  @timeline.each_entry(key, to, entry => add_places(edit places, @ring, entry))
+  places
+}
+
+fn add_places(edit places: List<Place>, ring: Ring, entry: Entry) {
+  end = entry.position + entry.size
+  var position = entry.position
+  while position < end {
+    piece = ring.first_piece(position, end)
+    position += piece.end - piece.start
+    places.push(Place { header: entry.header, piece, ends_packet: position == end })
+  }
+}
+
+fn Store.slice_at(self, place: Place) -> Slice {
+  from self
+
+  Slice { header: place.header, bytes: @ring.read(place.piece), ends_packet: place.ends_packet }
+}

@@ -14,6 +14,7 @@ pub type Timeline {
   last_picture: Header? = none,  // These two outlast their packets' bytes.
   last_sound: Header? = none,
   sound_lost_until: Duration? = none,  // The end of the last sound that was overwritten.
+  is_unbroken: Bool = false,  // Whether every picture since the last key frame was recorded.
 }
 
 pub fn Timeline.new(max_lag: Duration) -> Timeline { Timeline { max_lag } }
@@ -29,6 +30,7 @@ pub fn Timeline.rejection(self, header: Header) -> Rejected? {
 fn Timeline.picture_rejection(self, header: Header) -> Rejected? {
   if header.duration < 0s { return :bad_timing }
   if @last_picture is some(last) and header.time <= last.time { return :out_of_order(last) }
+  if header.kind is :frame and not @is_unbroken { return :needs_key_frame }
   none
 }
 
@@ -56,9 +58,18 @@ pub fn Timeline.add(edit self, entry: Entry) {
     return
   }
 
-  if entry.header.kind is :key_frame { @key_frames.push_back(entry) }
+  if entry.header.kind is :key_frame {
+    @key_frames.push_back(entry)
+    @is_unbroken = true
+  }
+
   @pictures.push_back(entry)
   @last_picture = entry.header
+}
+
+// Notes that a packet was rejected.
+pub fn Timeline.skip(edit self, header: Header) {
+  if header.kind is not :sound { @is_unbroken = false }
 }
 
 // Forgets the packets that begin before a position, and the pictures that can't be played without

@@ -1,0 +1,100 @@
+fn at(kind: Kind, seconds: Int) -> Header { Header { kind, time: seconds * 1s, duration: 1s } }
+
+fn small(chunk_count: Int) -> Settings { Settings { chunk_count, chunk_size: 8 } }
+
+// Each second has a picture and a sound of four bytes each, which fill one of small's chunks. Every
+// third picture is a key frame.
+fn Store.film(edit self, from: Int, to: Int) {
+  for second in from..=to {
+    number = second.zero_pad(3)
+    if second % 3 == 0 {
+      @record(at(:key_frame, second), "K{number}")
+    } else {
+      @record(at(:frame, second), "f{number}")
+    }
+
+    @record(at(:sound, second), "s{number}")
+  }
+}
+
+fn shown(slices: [Slice]) -> Text {
+  var packets = List<Text>()
+  each_packet(slices, (_, bytes) => packets.push(bytes.utf8_lossy()))
+  packets.join(" ")
+}
+
+test "a replay goes back to the key frame, and has its sound" {
+  var store = Store.new(small(10))
+  store.film(0, 7)
+  expect shown(store.replay(4.5s, 6s)) == "K003 s003 f004 s004 f005 s005 K006 s006"
+  expect shown(store.replay(6s, 6s)) == "K006 s006"
+}
+
+test "live history counts only what can be played" {
+  var store = Store.new(small(10))
+  expect store.live_history() == 0s
+  store.film(0, 9)
+  expect store.live_history() == 9s
+
+  // Seconds 1 and 2 are still in memory, but their key frame isn't.
+  store.film(10, 10)
+  expect store.live() == Span { start: 3s, end: 10s } and store.live_history() == 7s
+}
+
+test "footage that isn't live is refused, and not cut short" {
+  var store = Store.new(small(10))
+  expect store.replay(0s, 0s) fails :no_history
+  store.film(0, 10)
+  expect store.replay(3s - 1us, 5s) fails :too_old(3s)
+  expect store.replay(5s, 10s + 1us) fails :not_recorded_yet(10s)
+  expect store.replay(5s, 4s) fails :backwards
+}
+
+test "a packet can span several chunks" {
+  var store = Store.new(small(10))
+  store.record(at(:sound, 0), "ssh")
+  store.record(at(:key_frame, 0), "a very large picture")
+  slices = store.replay(0s, 0s)
+  expect slices.map(slice => slice.bytes.utf8_lossy()) == ["a ver", "y large ", "picture", "ssh"]
+  expect slices.map(slice => slice.ends_packet) == [false, false, true, true]
+  expect shown(slices) == "a very large picture ssh"
+}
+
+test "frames are rejected until there's a key frame that they can be shown from" {
+  var store = Store.new(small(10))
+  expect store.record(at(:frame, -1), "f") fails :needs_key_frame
+  store.film(0, 0)
+  expect store.record(at(:frame, 1), "x".repeat(73)) fails :too_large(72)
+  expect store.record(at(:frame, 2), "f") fails :needs_key_frame
+  store.film(3, 4)
+  expect shown(store.replay(0s, 4s)) == "K000 s000 K003 s003 f004 s004"
+}
+
+test "rejected sound and empty packets cost no pictures" {
+  var store = Store.new(small(10))
+  store.film(0, 0)
+  expect store.record(at(:sound, 0), "again") fails :out_of_order(_)
+  expect store.record(at(:frame, 1), "") fails :empty
+  store.film(1, 1)
+  expect shown(store.replay(0s, 1s)) == "K000 s000 f001 s001"
+}
+
+data Stop {}
+
+test "each_packet stops at its closure's first failure" {
+  var store = Store.new(small(10)), visits = 0
+  store.film(0, 1)
+  expect each_packet(store.replay(0s, 1s), (_, _) => {
+    visits += 1
+    fail Stop {}
+  }) fails Stop {}
+
+  expect visits == 1
+}
+
+test "impossible settings are refused" {
+  expect Store.new(small(0)) fails :not_positive("chunk_count")
+  expect Store.new(Settings { ..small(10), chunk_size: -1 }) fails :not_positive("chunk_size")
+  expect Store.new(Settings { ..small(10), max_lag: 0s }) fails :not_positive("max_lag")
+  expect Store.new(small(Int.max_value())) fails :too_much_memory
+}
