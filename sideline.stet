@@ -43,11 +43,13 @@ Unavailable is Shown {
 }
 
 // It's unique so that gigabytes are never copied by accident.
-pub unique type Store { ring: Ring, timeline: Timeline }
+pub unique type Store { settings: Settings, reserved_chunks: Size, ring: Ring, timeline: Timeline }
 
 pub fn Store.new(settings: Settings) -> Store fails BadSettings {
-  settings.check()
+  reserved_chunks = settings.reserved_chunks()
   Store {
+    settings,
+    reserved_chunks,
     ring: Ring.new(settings.chunk_size, settings.chunk_count),
     timeline: Timeline.new(settings.max_lag),
   }
@@ -77,6 +79,19 @@ pub fn Store.live(self) -> Span? { @timeline.live() }
 
 // How much live history remains. Its float_seconds() is the number to put on the screen.
 pub fn Store.live_history(self) -> Duration { @live()?.length() else 0s }
+
+// How many more chunks clips may pin. It leaves what the settings say that the reserve needs, or
+// what the camera is really using if that's more.
+pub fn Store.room_for_clips(self) -> Size {
+  if @timeline.has_lost_history and @live_history() < @settings.reserve { return 0 }
+  max(0, @ring.unpinned - max(@reserved_chunks, @chunks_in_use_by_reserve()))
+}
+
+fn Store.chunks_in_use_by_reserve(self) -> Size {
+  window = config.reserve_window(@settings)
+  start = @timeline.reserve_position(@settings.reserve, window) else return 0
+  config.chunks_to_hold(@ring.end - start, @ring.chunk_size)
+}
 
 // Returns the live footage from the key frame for one moment up to another moment, and pins
 // nothing. That frame comes first, and the other pictures and the sound follow in the order of

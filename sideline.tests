@@ -1,6 +1,16 @@
 fn at(kind: Kind, seconds: Int) -> Header { Header { kind, time: seconds * 1s, duration: 1s } }
 
-fn small(chunk_count: Int) -> Settings { Settings { chunk_count, chunk_size: 8 } }
+// The reserve takes 8 chunks: 2 for its own seconds, 3 for a key frame, 2 for lag and 1 being
+// filled.
+fn small(chunk_count: Int) -> Settings {
+  Settings {
+    chunk_count,
+    chunk_size: 8,
+    reserve: 2s,
+    peak_bytes_per_second: 8,
+    key_frame_interval: 3s,
+  }
+}
 
 // Each second has a picture and a sound of four bytes each, which fill one of small's chunks. Every
 // third picture is a key frame.
@@ -97,4 +107,42 @@ test "impossible settings are refused" {
   expect Store.new(Settings { ..small(10), chunk_size: -1 }) fails :not_positive("chunk_size")
   expect Store.new(Settings { ..small(10), max_lag: 0s }) fails :not_positive("max_lag")
   expect Store.new(small(Int.max_value())) fails :too_much_memory
+  expect Store.new(Settings { ..small(10), reserve: -1us }) fails :negative_reserve
+  expect Store.new(Settings { ..small(10), key_frame_interval: 0s }) fails :not_positive(_)
+  expect Store.new(Settings { ..small(10), peak_bytes_per_second: 0 }) fails :not_positive(_)
+  expect Store.new(Settings { ..small(10), peak_bytes_per_second: 1 << 62 }) fails :too_much_memory
+}
+
+test "a store has to be large enough for its reserve" {
+  expect Store.new(small(7)) fails :too_few_chunks(8)
+  expect Store.new(small(8)).room_for_clips() == 0
+  expect Store.new(small(20)).room_for_clips() == 12
+  expect Store.new(Settings { ..small(20), reserve: 2s + 1us }).room_for_clips() == 11
+}
+
+test "a camera that's busier than was promised gets the room that it really needs" {
+  var store = Store.new(Settings { ..small(20), peak_bytes_per_second: 1 })
+  expect store.room_for_clips() == 18
+  store.film(0, 30)
+  expect store.room_for_clips() == 12
+}
+
+test "so does one whose key frames are further apart" {
+  var store = Store.new(small(20))
+  store.film(0, 0)
+  for second in 1..=11 { store.record(at(:frame, second), "8 bytes!") }
+  expect store.room_for_clips() == 7
+}
+
+test "there's no room for clips while history is short of the reserve" {
+  var store = Store.new(Settings { ..small(20), reserve: 19s, peak_bytes_per_second: 1 })
+  store.film(0, 20)
+  expect store.live_history() == 17s and store.room_for_clips() == 0
+}
+
+test "sound from before the camera started takes no room from clips" {
+  var store = Store.new(small(20))
+  for second in -99..0 { store.record(at(:sound, second), "hum.") }
+  store.film(0, 1)
+  expect store.room_for_clips() == 12
 }

@@ -6,26 +6,64 @@ pub data Settings {
   chunk_count: Int,
   chunk_size: Int = 1 << 20,
 
-  // Sound is recorded less than this far ahead of its pictures, or behind them.
+  // The live history that clips may not take away.
+  reserve: Duration,
+
+  // The most that's recorded, pictures and sound together, while the pictures go forward a second.
+  peak_bytes_per_second: Int,
+
+  // The longest time from one key frame to the next.
+  key_frame_interval: Duration = 2s,
+
+  // When a sound is recorded, it starts less than this far behind the pictures, and ends less than
+  // this far ahead.
   max_lag: Duration = 1s,
 }
 
 pub type BadSettings =
   | not_positive(Text)  // This has the setting's name.
+  | negative_reserve
   | too_much_memory
+  | too_few_chunks(Int)  // This has the number that the reserve needs.
 
 BadSettings is Shown {
   fn text(self) -> Text {
     match self {
       :not_positive(name) => "{name} has to be more than zero"
-      :too_much_memory => "chunk_count * chunk_size is more bytes than can be addressed"
+      :negative_reserve => "reserve can't be negative"
+      :too_much_memory => "the store or its reserve is more bytes than can be addressed"
+      :too_few_chunks(needed) => "chunk_count has to be at least {needed}, to hold the reserve"
     }
   }
 }
 
-pub fn Settings.check(self) fails BadSettings {
+// Checks the settings, and returns how many chunks have to stay unpinned to hold the reserve. The
+// rest of chunk_count is the room for clips.
+pub fn Settings.reserved_chunks(self) -> Size fails BadSettings {
   if @chunk_count <= 0 { fail :not_positive("chunk_count") }
   if @chunk_size <= 0 { fail :not_positive("chunk_size") }
+  if @reserve < 0s { fail :negative_reserve }
+  if @peak_bytes_per_second <= 0 { fail :not_positive("peak_bytes_per_second") }
+  if @key_frame_interval <= 0s { fail :not_positive("key_frame_interval") }
   if @max_lag <= 0s { fail :not_positive("max_lag") }
   if @chunk_count > Size.max_items() / @chunk_size { fail :too_much_memory }
+
+  seconds = reserve_window(self).micros().ceil_div(1_000_000)
+  if seconds > Size.max_items() / @peak_bytes_per_second { fail :too_much_memory }
+  needed = chunks_to_hold(seconds * @peak_bytes_per_second, @chunk_size)
+  if needed > @chunk_count { fail :too_few_chunks(needed) }
+  needed
+}
+
+// How much of the recording has to be kept for the reserve to be playable. History can't start
+// until a key frame, whose sound may have come early, and it ends where sound may still be coming.
+pub fn reserve_window(settings: Settings) -> Duration {
+  settings.reserve + settings.key_frame_interval + settings.max_lag * 2
+}
+
+// The extra chunk is the newest, which may have only just been started.
+pub fn chunks_to_hold(bytes: Size, chunk_size: Int) -> Size {
+  require chunk_size >= 1
+
+  bytes.ceil_div(chunk_size) + 1
 }

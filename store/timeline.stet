@@ -15,6 +15,7 @@ pub type Timeline {
   last_sound: Header? = none,
   sound_lost_until: Duration? = none,  // The end of the last sound that was overwritten.
   is_unbroken: Bool = false,  // Whether every picture since the last key frame was recorded.
+  pub readonly has_lost_history: Bool = false,  // Whether a key frame has ever been given up.
 }
 
 pub fn Timeline.new(max_lag: Duration) -> Timeline { Timeline { max_lag } }
@@ -82,6 +83,7 @@ pub fn Timeline.forget_before(edit self, position: Int) {
 
   while @key_frames.first() is some(key) and (key.position < position or @has_lost_sound(key)) {
     @key_frames.pop_front()
+    @has_lost_history = true
   }
 
   while @pictures.first() is some(picture) and not @has_key_frame(picture) { @pictures.pop_front() }
@@ -110,11 +112,27 @@ pub fn Timeline.key_frame_for(self, moment: Duration) -> Entry? {
   @key_frames.get(count_leading(@key_frames, header => header.time <= moment) - 1)
 }
 
+// Returns the first position that's needed, either to play the end of live history for as long as
+// reserve, or to hold the last window of pictures. The first allows for a camera whose key frames
+// are far apart, and the second for one whose next key frame will come at a worse time.
+pub fn Timeline.reserve_position(self, reserve: Duration, window: Duration) -> Int? {
+  live = try @live()
+  key = try @key_frame_for(max(live.start, live.end - reserve))
+  since = (try @last_picture).time - window
+  picture = @pictures.get(count_leading(@pictures, header => header.time <= since)) else key
+  sound = @sounds.get(@first_sound_for(key)) else key
+  min(key.position, min(picture.position, sound.position))
+}
+
+fn Timeline.first_sound_for(self, key: Entry) -> Size {
+  count_leading(@sounds, header => header.end() <= key.header.time)
+}
+
 // Visits the packets that play from a key frame to a moment: that frame, and then the rest in the
 // order of time, with a picture ahead of a sound that has the same time.
 pub fn Timeline.each_entry(self, key: Entry, to: Duration, visit: fn(Entry)) {
   visit(key)
-  var sound = count_leading(@sounds, header => header.end() <= key.header.time)
+  var sound = @first_sound_for(key)
   sounds_end = count_leading(@sounds, header => header.time <= to)
   pictures_start = count_leading(@pictures, header => header.time <= key.header.time)
   pictures_end = count_leading(@pictures, header => header.time <= to)
