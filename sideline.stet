@@ -24,6 +24,15 @@ pub data Slice { header: Header, bytes: [u8], ends_packet: Bool }
 // Where a Slice is kept.
 type Place { header: Header, piece: Piece, ends_packet: Bool }
 
+// Refers to a saved clip in the store that made it. Its span starts at its key frame, and its
+// number counts the clips that the store has saved, from 1.
+pub type Clip { pub readonly number: Int, pub readonly span: Span }
+
+Clip is Equal
+
+// The clip has one pin on each of these chunks, which are those that its places are in.
+type Saved { places: List<Place>, chunks: List<Size> }
+
 // Why some footage can't be played.
 pub type Unavailable =
   | backwards
@@ -42,8 +51,32 @@ Unavailable is Shown {
   }
 }
 
+// Keeping the clip would cut live history below the reserve. Both numbers count chunks that no
+// other clip has pinned.
+pub data NoRoom { needed: Size, room: Size }
+
+NoRoom is Shown {
+  fn text(self) -> Text {
+    "the clip needs {@needed.with_noun("more chunk", "more chunks")}, and the reserve leaves {@room}"
+  }
+}
+
+// The clip has been released.
+pub data NotSaved { number: Int }
+
+NotSaved is Shown {
+  fn text(self) -> Text { "clip {@number} isn't in the store" }
+}
+
 // It's unique so that gigabytes are never copied by accident.
-pub unique type Store { settings: Settings, reserved_chunks: Size, ring: Ring, timeline: Timeline }
+pub unique type Store {
+  settings: Settings,
+  reserved_chunks: Size,
+  ring: Ring,
+  timeline: Timeline,
+  saved: Map<Clip, Saved> = Map(),
+  clips_marked: Int = 0,
+}
 
 pub fn Store.new(settings: Settings) -> Store fails BadSettings {
   reserved_chunks = settings.reserved_chunks()
@@ -100,6 +133,42 @@ pub fn Store.replay(self, from: Duration, to: Duration) -> List<Slice> fails Una
   @locate(from, to).map(place => @slice_at(place))
 }
 
+// Saves the footage that replay would return, by pinning its chunks, until the clip is released. A
+// refusal changes nothing.
+pub fn Store.mark(edit self, from: Duration, to: Duration) -> Clip fails Unavailable | NoRoom {
+  places = @locate(from, to)
+  chunks = chunks_of(places)
+  needed = chunks.count(chunk => not @ring.is_pinned(chunk))
+  room = @room_for_clips()
+  if needed > room { fail NoRoom { needed, room } }
+
+  for chunk in chunks { @ring.pin(chunk) }
+  @clips_marked += 1
+  clip = Clip { number: @clips_marked, span: Span { start: places[0].header.time, end: to } }
+  @saved[clip] = Saved { places, chunks }
+  clip
+}
+
+// Lets recording have a clip's chunks, apart from those that other clips share.
+pub fn Store.release(edit self, clip: Clip) fails NotSaved {
+  saved = @saved.swap_remove(clip) else fail NotSaved { number: clip.number }
+  for chunk in saved.chunks { @ring.unpin(chunk) }
+}
+
+// The saved clips, in the order in which they were marked.
+pub fn Store.clips(self) -> List<Clip> { @saved.keys().sorted_by(clip => clip.number) }
+
+// Returns a clip's footage, in the same order as replay does.
+pub fn Store.slices(self, clip: Clip) -> List<Slice> fails NotSaved {
+  @places_of(clip).map(place => @slice_at(place))
+}
+
+// Returns one of those slices, or none past the last. Slices borrow from the store, so a player
+// that takes turns with the recorder keeps an index and calls this.
+pub fn Store.slice(self, clip: Clip, index: Int) -> Slice? fails NotSaved {
+  @slice_at(try @places_of(clip).get(index))
+}
+
 // Calls visit with each whole packet in a list of slices. It only copies those that are split.
 pub fn each_packet<E>(slices: [Slice], visit: fn(Header, [u8]) fails E) fails E {
   require slices.last()?.ends_packet else true
@@ -139,6 +208,25 @@ fn add_places(edit places: List<Place>, ring: Ring, entry: Entry) {
     position += piece.end - piece.start
     places.push(Place { header: entry.header, piece, ends_packet: position == end })
   }
+}
+
+fn chunks_of(places: [Place]) -> List<Size> {
+  // Most places are in the same chunk as the one before, so this leaves little to sort.
+  var chunks = List<Size>()
+  for place in places {
+    if chunks.last() != place.piece.chunk { chunks.push(place.piece.chunk) }
+  }
+
+  chunks.sort()
+  chunks.dedup()
+  chunks
+}
+
+fn Store.places_of(self, clip: Clip) -> [Place] fails NotSaved {
+  from self
+
+  saved = @saved.get(clip) else fail NotSaved { number: clip.number }
+  saved.places
 }
 
 fn Store.slice_at(self, place: Place) -> Slice {

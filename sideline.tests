@@ -146,3 +146,77 @@ test "sound from before the camera started takes no room from clips" {
   store.film(0, 1)
   expect store.room_for_clips() == 12
 }
+
+test "a clip stays in place while recording goes round many times" {
+  var store = Store.new(small(12))
+  store.film(0, 7)
+  clip = store.mark(4s, 5s)
+  store.film(8, 200)
+  expect clip.span == Span { start: 3s, end: 5s }
+  expect shown(store.slices(clip)) == "K003 s003 f004 s004 f005 s005"
+  expect store.live() == Span { start: 192s, end: 200s }
+}
+
+test "overlapping clips share chunks, and each keeps its own" {
+  var store = Store.new(small(12))
+  store.film(0, 7)
+  run = store.mark(3s, 5s)
+  expect store.room_for_clips() == 1
+  dive = store.mark(4s, 6s)
+  again = store.mark(3s, 5s)
+  expect store.room_for_clips() == 0 and store.clips() == [run, dive, again]
+
+  store.release(run)
+  expect store.clips() == [dive, again]
+  store.release(dive)
+  expect store.room_for_clips() == 1
+  store.film(8, 99)
+  expect shown(store.slices(again)) == "K003 s003 f004 s004 f005 s005"
+  store.release(again)
+  expect store.room_for_clips() == 4
+}
+
+test "a clip that would cut into the reserve is refused until another is released" {
+  var store = Store.new(small(12))
+  store.film(0, 7)
+  first = store.mark(0s, 2s)
+  expect store.mark(6s, 7s) fails NoRoom { needed: 2, room: 1 }
+  expect store.clips() == [first] and store.room_for_clips() == 1
+  expect shown(store.replay(6s, 7s)) == "K006 s006 f007 s007"
+  store.release(first)
+  expect store.mark(6s, 7s).number == 2
+}
+
+test "a chunk that has none of a clip's packets isn't pinned" {
+  var store = Store.new(small(12))
+  store.record(at(:key_frame, 0), "8 bytes!")
+  store.record(Header { kind: :frame, time: 0.5s, duration: 0s }, "8 others")
+  store.record(at(:sound, 0), "lagging.")
+  _ = store.mark(0s, 0s)
+  expect store.room_for_clips() == 2
+}
+
+test "releasing a clip twice can't unpin another" {
+  var store = Store.new(small(12))
+  store.film(0, 2)
+  released = store.mark(0s, 1s)
+  store.release(released)
+  kept = store.mark(0s, 1s)
+  expect store.release(released) fails NotSaved { number: 1 }
+  expect store.slices(released) fails NotSaved { number: 1 }
+  expect store.slice(released, 0) fails NotSaved { number: 1 }
+  store.film(3, 99)
+  expect shown(store.slices(kept)) == "K000 s000 f001 s001"
+}
+
+test "a clip can be played a slice at a time while recording continues" {
+  var store = Store.new(small(12)), played = List<Text>()
+  store.film(0, 2)
+  clip = store.mark(0s, 1s)
+  while store.slice(clip, played.size) is some(slice) {
+    played.push(slice.bytes.utf8_lossy())
+    store.film(played.size * 30, played.size * 30 + 29)
+  }
+
+  expect played == ["K000", "s000", "f001", "s001"]
+}
