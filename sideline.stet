@@ -97,7 +97,7 @@ pub fn Store.record(edit self, header: Header, bytes: [u8]) fails Rejected {
   limit = @ring.largest_append()
   rejection = if bytes.size > limit { :too_large(limit) } else { @timeline.rejection(header) }
   if rejection is some(reason) {
-    @timeline.skip(header)
+    @timeline.skip(header, reason)
     fail reason
   }
 
@@ -128,7 +128,7 @@ fn Store.chunks_in_use_by_reserve(self) -> Size {
 
 // Returns the live footage from the key frame for one moment up to another moment, and pins
 // nothing. That frame comes first, and the other pictures and the sound follow in the order of
-// time.
+// decoding.
 pub fn Store.replay(self, from: Duration, to: Duration) -> List<Slice> fails Unavailable {
   @locate(from, to).map(place => @slice_at(place))
 }

@@ -220,3 +220,40 @@ test "a clip can be played a slice at a time while recording continues" {
 
   expect played == ["K000", "s000", "f001", "s001"]
 }
+
+// Records pictures that are decoded a second apart. A name's number is the second that it's shown.
+fn Store.film_reordered(edit self, first_decoded: Int, names: [Str]) {
+  for index, name in names {
+    second = name[1..].to_int() else panic("a name ends with a number")
+    kind = if name.starts_with("K") { Kind.key_frame } else { :frame }
+    @record(Header { ..at(kind, second), decode_lead: (second - first_decoded - index) * 1s }, name)
+  }
+}
+
+test "reordered frames come with the later pictures that they need" {
+  var store = Store.new(small(12))
+  store.film_reordered(-1, ["K0", "P3", "B1", "B2", "K6", "B4", "B5", "P9", "B7", "B8"])
+  expect shown(store.replay(1s, 1s)) == "K0 P3 B1"
+
+  // K6 is decoded before this moment, but it's shown after it.
+  expect shown(store.replay(5s, 5s)) == "K0 P3 B1 B2 K6 B4 B5"
+
+  // B4 and B5 need P3, so they're left out.
+  expect shown(store.replay(6s, 7s)) == "K6 P9 B7"
+}
+
+test "joining a reordered stream loses only the frames that look back past the key frame" {
+  var store = Store.new(small(12))
+  store.film_reordered(3, ["K6"])
+  expect store.film_reordered(4, ["B4"]) fails :needs_key_frame
+  store.film_reordered(6, ["P9", "B7", "B8"])
+  expect shown(store.replay(6s, 7s)) == "K6 P9 B7"
+}
+
+test "key frames are shown in order, and nothing is shown before it's decoded" {
+  var store = Store.new(small(12))
+  store.film_reordered(0, ["K3"])
+  expect store.film_reordered(1, ["K3"]) fails :out_of_order(_)
+  expect store.film_reordered(9, ["K8"]) fails :bad_timing
+  expect store.record(Header { ..at(:sound, 9), decode_lead: 1us }, "s") fails :bad_timing
+}

@@ -1,7 +1,7 @@
 // What the store knows about a packet. It never looks at the packet's bytes.
 
 // A key frame can be shown by itself. Any other frame needs the pictures that were recorded before
-// it, back to a key frame.
+// it, back to the last key frame that's shown before it.
 pub type Kind = key_frame | frame | sound
 
 // Times are on the recording's own clock, which pictures and sound share. It may start anywhere.
@@ -9,7 +9,13 @@ pub data Header {
   kind: Kind,
   time: Duration,      // When the packet is shown or heard.
   duration: Duration,  // A picture's is only handed back, so it may be 0s if it isn't known.
+
+  // How long before its time a picture is decoded: its PTS less its DTS. It's for a camera that
+  // sends frames out of the order in which they're shown (B-frames).
+  decode_lead: Duration = 0s,
 }
+
+pub fn Header.decode_time(self) -> Duration { @time - @decode_lead }
 
 pub fn Header.end(self) -> Duration { @time + @duration }
 
@@ -23,7 +29,7 @@ pub type Rejected =
   | empty
   | too_large(Int)  // This has the largest size that there's room for.
   | bad_timing
-  | out_of_order(Header)  // This has the header of the last packet on the same track.
+  | out_of_order(Header)  // This has the header of the packet that it should have followed.
   | late_sound
   | needs_key_frame
 
@@ -32,7 +38,7 @@ Rejected is Shown {
     match self {
       :empty => "the packet has no bytes"
       :too_large(limit) => "the packet is over the {limit} bytes that the unpinned chunks can take"
-      :bad_timing => "the packet's duration is impossible"
+      :bad_timing => "the packet's duration or decode_lead is impossible"
       :out_of_order(last) => "the packet doesn't follow the one at {last.time} on its track"
       :late_sound => "the sound is max_lag or more behind the pictures"
       :needs_key_frame => "the frame depends on a picture that wasn't recorded"

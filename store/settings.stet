@@ -16,7 +16,7 @@ pub data Settings {
   key_frame_interval: Duration = 2s,
 
   // When a sound is recorded, it starts less than this far behind the pictures, and ends less than
-  // this far ahead.
+  // this far ahead. A picture's decode_lead is less than this too.
   max_lag: Duration = 1s,
 }
 

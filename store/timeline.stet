@@ -5,16 +5,17 @@ import ./packet { Header, Rejected, Span }
 // A packet, and where its bytes are in the ring's stream.
 pub data Entry { header: Header, position: Int, size: Size }
 
-// Each Deque is in the order of recording, which is also the order of time and of position.
+// Each Deque is in the order of recording, which is also the order of decoding and of position.
 pub type Timeline {
   max_lag: Duration,
   pictures: Deque<Entry> = Deque(),
   key_frames: Deque<Entry> = Deque(),  // These are in pictures too. Each still has all its sound.
   sounds: Deque<Entry> = Deque(),
-  last_picture: Header? = none,  // These two outlast their packets' bytes.
+  last_picture: Header? = none,  // These three outlast their packets' bytes.
+  last_key_frame: Header? = none,
   last_sound: Header? = none,
   sound_lost_until: Duration? = none,  // The end of the last sound that was overwritten.
-  is_unbroken: Bool = false,  // Whether every picture since the last key frame was recorded.
+  unbroken_since: Duration? = none,  // The first key frame since a picture was last missed.
   pub readonly has_lost_history: Bool = false,  // Whether a key frame has ever been given up.
 }
 
@@ -29,14 +30,21 @@ pub fn Timeline.rejection(self, header: Header) -> Rejected? {
 }
 
 fn Timeline.picture_rejection(self, header: Header) -> Rejected? {
-  if header.duration < 0s { return :bad_timing }
-  if @last_picture is some(last) and header.time <= last.time { return :out_of_order(last) }
-  if header.kind is :frame and not @is_unbroken { return :needs_key_frame }
-  none
+  if header.duration < 0s or header.decode_lead < 0s { return :bad_timing }
+  if @last_picture is some(last) and header.decode_time() <= last.decode_time() {
+    return :out_of_order(last)
+  }
+
+  if header.kind is :key_frame {
+    last = try @last_key_frame
+    return if header.time <= last.time { :out_of_order(last) } else { none }
+  }
+
+  if @unbroken_since is some(since) and since <= header.time { none } else { :needs_key_frame }
 }
 
 fn Timeline.sound_rejection(self, header: Header) -> Rejected? {
-  if header.end() <= header.time { return :bad_timing }
+  if header.end() <= header.time or header.decode_lead != 0s { return :bad_timing }
 
   // Sounds may overlap, as rounded times often do, but they're searched by their ends too.
   if @last_sound is some(last) and (header.time <= last.time or header.end() < last.end()) {
@@ -44,7 +52,7 @@ fn Timeline.sound_rejection(self, header: Header) -> Rejected? {
   }
 
   // A clip of this moment may have been saved already, and it can't be given more sound.
-  if @last_picture is some(picture) and header.time <= picture.time - @max_lag {
+  if @last_picture is some(picture) and header.time <= picture.decode_time() - @max_lag {
     return :late_sound
   }
 
@@ -61,16 +69,17 @@ pub fn Timeline.add(edit self, entry: Entry) {
 
   if entry.header.kind is :key_frame {
     @key_frames.push_back(entry)
-    @is_unbroken = true
+    @last_key_frame = entry.header
+    if @unbroken_since is none { @unbroken_since = entry.header.time }
   }
 
   @pictures.push_back(entry)
   @last_picture = entry.header
 }
 
-// Notes that a packet was rejected.
-pub fn Timeline.skip(edit self, header: Header) {
-  if header.kind is not :sound { @is_unbroken = false }
+// Notes that a packet was rejected. A frame that couldn't have been shown is no further loss.
+pub fn Timeline.skip(edit self, header: Header, reason: Rejected) {
+  if header.kind is not :sound and reason is not :needs_key_frame { @unbroken_since = none }
 }
 
 // Forgets the packets that begin before a position, and the pictures that can't be played without
@@ -100,7 +109,7 @@ fn Timeline.has_key_frame(self, picture: Entry) -> Bool {
 // The moments that can be played. It ends where a packet for that moment may still be on its way.
 pub fn Timeline.live(self) -> Span? {
   start = (try @key_frames.first()).header.time
-  pictures_end = (try @last_picture).time
+  pictures_end = (try @last_picture).decode_time()
   silence_end = pictures_end - @max_lag
   sound_end = if @last_sound is some(last) { max(last.time, silence_end) } else { silence_end }
   end = min(pictures_end, sound_end)
@@ -118,10 +127,14 @@ pub fn Timeline.key_frame_for(self, moment: Duration) -> Entry? {
 pub fn Timeline.reserve_position(self, reserve: Duration, window: Duration) -> Int? {
   live = try @live()
   key = try @key_frame_for(max(live.start, live.end - reserve))
-  since = (try @last_picture).time - window
-  picture = @pictures.get(count_leading(@pictures, header => header.time <= since)) else key
+  since = (try @last_picture).decode_time() - window
+  picture = @pictures.get(@first_picture_after(since)) else key
   sound = @sounds.get(@first_sound_for(key)) else key
   min(key.position, min(picture.position, sound.position))
+}
+
+fn Timeline.first_picture_after(self, decode_time: Duration) -> Size {
+  count_leading(@pictures, header => header.decode_time() <= decode_time)
 }
 
 fn Timeline.first_sound_for(self, key: Entry) -> Size {
@@ -129,16 +142,17 @@ fn Timeline.first_sound_for(self, key: Entry) -> Size {
 }
 
 // Visits the packets that play from a key frame to a moment: that frame, and then the rest in the
-// order of time, with a picture ahead of a sound that has the same time.
+// order of decoding, with a picture ahead of a sound that has the same time.
 pub fn Timeline.each_entry(self, key: Entry, to: Duration, visit: fn(Entry)) {
   visit(key)
   var sound = @first_sound_for(key)
   sounds_end = count_leading(@sounds, header => header.time <= to)
-  pictures_start = count_leading(@pictures, header => header.time <= key.header.time)
-  pictures_end = count_leading(@pictures, header => header.time <= to)
-  for index in pictures_start..pictures_end {
+  for index in @first_picture_after(key.header.decode_time())..@first_picture_after(to) {
     picture = @pictures[index]
-    while sound < sounds_end and @sounds[sound].header.time < picture.header.time {
+
+    // A frame that's shown before the key frame may need the one before that.
+    if picture.header.time < key.header.time { continue }
+    while sound < sounds_end and @sounds[sound].header.time < picture.header.decode_time() {
       visit(@sounds[sound])
       sound += 1
     }
