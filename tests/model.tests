@@ -1,0 +1,194 @@
+// Compares the store with a plain version, which keeps every packet for ever and searches them all.
+// The camera here is a bad one: it bursts, pauses, drops out and repeats itself.
+
+import random
+import sideline { Clip, Header, Kind, NoRoom, Settings, Slice, Span, Store, Unavailable }
+
+data Packet { header: Header, bytes: List<u8> }
+
+// Chunks are numbered in the order that they're filled, and never reused.
+type Recorded { packet: Packet, chunks: List<Int> }
+type Kept { clip: Clip, recorded: List<Recorded> }
+
+type Model {
+  settings: Settings,
+  recorded: List<Recorded> = [],
+  size: Int = 0,
+  oldest_live_chunk: Int = 0,
+  kept: List<Kept> = [],
+  key_frames_since_loss: List<Duration> = [],
+}
+
+fn decoded(header: Header) -> Duration { header.time - header.decode_lead }
+
+fn Model.last(self, is_sound: Bool) -> Header? {
+  @recorded.last_where(each => (each.packet.header.kind == :sound) == is_sound)?.packet.header
+}
+
+fn Model.key_frames(self) -> List<Duration> {
+  @recorded
+    .map(each => each.packet.header)
+    .filter(header => header.kind == :key_frame)
+    .map(header => header.time)
+}
+
+fn Model.pinned(self) -> Set<Int> {
+  Set.of(@kept.flat_map(kept => kept.recorded.flat_map(each => each.chunks)))
+}
+
+fn Model.is_in_order(self, header: Header) -> Bool {
+  picture = @last(false)
+  if header.kind == :sound {
+    if picture is some(last) and decoded(last) - header.time >= @settings.max_lag { return false }
+    last = @last(true) else return true
+    return last.time < header.time and last.time + last.duration <= header.time + header.duration
+  }
+
+  if picture is some(last) and decoded(header) <= decoded(last) { return false }
+  header.kind == :frame or @key_frames().all(time => time < header.time)
+}
+
+// Returns whether the packet was accepted.
+fn Model.record(edit self, packet: Packet) -> Bool {
+  Packet { header, bytes } = packet
+  Settings { chunk_size, chunk_count, .. } = @settings
+  pinned = @pinned()
+  if bytes.size > (chunk_count - pinned.size - 1) * chunk_size or not @is_in_order(header) {
+    if header.kind != :sound { @key_frames_since_loss.clear() }
+    return false
+  }
+
+  if header.kind == :key_frame { @key_frames_since_loss.push(header.time) }
+  if header.kind == :frame and not @key_frames_since_loss.any(time => time <= header.time) {
+    return false
+  }
+
+  chunks = List.filled_by(bytes.size, i => (@size + i) / chunk_size)
+  @recorded.push(Recorded { packet, chunks })
+  @size += bytes.size
+
+  // Live history is as long as it can be, given the pinned chunks that are older than it.
+  filled = @size.ceil_div(chunk_size)
+  while filled - @oldest_live_chunk + pinned.count(n => n < @oldest_live_chunk) > chunk_count {
+    @oldest_live_chunk += 1
+  }
+
+  true
+}
+
+fn Model.footage(self, start: Duration, end: Duration) -> List<Recorded> {
+  key = @recorded.find_where(each => {
+    each.packet.header.kind == :key_frame and each.packet.header.time == start
+  }) else panic("footage starts at a key frame")
+
+  pictures = @recorded[key + 1..].filter(each => {
+    header = each.packet.header
+    header.kind != :sound and header.time >= start and decoded(header) <= end
+  })
+
+  sounds = @recorded.filter(each => {
+    header = each.packet.header
+    header.kind == :sound and header.time + header.duration > start and header.time <= end
+  })
+
+  [@recorded[key]] + (pictures + sounds).sorted_by(each => decoded(each.packet.header))
+}
+
+fn Model.live(self) -> Span? {
+  start = try @key_frames().first_where(time => {
+    @footage(time, 99h).all(each => each.chunks[0] >= @oldest_live_chunk)
+  })
+
+  pictures_end = decoded(try @last(false))
+  sound_end = max(@last(true)?.time else -99h, pictures_end - @settings.max_lag)
+  end = min(pictures_end, sound_end)
+  if start <= end { Span { start, end } } else { none }
+}
+
+fn Model.span_for(self, from: Duration, to: Duration) -> Span? {
+  live = try @live()
+  if not live.start <= from <= to <= live.end { return none }
+  Span { start: try @key_frames().last_where(time => time <= from), end: to }
+}
+
+fn packets_in(slices: [Slice]) -> List<Packet> {
+  var packets = List<Packet>()
+  sideline.each_packet(slices, (header, bytes) => packets.push(Packet { header, bytes }))
+  packets
+}
+
+fn next_packet(edit rng: random.Rng, model: Model) -> Packet {
+  kind = [Kind.key_frame, :key_frame, :frame, :frame, :frame, :sound, :sound, :sound][rng.below(8)]
+  now = model.last(false).map(last => decoded(last)) else 0s
+  previous = if kind == :sound { max(model.last(true)?.time else 0s, now - 5s) } else { now }
+  step = [0, 1, 1, 1, 1, 1, 1, 1, 1, 2, 2, 6][rng.below(12)] * 1s
+  decode_lead = if kind == :sound { 0s } else { [0s, 0s, 0s, 1s, 2s][rng.below(5)] }
+  duration = (1 + rng.below(3)) * 1s
+  size = 1 + rng.below(if rng.below(25) == 0 { 60 } else { 4 })
+  Packet {
+    header: Header { kind, time: previous + step + decode_lead, duration, decode_lead },
+    bytes: List.filled_by(size, _ => u8(rng.below(256))),
+  }
+}
+
+fn mark_in_both(edit store: Store, edit model: Model, from: Duration, to: Duration) {
+  span = model.span_for(from, to) else {
+    expect store.mark(from, to) fails Unavailable(_)
+    return
+  }
+
+  recorded = model.footage(span.start, span.end)
+  expect packets_in(store.replay(from, to)) == recorded.map(each => each.packet)
+
+  needed = Set.of(recorded.flat_map(each => each.chunks)).difference(model.pinned()).size
+  room = store.room_for_clips()
+  if needed > room {
+    expect store.mark(from, to) fails NoRoom { .. }
+    expect store.room_for_clips() == room
+    return
+  }
+
+  clip = store.mark(from, to)
+  expect clip.span == span
+  model.kept.push(Kept { clip, recorded })
+}
+
+test "the store agrees with a plain list of packets" (seed: u32) {
+  set_time_limit(120s)
+  var rng = random.new(seed)
+  settings = Settings {
+    chunk_count: 12 + rng.below(12),
+    chunk_size: 2 + rng.below(6),
+    reserve: 2s,
+    peak_bytes_per_second: 1,
+    max_lag: (1 + rng.below(4)) * 1s,
+  }
+
+  var store = Store.new(settings), model = Model { settings }
+  for _ in 0..120 {
+    action = rng.below(20)
+    if action < 15 {
+      packet = next_packet(edit rng, model)
+      var is_accepted = true
+      store.record(packet.header, packet.bytes) catch _ { is_accepted = false }
+      expect is_accepted == model.record(packet)
+    } else if action < 19 {
+      to = (store.live()?.end else 0s) + (1 - rng.below(20)) * 0.5s
+      mark_in_both(edit store, edit model, to + (1 - rng.below(10)) * 0.5s, to)
+    } else if not model.kept.is_empty() {
+      store.release(model.kept.remove(rng.below(model.kept.size)).clip)
+    }
+
+    expect store.live() == model.live()
+    expect store.clips() == model.kept.map(kept => kept.clip)
+    for kept in model.kept {
+      expect packets_in(store.slices(kept.clip)) == kept.recorded.map(each => each.packet)
+    }
+  }
+
+  // No packet that was recorded after a clip was marked should have been in it.
+  for kept in model.kept {
+    now = model.footage(kept.clip.span.start, kept.clip.span.end)
+    expect now.map(each => each.packet) == kept.recorded.map(each => each.packet)
+  }
+}
