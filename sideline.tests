@@ -134,6 +134,13 @@ test "so does one whose key frames are further apart" {
   expect store.room_for_clips() == 7
 }
 
+test "so does one whose sound is further ahead" {
+  var store = Store.new(small(30))
+  for second in 0..=9 { store.record(at(:sound, second), "8 bytes!") }
+  store.record(at(:key_frame, 0), "8 bytes!")
+  expect store.room_for_clips() == 18
+}
+
 test "there's no room for clips while history is short of the reserve" {
   var store = Store.new(Settings { ..small(20), reserve: 19s, peak_bytes_per_second: 1 })
   store.film(0, 20)
@@ -256,4 +263,13 @@ test "key frames are shown in order, and nothing is shown before it's decoded" {
   expect store.film_reordered(1, ["K3"]) fails :out_of_order(_)
   expect store.film_reordered(9, ["K8"]) fails :bad_timing
   expect store.record(Header { ..at(:sound, 9), decode_lead: 1us }, "s") fails :bad_timing
+}
+
+test "a refusal tells the volunteer what's wrong" {
+  expect "{NoRoom { needed: 2, room: 1 }}"
+    == "the clip needs 2 more chunks, and the reserve leaves 1"
+  expect "{Unavailable.too_old(90s)}" == "live history only goes back to 90s"
+  expect "{NotSaved { number: 3 }}" == "clip 3 isn't in the store"
+  expect "{Rejected.late_sound}" == "the sound is max_lag or more behind the pictures"
+  expect "{BadSettings.not_positive("max_lag")}" == "max_lag has to be more than zero"
 }

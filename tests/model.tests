@@ -1,5 +1,4 @@
 // Compares the store with a plain version, which keeps every packet for ever and searches them all.
-// The camera here is a bad one: it bursts, pauses, drops out and repeats itself.
 
 import random
 import sideline { Clip, Header, Kind, NoRoom, Settings, Slice, Span, Store, Unavailable }
@@ -117,6 +116,7 @@ fn packets_in(slices: [Slice]) -> List<Packet> {
   packets
 }
 
+// This camera is a bad one: it bursts, pauses, drops out and repeats itself.
 fn next_packet(edit rng: random.Rng, model: Model) -> Packet {
   kind = [Kind.key_frame, :key_frame, :frame, :frame, :frame, :sound, :sound, :sound][rng.below(8)]
   now = model.last(false).map(last => decoded(last)) else 0s
@@ -190,5 +190,58 @@ test "the store agrees with a plain list of packets" (seed: u32) {
   for kept in model.kept {
     now = model.footage(kept.clip.span.start, kept.clip.span.end)
     expect now.map(each => each.packet) == kept.recorded.map(each => each.packet)
+  }
+}
+
+fn record_in_both(edit store: Store, edit model: Model, header: Header, size: Size) {
+  packet = Packet { header, bytes: List.filled(size, u8(1)) }
+  store.record(header, packet.bytes)
+  expect model.record(packet)
+}
+
+// This camera is as hard on the reserve as its settings allow. It sends 24 bytes in every second,
+// unevenly, and its sound runs early, runs late or stops. The volunteer marks all that they can.
+test "clips never cut live history below the reserve, and get all the rest" (seed: u32) {
+  set_time_limit(120s)
+  tick = 250ms
+  var rng = random.new(seed)
+  chunk_size = 1 + rng.below(30)
+  reserve = rng.below(5)
+  reserved_chunks = ((reserve + 2 + 1 + 1) * 24).ceil_div(chunk_size) + 1
+  room = rng.below(reserved_chunks)
+  settings = Settings {
+    chunk_count: reserved_chunks + room,
+    chunk_size,
+    reserve: reserve * 1s,
+    peak_bytes_per_second: 24,
+    key_frame_interval: 2s,
+    max_lag: 1s,
+  }
+
+  var store = Store.new(settings), model = Model { settings }
+  sizes = [[6, 6, 6, 6], [18, 2, 2, 2], [2, 2, 2, 18]][rng.below(3)]
+  var next_key = 0, next_sound = 0, sound_offset = 0
+  for now in 0..120 {
+    kind = if now == next_key { Kind.key_frame } else { :frame }
+    if now == next_key { next_key += [8, 8, 8, 3][rng.below(4)] }
+    if rng.below(6) == 0 { sound_offset = [-3, 0, 2, -99][rng.below(4)] }
+    has_sound = now + sound_offset >= next_sound
+    picture = Header { kind, time: now * tick, duration: tick }
+    record_in_both(edit store, edit model, picture, sizes[now % 4] - Int(has_sound))
+    if has_sound {
+      sound = Header { kind: :sound, time: (now + sound_offset) * tick, duration: 490ms }
+      record_in_both(edit store, edit model, sound, 1)
+      next_sound = now + sound_offset + 1
+    }
+
+    if now >= 4 {
+      live = try store.live()
+      expect store.live_history() >= min(settings.reserve, live.end)
+      moment = live.end - rng.below(12) * tick
+      mark_in_both(edit store, edit model, moment, moment)
+    }
+
+    if rng.below(30) == 0 and not model.kept.is_empty() { store.release(model.kept.remove(0).clip) }
+    expect store.room_for_clips() == room - model.pinned().size
   }
 }
