@@ -1,0 +1,81 @@
+// A sevens match on a small store, with a made-up camera. The volunteer marks each try, and lets
+// the oldest clip go when there's no room for a new one.
+
+import sideline { Clip, Header, Kind, NoRoom, Settings, Store }
+
+const match_seconds = 14 * 60
+const frames_per_second = 25
+const try_seconds: List<Int> = [95, 101, 260, 415, 590, 777]
+
+// Records a second of pictures and sound. A real program gets these packets from its encoder.
+fn film(edit store: Store, second: Int) {
+  duration = 1s / frames_per_second
+  for frame in second * frames_per_second..(second + 1) * frames_per_second {
+    time = frame * duration
+    (kind, size) = if frame % 50 == 0 { (Kind.key_frame, 30_000) } else { (Kind.frame, 3_000) }
+    record(edit store, Header { kind, time, duration }, List.filled(size, u8(0)))
+    record(edit store, Header { kind: :sound, time, duration }, List.filled(400, u8(0)))
+  }
+}
+
+// One bad packet is no reason to stop recording.
+fn record(edit store: Store, header: Header, bytes: [u8]) {
+  store.record(header, bytes) catch e { Log.line("dropped the packet at {header.time}: {e}") }
+}
+
+// Saves the last 15 seconds.
+fn mark_try(edit store: Store) {
+  live = store.live() else return Console.print("There's nothing to replay yet.")
+  from = max(live.start, live.end - 15s)
+  loop {
+    clip = store.mark(from, live.end) catch NoRoom(refusal) {
+      oldest = store.clips().first() else return Console.print("Refused: {refusal}.")
+      Console.print("Refused: {refusal}. Releasing clip {oldest.number}.")
+      store.release(oldest)
+      continue
+    }
+
+    Console.print("Try! Saved {describe(clip)}. {status(store)}")
+    return
+  }
+}
+
+// A real program gives each packet to its decoder, or writes it to a file.
+fn play(store: Store, clip: Clip) {
+  var pictures = 0, sounds = 0
+  sideline.each_packet(store.slices(clip), (header, _bytes) => {
+    if header.kind is :sound { sounds += 1 } else { pictures += 1 }
+  })
+
+  Console.print("Played {describe(clip)}: {pictures} pictures and {sounds} sounds.")
+}
+
+fn describe(clip: Clip) -> Text {
+  "clip {clip.number}, {match_clock(clip.span.start)} to {match_clock(clip.span.end)}"
+}
+
+fn status(store: Store) -> Text {
+  "Live history is {store.live_history().seconds()} s, and clips may pin "
+    + "{store.room_for_clips()} more chunks."
+}
+
+fn match_clock(time: Duration) -> Text {
+  "{time.seconds() / 60}:{(time.seconds() % 60).zero_pad(2)}"
+}
+
+fn main() {
+  var store = Store.new(Settings {
+    chunk_count: 100,
+    chunk_size: 128 << 10,
+    reserve: 45s,
+    peak_bytes_per_second: 120_000,
+  })
+
+  for second in 0..match_seconds {
+    film(edit store, second)
+    if try_seconds.has(second) { mark_try(edit store) }
+  }
+
+  Console.print("Full time. {status(store)}")
+  for clip in store.clips() { play(store, clip) }
+}

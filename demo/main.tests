@@ -1,0 +1,13 @@
+import system { FakeLog, FakeStdout }
+
+test "the last four tries can be played at full time" {
+  var stdout = FakeStdout.new()
+  code = with Console = edit stdout, Log = FakeLog.new() { main() }
+  expect code == 0
+  printed = stdout.out.utf8_lossy()
+  expect printed.count("Try!") == 6
+    and printed.count("Refused") == 2
+    and printed.count("Played") == 4
+  expect printed.contains("Full time. Live history is 59 s")
+  expect printed.contains("Played clip 3, 4:04 to 4:20: 425 pictures and 425 sounds.")
+}
