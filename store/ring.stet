@@ -22,10 +22,19 @@ pub type Ring {
   pub readonly start: Int = 0,
   pub readonly end: Int = 0,
 }
+  claim @unpinned == @chunks.count(chunk => chunk.pins == 0)
+  claim every i in @spare {
+    i < @chunks.size and @chunks[i].pins == 0 and not @chunks[i].is_live
+  }
+  claim every i in 0..@spare.size {
+    every j in 0..i { @spare[i] != @spare[j] }
+  }
 
 // All the memory is set aside here, so that appending never has to ask for more.
 pub fn Ring.new(chunk_size: ChunkSize, chunk_count: Size) -> Ring {
   require chunk_count >= 1
+  claim result.unpinned == chunk_count
+  claim every chunk: Int { result.pins(chunk) == 0 }
 
   var live = Deque<Size>()
   live.reserve(chunk_count)
@@ -46,8 +55,12 @@ pub fn Ring.largest_append(self) -> Int { (@unpinned - 1) * @chunk_size }
 
 // Adds bytes to the stream, in place of the oldest ones if there's no other room.
 pub fn Ring.append(edit self, bytes: [u8]) {
+  claim @keeps_pinned_bytes(old self)
+
   var done: Size = 0
   while done < bytes.size {
+    invariant @keeps_pinned_bytes(old self)
+
     used = (@end - @start) - (@live.size - 1) * @chunk_size
     room = if used == @chunk_size {
       @open_chunk()
@@ -64,6 +77,8 @@ pub fn Ring.append(edit self, bytes: [u8]) {
 }
 
 fn Ring.open_chunk(edit self) {
+  claim @keeps_pinned_bytes(old self)
+
   chunk = @spare.pop() else { @evict() }
   @chunks[chunk].bytes.clear()
   @chunks[chunk].is_live = true
@@ -72,7 +87,12 @@ fn Ring.open_chunk(edit self) {
 
 // Gives up live chunks, oldest first, as far as the first that has no pin, and returns that one.
 fn Ring.evict(edit self) -> Size {
+  claim @keeps_pinned_bytes(old self) and @spare == old @spare
+  claim result < @chunks.size and @chunks[result].pins == 0
+
   loop {
+    invariant @keeps_pinned_bytes(old self)
+
     chunk = @live.pop_front() else panic("the caller leaves a chunk unpinned")
     @start += @chunk_size
     @chunks[chunk].is_live = false
@@ -85,6 +105,9 @@ pub fn Ring.is_pinned(self, chunk: Size) -> Bool { @chunks[chunk].pins > 0 }
 // Keeps the bytes that a live chunk has. If it's the newest, the rest of it is still filled.
 pub fn Ring.pin(edit self, chunk: Size) {
   require @chunks[chunk].is_live
+  claim every other: Int { @pins(other) == (old self).pins(other) + Int(other == chunk) }
+  claim every other: Int { @contents(other) == (old self).contents(other) }
+  claim @unpinned == old @unpinned - Int((old self).pins(chunk) == 0)
 
   if @chunks[chunk].pins == 0 { @unpinned -= 1 }
   @chunks[chunk].pins += 1
@@ -92,6 +115,9 @@ pub fn Ring.pin(edit self, chunk: Size) {
 
 pub fn Ring.unpin(edit self, chunk: Size) {
   require @is_pinned(chunk)
+  claim every other: Int { @pins(other) == (old self).pins(other) - Int(other == chunk) }
+  claim every other: Int { @contents(other) == (old self).contents(other) }
+  claim @unpinned == old @unpinned + Int(@pins(chunk) == 0)
 
   @chunks[chunk].pins -= 1
   if @chunks[chunk].pins > 0 { return }
@@ -110,3 +136,24 @@ pub fn Ring.first_piece(self, from: Int, to: Int) -> Piece {
 }
 
 pub fn Ring.read(self, piece: Piece) -> [u8] { @chunks[piece.chunk].bytes[piece.start..piece.end] }
+
+// The claims above are written in terms of these.
+
+pub spec fn Ring.pins(self, chunk: Int) -> Int { @chunks.get(chunk)?.pins else 0 }
+
+pub spec fn Ring.contents(self, chunk: Int) -> [u8] {
+  if 0 <= chunk < @chunks.size { @chunks[chunk].bytes } else { [] }
+}
+
+// No pin has changed, and each pinned chunk still begins with all the bytes that it had.
+pub spec fn Ring.keeps_pinned_bytes(self, before: Ring) -> Bool {
+  @unpinned == before.unpinned
+    and @chunks.size == before.chunks.size
+    and every i, chunk in before.chunks {
+      @chunks[i].pins == chunk.pins
+        and if chunk.pins > 0 {
+          chunk.bytes.size <= @chunks[i].bytes.size
+            and @chunks[i].bytes[..chunk.bytes.size] == chunk.bytes
+        }
+    }
+}
