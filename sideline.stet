@@ -32,6 +32,10 @@ Clip is Equal
 
 // The clip has one pin on each of these chunks, which are those that its places are in.
 type Saved { places: List<Place>, chunks: List<Size> }
+  claim every place in @places { @chunks.has(place.piece.chunk) }
+  claim every i in 0..@chunks.size {
+    every j in 0..i { @chunks[j] != @chunks[i] }
+  }
 
 // Why some footage can't be played.
 pub type Unavailable =
@@ -77,6 +81,15 @@ pub unique type Store {
   saved: Map<Clip, Saved> = Map(),
   clips_marked: Int = 0,
 }
+  // Clips never have the chunks that the reserve needs.
+  claim @ring.unpinned >= @reserved_chunks
+
+  // A chunk is pinned for just as long as some clip has it.
+  claim every chunk: Size {
+    @ring.pins(chunk) == @saved.values().count(saved => saved.chunks.has(chunk))
+  }
+
+  claim every clip, _ in @saved { clip.number <= @clips_marked }
 
 pub fn Store.new(settings: Settings) -> Store fails BadSettings {
   reserved_chunks = settings.reserved_chunks()
@@ -91,6 +104,8 @@ pub fn Store.new(settings: Settings) -> Store fails BadSettings {
 // Records a packet, in place of the oldest live footage if there's no other room. After a picture
 // has been rejected, so are the frames that may depend on it, up to the next key frame.
 pub fn Store.record(edit self, header: Header, bytes: [u8]) fails Rejected {
+  claim every clip: Clip { @has_kept(clip, old self) }
+
   // Empty packets would fill the index, since they never push older ones out.
   if bytes.is_empty() { fail :empty }
 
@@ -136,13 +151,16 @@ pub fn Store.replay(self, from: Duration, to: Duration) -> List<Slice> fails Una
 // Saves the footage that replay would return, by pinning its chunks, until the clip is released. A
 // refusal changes nothing.
 pub fn Store.mark(edit self, from: Duration, to: Duration) -> Clip fails Unavailable | NoRoom {
+  claim if fails { identical(self, old self) }
+  claim every clip: Clip { @has_kept(clip, old self) }
+
   places = @locate(from, to)
   chunks = chunks_of(places)
   needed = chunks.count(chunk => not @ring.is_pinned(chunk))
   room = @room_for_clips()
   if needed > room { fail NoRoom { needed, room } }
 
-  for chunk in chunks { @ring.pin(chunk) }
+  @ring.pin_all(chunks)
   @clips_marked += 1
   clip = Clip { number: @clips_marked, span: Span { start: places[0].header.time, end: to } }
   @saved[clip] = Saved { places, chunks }
@@ -151,8 +169,10 @@ pub fn Store.mark(edit self, from: Duration, to: Duration) -> Clip fails Unavail
 
 // Lets recording have a clip's chunks, apart from those that other clips share.
 pub fn Store.release(edit self, clip: Clip) fails NotSaved {
+  claim every other: Clip { other == clip or @has_kept(other, old self) }
+
   saved = @saved.swap_remove(clip) else fail NotSaved { number: clip.number }
-  for chunk in saved.chunks { @ring.unpin(chunk) }
+  @ring.unpin_all(saved.chunks)
 }
 
 // The saved clips, in the order in which they were marked.
@@ -211,6 +231,11 @@ fn add_places(edit places: List<Place>, ring: Ring, entry: Entry) {
 }
 
 fn chunks_of(places: [Place]) -> List<Size> {
+  claim every place in places { result.has(place.piece.chunk) }
+  claim every i in 0..result.size {
+    every j in 0..i { result[j] != result[i] }
+  }
+
   // Most places are in the same chunk as the one before, so this leaves little to sort.
   var chunks = List<Size>()
   for place in places {
@@ -233,4 +258,11 @@ fn Store.slice_at(self, place: Place) -> Slice {
   from self
 
   Slice { header: place.header, bytes: @ring.read(place.piece), ends_packet: place.ends_packet }
+}
+
+// If the clip was saved before, it still is, with the same headers and the same bytes.
+pub spec fn Store.has_kept(self, clip: Clip, before: Store) -> Bool {
+  saved = before.saved.get(clip) else return true
+  identical(@saved.get(clip), some(saved))
+    and every place in saved.places { @ring.has_kept(place.piece, before.ring) }
 }

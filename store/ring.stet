@@ -125,6 +125,36 @@ pub fn Ring.unpin(edit self, chunk: Size) {
   if not @chunks[chunk].is_live { @spare.push(chunk) }
 }
 
+pub fn Ring.pin_all(edit self, chunks: [Size]) {
+  proved require every i in 0..chunks.size {
+    every j in 0..i { chunks[j] != chunks[i] }
+  }
+
+  claim every chunk: Size {
+    @pins(chunk) == (old self).pins(chunk) + Int(chunks.has(chunk))
+  }
+
+  claim every chunk: Int { @contents(chunk) == (old self).contents(chunk) }
+  claim @unpinned == old @unpinned - chunks.count(chunk => (old self).pins(chunk) == 0)
+
+  for chunk in chunks { @pin(chunk) }
+}
+
+pub fn Ring.unpin_all(edit self, chunks: [Size]) {
+  proved require every i in 0..chunks.size {
+    every j in 0..i { chunks[j] != chunks[i] }
+  }
+
+  claim every chunk: Size {
+    @pins(chunk) == (old self).pins(chunk) - Int(chunks.has(chunk))
+  }
+
+  claim every chunk: Int { @contents(chunk) == (old self).contents(chunk) }
+  claim @unpinned >= old @unpinned
+
+  for chunk in chunks { @unpin(chunk) }
+}
+
 // Returns where the live bytes from one position up to another are, or as many of them as are in
 // the first one's chunk.
 pub fn Ring.first_piece(self, from: Int, to: Int) -> Piece {
@@ -156,4 +186,10 @@ pub spec fn Ring.keeps_pinned_bytes(self, before: Ring) -> Bool {
             and @chunks[i].bytes[..chunk.bytes.size] == chunk.bytes
         }
     }
+}
+
+// If the piece could be read before, it reads the same now.
+pub spec fn Ring.has_kept(self, piece: Piece, before: Ring) -> Bool {
+  bytes = before.contents(piece.chunk).slice(piece.start, piece.end) else return true
+  @contents(piece.chunk).slice(piece.start, piece.end) == bytes
 }
