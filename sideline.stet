@@ -151,6 +151,20 @@ pub fn Store.replay(self, from: Duration, to: Duration) -> List<Slice> fails Una
 // Saves the footage that replay would return, by pinning its chunks, until the clip is released. A
 // refusal changes nothing.
 pub fn Store.mark(edit self, from: Duration, to: Duration) -> Clip fails Unavailable | NoRoom {
+  claim if succeeds { result.span.start <= from <= to and result.span.end == to }
+  claim if succeeds { @saved.has(result) and not (old @saved).has(result) }
+  claim if succeeds {
+    if @slice(result, 0) returns found {
+      found is some(first)
+        and first.header.kind is :key_frame
+        and first.header.time == result.span.start
+    }
+  }
+
+  claim if succeeds {
+    old @ring.unpinned - @ring.unpinned <= (old self).room_for_clips()
+  }
+
   claim if fails { identical(self, old self) }
   claim every clip: Clip { @has_kept(clip, old self) }
 
@@ -169,6 +183,7 @@ pub fn Store.mark(edit self, from: Duration, to: Duration) -> Clip fails Unavail
 
 // Lets recording have a clip's chunks, apart from those that other clips share.
 pub fn Store.release(edit self, clip: Clip) fails NotSaved {
+  claim fails == not (old @saved).has(clip) and not @saved.has(clip)
   claim every other: Clip { other == clip or @has_kept(other, old self) }
 
   saved = @saved.swap_remove(clip) else fail NotSaved { number: clip.number }
@@ -209,6 +224,8 @@ pub fn each_packet<E>(slices: [Slice], visit: fn(Header, [u8]) fails E) fails E 
 }
 
 fn Store.locate(self, from: Duration, to: Duration) -> List<Place> fails Unavailable {
+  claim if succeeds { from <= to and starts_at_key_frame(result, from) }
+
   if to < from { fail :backwards }
   live = @live() else fail :no_history
   if from < live.start { fail :too_old(live.start) }
@@ -216,14 +233,28 @@ fn Store.locate(self, from: Duration, to: Duration) -> List<Place> fails Unavail
 
   key = @timeline.key_frame_for(from) else panic("live history starts at a key frame")
   var places = List<Place>()
-  @timeline.each_entry(key, to, entry => add_places(edit places, @ring, entry))
+  add_places(edit places, @ring, key)
+  @timeline.each_entry_after(key, to, entry => {
+    invariant starts_at_key_frame(places, from)
+
+    add_places(edit places, @ring, entry)
+  })
+
   places
 }
 
 fn add_places(edit places: List<Place>, ring: Ring, entry: Entry) {
+  require entry.size > 0
+  claim places.size > old places.size and places[old places.size].header == entry.header
+  claim places[..old places.size] == old places
+
   end = entry.position + entry.size
   var position = entry.position
   while position < end {
+    invariant places.size >= old places.size and places[..old places.size] == old places
+    invariant places.size > old places.size or position == entry.position
+    invariant every place in places[old places.size..] { place.header == entry.header }
+
     piece = ring.first_piece(position, end)
     position += piece.end - piece.start
     places.push(Place { header: entry.header, piece, ends_packet: position == end })
@@ -265,4 +296,8 @@ pub spec fn Store.has_kept(self, clip: Clip, before: Store) -> Bool {
   saved = before.saved.get(clip) else return true
   identical(@saved.get(clip), some(saved))
     and every place in saved.places { @ring.has_kept(place.piece, before.ring) }
+}
+
+spec fn starts_at_key_frame(places: [Place], moment: Duration) -> Bool {
+  places.first() is some(first) and first.header.kind is :key_frame and first.header.time <= moment
 }

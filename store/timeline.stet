@@ -18,6 +18,7 @@ pub type Timeline {
   unbroken_since: Duration? = none,  // The first key frame since a picture was last missed.
   pub readonly has_lost_history: Bool = false,  // Whether a key frame has ever been given up.
 }
+  claim every key in @key_frames { key.header.kind is :key_frame }
 
 pub fn Timeline.new(max_lag: Duration) -> Timeline { Timeline { max_lag } }
 
@@ -118,6 +119,8 @@ pub fn Timeline.live(self) -> Span? {
 
 // Returns the latest key frame at or before a moment.
 pub fn Timeline.key_frame_for(self, moment: Duration) -> Entry? {
+  claim if result is some(key) { key.header.kind is :key_frame and key.header.time <= moment }
+
   @key_frames.get(count_leading(@key_frames, header => header.time <= moment) - 1)
 }
 
@@ -141,10 +144,9 @@ fn Timeline.first_sound_for(self, key: Entry) -> Size {
   count_leading(@sounds, header => header.end() <= key.header.time)
 }
 
-// Visits the packets that play from a key frame to a moment: that frame, and then the rest in the
-// order of decoding, with a picture ahead of a sound that has the same time.
-pub fn Timeline.each_entry(self, key: Entry, to: Duration, visit: fn(Entry)) {
-  visit(key)
+// Visits the other packets that play from a key frame to a moment, in the order of decoding, with a
+// picture ahead of a sound that has the same time.
+pub fn Timeline.each_entry_after(self, key: Entry, to: Duration, visit: fn(Entry)) {
   var sound = @first_sound_for(key)
   sounds_end = count_leading(@sounds, header => header.time <= to)
   for index in @first_picture_after(key.header.decode_time())..@first_picture_after(to) {
@@ -168,6 +170,8 @@ pub fn Timeline.each_entry(self, key: Entry, to: Duration, visit: fn(Entry)) {
 fn count_leading(entries: Deque<Entry>, passes: fn(Header) -> Bool) -> Size {
   var low: Size = 0, high = entries.size
   while low < high {
+    invariant low <= high <= entries.size and (low == 0 or passes(entries[low - 1].header))
+
     middle = low + (high - low) / 2
     if passes(entries[middle].header) { low = middle + 1 } else { high = middle }
   }

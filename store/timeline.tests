@@ -34,7 +34,8 @@ fn sample() -> Timeline {
 fn Timeline.positions(self, from: Duration, to: Duration) -> List<Int> {
   var positions = List<Int>()
   key = @key_frame_for(from) else return []
-  @each_entry(key, to, entry => positions.push(entry.position))
+  positions.push(key.position)
+  @each_entry_after(key, to, entry => positions.push(entry.position))
   positions
 }
 
