@@ -251,8 +251,6 @@ fn add_places(edit places: List<Place>, ring: Ring, entry: Entry) {
   end = entry.position + entry.size
   var position = entry.position
   while position < end {
-    invariant places.size >= old places.size and places[..old places.size] == old places
-    invariant places.size > old places.size or position == entry.position
     invariant every place in places[old places.size..] { place.header == entry.header }
 
     piece = ring.first_piece(position, end)

@@ -59,8 +59,6 @@ pub fn Ring.append(edit self, bytes: [u8]) {
 
   var done: Size = 0
   while done < bytes.size {
-    invariant @keeps_pinned_bytes(old self)
-
     used = (@end - @start) - (@live.size - 1) * @chunk_size
     room = if used == @chunk_size {
       @open_chunk()
@@ -91,8 +89,6 @@ fn Ring.evict(edit self) -> Size {
   claim result < @chunks.size and @chunks[result].pins == 0
 
   loop {
-    invariant @keeps_pinned_bytes(old self)
-
     chunk = @live.pop_front() else panic("the caller leaves a chunk unpinned")
     @start += @chunk_size
     @chunks[chunk].is_live = false

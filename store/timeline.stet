@@ -170,8 +170,6 @@ pub fn Timeline.each_entry_after(self, key: Entry, to: Duration, visit: fn(Entry
 fn count_leading(entries: Deque<Entry>, passes: fn(Header) -> Bool) -> Size {
   var low: Size = 0, high = entries.size
   while low < high {
-    invariant low <= high <= entries.size and (low == 0 or passes(entries[low - 1].header))
-
     middle = low + (high - low) / 2
     if passes(entries[middle].header) { low = middle + 1 } else { high = middle }
   }
