@@ -273,3 +273,23 @@ test "a refusal tells the volunteer what's wrong" {
   expect "{Rejected.late_sound}" == "the sound is max_lag or more behind the pictures"
   expect "{BadSettings.not_positive("max_lag")}" == "max_lag has to be more than zero"
 }
+
+test "times from anywhere in a Duration's range are safe" (headers: List<Header>) {
+  var store = Store.new(small(20))
+  for header in headers {
+    store.record(header, "bytes") catch _ { continue }
+    live = store.live() else continue
+    first = store.replay(live.end, live.end)[0].header
+    expect first.kind is :key_frame and live.start <= first.time <= live.end
+    clip = store.mark(live.start, live.end) catch NoRoom(_) { continue }
+    expect clip.span == live
+  }
+}
+
+test "a pause counts as history, and a clip from inside it starts at the key frame before" {
+  var store = Store.new(small(20))
+  store.film(0, 1)
+  store.film(600, 601)
+  expect store.live_history() == 601s
+  expect shown(store.replay(300s, 600s)) == "K000 s000 f001 s001 K600 s600"
+}
