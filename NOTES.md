@@ -3,9 +3,11 @@
 ## Open questions about the spec
 - **How many bytes is the reserved minimum?** It's a time, and a clip costs bytes of footage that
   hasn't been recorded yet. So the caller says how busy the camera can get, and the store keeps that
-  many chunks free of clips.
+  many chunks free of clips. If the camera later gets busier than that, rule 3 wins over rule 4.
 - **May a clip reach into the future?** The spec doesn't say. A saved clip never changes, so one
   whose end hasn't been recorded is refused, and the caller marks it a moment later.
+- **Does a pause count as live history?** Here it does: history is how far back on the recording's
+  clock a replay can start. A caller who wants only filmed seconds stops that clock in a pause.
 - **Must clips outlive the program?** The spec names no disk, so the store is in memory. A program
   that wants to keep a highlight writes its slices out.
 
@@ -20,3 +22,18 @@
 5. Footage that's in several clips is stored once, and I get its room back when the last of them is
    released.
 6. When the store says that it has so many seconds of live history, I can replay any of them.
+
+## Other rules
+- A clip includes both of its ends, and is refused, not shortened, if either is outside live history.
+- A clip has each sound that overlaps its span, whole, so its first sound may start just before the
+  key frame.
+- Live history ends where both tracks have arrived. It waits for sound for up to `max_lag`, and then
+  goes on in silence. Sound that comes later than that is rejected.
+- With B-frames, a clip may end with a few pictures that are shown after its span, and have no sound.
+  It leaves out the frames that are shown before its key frame.
+- Frames are rejected before the first key frame, and from a rejected picture to the next key frame.
+  A clip across such a gap still plays.
+- An empty packet is rejected, but doesn't count as a rejected picture.
+- A packet is rejected if it's larger than all the unpinned chunks but one.
+- A clip that needs no chunk beyond those already pinned is never refused for lack of room.
+- A clip's number is never reused. Playing or releasing a released clip fails with `NotSaved`.
