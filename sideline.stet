@@ -195,12 +195,17 @@ pub fn Store.clips(self) -> List<Clip> { @saved.keys().sorted_by(clip => clip.nu
 
 // Returns a clip's footage, in the same order as replay does.
 pub fn Store.slices(self, clip: Clip) -> List<Slice> fails NotSaved {
+  claim fails == not @saved.has(clip)
+
   @places_of(clip).map(place => @slice_at(place))
 }
 
-// Returns one of those slices, or none past the last. Slices borrow from the store, so a player
-// that takes turns with the recorder keeps an index and calls this.
+// Returns one of those slices, or none if there's no such index. Slices borrow from the store, so a
+// player that takes turns with the recorder keeps an index and calls this.
 pub fn Store.slice(self, clip: Clip, index: Int) -> Slice? fails NotSaved {
+  claim fails == not @saved.has(clip)
+  claim if @slices(clip) returns all { succeeds and result == all.get(index) }
+
   @slice_at(try @places_of(clip).get(index))
 }
 

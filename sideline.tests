@@ -228,6 +228,19 @@ test "a clip can be played a slice at a time while recording continues" {
   expect played == ["K000", "s000", "f001", "s001"]
 }
 
+test "a player that takes a slice at a time is told where a split packet ends" {
+  var store = Store.new(small(12))
+  store.record(at(:key_frame, 0), "a big picture")
+  store.record(at(:sound, 0), "ssh")
+  clip = store.mark(0s, 0s)
+  expect store.slice(clip, 0)
+    == Slice { header: at(:key_frame, 0), bytes: "a big pi", ends_packet: false }
+  expect store.slice(clip, 1)
+    == Slice { header: at(:key_frame, 0), bytes: "cture", ends_packet: true }
+  expect store.slice(clip, 2) == Slice { header: at(:sound, 0), bytes: "ssh", ends_packet: true }
+  expect store.slice(clip, each(Int.min_value(), -1, 3, Int.max_value())) is none
+}
+
 // Records pictures that are decoded a second apart. A name's number is the second that it's shown.
 fn Store.film_reordered(edit self, first_decoded: Int, names: [Str]) {
   for index, name in names {

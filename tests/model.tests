@@ -116,6 +116,12 @@ fn packets_in(slices: [Slice]) -> List<Packet> {
   packets
 }
 
+fn expect_clip(store: Store, kept: Kept) {
+  slices = store.slices(kept.clip)
+  expect packets_in(slices) == kept.recorded.map(each => each.packet)
+  for index in -1..=slices.size { expect store.slice(kept.clip, index) == slices.get(index) }
+}
+
 // This camera is a bad one: it bursts, pauses, drops out and repeats itself.
 fn next_packet(edit rng: random.Rng, model: Model) -> Packet {
   kind = [Kind.key_frame, :key_frame, :frame, :frame, :frame, :sound, :sound, :sound][rng.below(8)]
@@ -181,9 +187,7 @@ test "the store agrees with a plain list of packets" (seed: u32) {
 
     expect store.live() == model.live()
     expect store.clips() == model.kept.map(kept => kept.clip)
-    for kept in model.kept {
-      expect packets_in(store.slices(kept.clip)) == kept.recorded.map(each => each.packet)
-    }
+    for kept in model.kept { expect_clip(store, kept) }
   }
 
   // No packet that was recorded after a clip was marked should have been in it.
