@@ -147,6 +147,32 @@ test "there's no room for clips while history is short of the reserve" {
   expect store.live_history() == 17s and store.room_for_clips() == 0
 }
 
+test "history that's exactly the reserve leaves room, and a microsecond less doesn't" {
+  (reserve, room) = each((3s, 14), (3s + 1us, 0))
+  var store = Store.new(Settings { ..small(20), reserve, peak_bytes_per_second: 1 })
+
+  // A burst pushes out the first key frame, and so its own frames are no use to anyone.
+  store.record(at(:key_frame, 0), "8 bytes!")
+  store.record(at(:frame, 1), "x".repeat(152))
+  store.film(3, 6)
+  store.record(at(:frame, 7), "8 bytes!")
+  expect store.live_history() == 3s and store.room_for_clips() == room
+}
+
+test "the key frame that the reserve starts from is kept, however long ago it was" {
+  var store = Store.new(small(20))
+  store.film(0, 0)
+  for second in 1..=11 { store.record(at(:frame, second), "8 bytes!") }
+
+  // History ends at this key frame, but its last two seconds start from the one before.
+  store.film(12, 12)
+  expect store.room_for_clips() == 6
+  store.film(13, 13)
+  expect store.room_for_clips() == 5
+  store.film(14, 14)
+  expect store.room_for_clips() == 12
+}
+
 test "sound from before the camera started takes no room from clips" {
   var store = Store.new(small(20))
   for second in -99..0 { store.record(at(:sound, second), "hum.") }

@@ -6,7 +6,7 @@ import sideline { Clip, Header, Kind, NoRoom, Settings, Slice, Span, Store, Unav
 data Packet { header: Header, bytes: List<u8> }
 
 // Chunks are numbered in the order that they're filled, and never reused.
-type Recorded { packet: Packet, chunks: List<Int> }
+type Recorded { packet: Packet, position: Int, chunks: List<Int> }
 type Kept { clip: Clip, recorded: List<Recorded> }
 
 type Model {
@@ -63,7 +63,7 @@ fn Model.record(edit self, packet: Packet) -> Bool {
   }
 
   chunks = List.filled_by(bytes.size, i => (@size + i) / chunk_size)
-  @recorded.push(Recorded { packet, chunks })
+  @recorded.push(Recorded { packet, position: @size, chunks })
   @size += bytes.size
 
   // Live history is as long as it can be, given the pinned chunks that are older than it.
@@ -93,11 +93,12 @@ fn Model.footage(self, start: Duration, end: Duration) -> List<Recorded> {
   [@recorded[key]] + (pictures + sounds).sorted_by(each => decoded(each.packet.header))
 }
 
-fn Model.live(self) -> Span? {
-  start = try @key_frames().first_where(time => {
-    @footage(time, 99h).all(each => each.chunks[0] >= @oldest_live_chunk)
-  })
+fn Model.is_live_from(self, key_frame: Duration) -> Bool {
+  @footage(key_frame, 99h).all(each => each.chunks[0] >= @oldest_live_chunk)
+}
 
+fn Model.live(self) -> Span? {
+  start = try @key_frames().first_where(time => @is_live_from(time))
   pictures_end = decoded(try @last(false))
   sound_end = max(@last(true)?.time else -99h, pictures_end - @settings.max_lag)
   end = min(pictures_end, sound_end)
@@ -108,6 +109,32 @@ fn Model.span_for(self, from: Duration, to: Duration) -> Span? {
   live = try @live()
   if not live.start <= from <= to <= live.end { return none }
   Span { start: try @key_frames().last_where(time => time <= from), end: to }
+}
+
+// The bytes since the first packet that the reserve is using. It uses what a replay of its own
+// length needs, and the live pictures of the last window.
+fn Model.bytes_in_use_by_reserve(self, window: Duration) -> Int {
+  live = @live() else return 0
+  span = @span_for(max(live.start, live.end - @settings.reserve), live.end) else panic("it's live")
+  now = decoded(@last(false) else panic("history has a picture"))
+  oldest = @footage(live.start, live.start)[0]
+  pictures = @recorded.filter(each => {
+    header = each.packet.header
+    header.kind != :sound and each.position >= oldest.position and decoded(header) > now - window
+  })
+
+  (@footage(span.start, 99h) + pictures).map(each => @size - each.position).max() else 0
+}
+
+fn Model.room_for_clips(self) -> Int {
+  Settings { chunk_count, chunk_size, reserve, key_frame_interval, max_lag, .. } = @settings
+  history = @live().map(live => live.end - live.start) else 0s
+  if history < reserve and @key_frames().any(time => not @is_live_from(time)) { return 0 }
+
+  window = reserve + key_frame_interval + max_lag + max_lag
+  promised = window.round_up(1s).seconds() * @settings.peak_bytes_per_second
+  reserved = max(promised, @bytes_in_use_by_reserve(window)).ceil_div(chunk_size) + 1
+  max(0, chunk_count - reserved - @pinned().size)
 }
 
 fn packets_in(slices: [Slice]) -> List<Packet> {
@@ -147,9 +174,9 @@ fn mark_in_both(edit store: Store, edit model: Model, from: Duration, to: Durati
   expect packets_in(store.replay(from, to)) == recorded.map(each => each.packet)
 
   needed = Set.of(recorded.flat_map(each => each.chunks)).difference(model.pinned()).size
-  room = store.room_for_clips()
+  room = model.room_for_clips()
   if needed > room {
-    expect store.mark(from, to) fails NoRoom { .. }
+    expect store.mark(from, to) fails NoRoom(refusal) and refusal == NoRoom { needed, room }
     expect store.room_for_clips() == room
     return
   }
@@ -165,7 +192,7 @@ test "the store agrees with a plain list of packets" (seed: u32) {
   settings = Settings {
     chunk_count: 12 + rng.below(12),
     chunk_size: 2 + rng.below(6),
-    reserve: 2s,
+    reserve: [0s, 2s, 2s, 2s, 4.5s, 7s, 10s][rng.below(7)],
     peak_bytes_per_second: 1,
     max_lag: (1 + rng.below(4)) * 1s,
   }
@@ -186,6 +213,7 @@ test "the store agrees with a plain list of packets" (seed: u32) {
     }
 
     expect store.live() == model.live()
+    expect store.room_for_clips() == model.room_for_clips()
     expect store.clips() == model.kept.map(kept => kept.clip)
     for kept in model.kept { expect_clip(store, kept) }
   }
