@@ -231,11 +231,58 @@ fn record_in_both(edit store: Store, edit model: Model, header: Header, size: Si
   expect model.record(packet)
 }
 
-// This camera is as hard on the reserve as its settings allow. It sends 24 bytes in every second,
-// unevenly, and its sound runs early, runs late or stops. The volunteer marks all that they can.
-test "clips never cut live history below the reserve, and get all the rest" (seed: u32) {
-  set_time_limit(120s)
-  tick = 250ms
+const tick = 250ms
+
+// This camera is as hard on the reserve as it can be, with key frames at most 2 seconds apart and
+// less than a second of lag. It sends 24 bytes in every second, unevenly, and its sound runs early,
+// runs late or stops.
+type HardCamera {
+  sizes: [Int; 4],
+  leads: List<Duration>,
+  next_key: Header = Header { kind: :key_frame, time: 0s, duration: tick },
+  next_sound: Int = 0,
+  sound_offset: Int = 0,
+}
+
+fn HardCamera.new(edit rng: random.Rng, has_b_frames: Bool) -> HardCamera {
+  HardCamera {
+    sizes: [[6, 6, 6, 6], [18, 2, 2, 2], [2, 2, 2, 18]][rng.below(3)],
+    leads: if has_b_frames { [0s, 250ms, 750ms, 999ms] } else { [0s] },
+  }
+}
+
+fn HardCamera.picture(edit self, edit rng: random.Rng, now: Duration) -> Header {
+  decode_lead = @leads[rng.below(@leads.size)]
+  key = @next_key
+  if now < decoded(key) {
+    return Header { kind: :frame, time: now + decode_lead, duration: tick, decode_lead }
+  }
+
+  latest = key.time + [2s, 2s, 2s, 750ms][rng.below(4)]
+  time = max(now + tick, (latest - decode_lead).round_down(tick)) + decode_lead
+  @next_key = Header { ..key, time, decode_lead }
+  key
+}
+
+// Returns the packets of one tick.
+fn HardCamera.film(edit self, edit rng: random.Rng, now: Int) -> List<Packet> {
+  picture = @picture(edit rng, now * tick)
+  size = @sizes[now % 4]
+  if rng.below(6) == 0 { @sound_offset = [-3, 0, 2, -99][rng.below(4)] }
+  if now + @sound_offset < @next_sound {
+    return [Packet { header: picture, bytes: List.filled(size, u8(1)) }]
+  }
+
+  @next_sound = now + @sound_offset + 1
+  sound = Header { kind: :sound, time: (now + @sound_offset) * tick, duration: 490ms }
+  [
+    Packet { header: picture, bytes: List.filled(size - 1, u8(1)) },
+    Packet { header: sound, bytes: [1] },
+  ]
+}
+
+// The volunteer marks all that they can.
+fn expect_reserve_is_kept(seed: u32, has_b_frames: Bool) {
   var rng = random.new(seed)
   chunk_size = 1 + rng.below(30)
   reserve = rng.below(5)
@@ -251,29 +298,28 @@ test "clips never cut live history below the reserve, and get all the rest" (see
   }
 
   var store = Store.new(settings), model = Model { settings }
-  sizes = [[6, 6, 6, 6], [18, 2, 2, 2], [2, 2, 2, 18]][rng.below(3)]
-  var next_key = 0, next_sound = 0, sound_offset = 0
+  var camera = HardCamera.new(edit rng, has_b_frames)
   for now in 0..120 {
-    kind = if now == next_key { Kind.key_frame } else { :frame }
-    if now == next_key { next_key += [8, 8, 8, 3][rng.below(4)] }
-    if rng.below(6) == 0 { sound_offset = [-3, 0, 2, -99][rng.below(4)] }
-    has_sound = now + sound_offset >= next_sound
-    picture = Header { kind, time: now * tick, duration: tick }
-    record_in_both(edit store, edit model, picture, sizes[now % 4] - Int(has_sound))
-    if has_sound {
-      sound = Header { kind: :sound, time: (now + sound_offset) * tick, duration: 490ms }
-      record_in_both(edit store, edit model, sound, 1)
-      next_sound = now + sound_offset + 1
+    for packet in camera.film(edit rng, now) {
+      store.record(packet.header, packet.bytes)
+      expect model.record(packet)
+      if now >= 4 {
+        live = store.live() else panic("there's no live history")
+        expect store.live_history() >= min(settings.reserve, live.end)
+      }
     }
 
     if now >= 4 {
-      live = try store.live()
-      expect store.live_history() >= min(settings.reserve, live.end)
-      moment = live.end - rng.below(12) * tick
+      moment = (store.live()?.end else panic("there's no live history")) - rng.below(12) * tick
       mark_in_both(edit store, edit model, moment, moment)
     }
 
     if rng.below(30) == 0 and not model.kept.is_empty() { store.release(model.kept.remove(0).clip) }
     expect store.room_for_clips() == room - model.pinned().size
   }
+}
+
+test "clips never cut live history below the reserve, and get all the rest" (seed: u32) {
+  set_time_limit(120s)
+  expect_reserve_is_kept(seed, each(false, true))
 }
