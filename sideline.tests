@@ -141,6 +141,26 @@ test "so does one whose sound is further ahead" {
   expect store.room_for_clips() == 18
 }
 
+test "pictures that have lost their key frame still show how busy the camera is" {
+  var store = Store.new(Settings { ..small(12), peak_bytes_per_second: 1 })
+  store.film(0, 30)
+  for second in 31..=90 {
+    store.film(second, second)
+    expect store.live_history() >= 2s
+    key_frame = (second - second % 3) * 1s
+    _ = store.mark(key_frame, key_frame) catch NoRoom(_) { continue }
+  }
+
+  expect Set.of(store.clips().map(clip => clip.span.start.seconds())).size == 4
+}
+
+test "so does a large picture whose start has been overwritten" {
+  var store = Store.new(Settings { ..small(12), peak_bytes_per_second: 1 })
+  store.record(at(:key_frame, 0), "x".repeat(80))
+  store.film(3, 5)
+  expect store.live_history() == 2s and store.room_for_clips() == 0
+}
+
 test "there's no room for clips while history is short of the reserve" {
   var store = Store.new(Settings { ..small(20), reserve: 19s, peak_bytes_per_second: 1 })
   store.film(0, 20)
@@ -151,9 +171,9 @@ test "history that's exactly the reserve leaves room, and a microsecond less doe
   (reserve, room) = each((3s, 14), (3s + 1us, 0))
   var store = Store.new(Settings { ..small(20), reserve, peak_bytes_per_second: 1 })
 
-  // A burst pushes out the first key frame, and so its own frames are no use to anyone.
-  store.record(at(:key_frame, 0), "8 bytes!")
-  store.record(at(:frame, 1), "x".repeat(152))
+  // Newer footage pushes out this key frame, and then the burst can't be played.
+  store.record(at(:key_frame, -20), "8 bytes!")
+  store.record(at(:frame, -19), "x".repeat(152))
   store.film(3, 6)
   store.record(at(:frame, 7), "8 bytes!")
   expect store.live_history() == 3s and store.room_for_clips() == room

@@ -8,12 +8,13 @@ pub data Entry { header: Header, position: Int, size: Size }
 // Each Deque is in the order of recording, which is also the order of decoding and of position.
 pub type Timeline {
   max_lag: Duration,
-  pictures: Deque<Entry> = Deque(),
+  pictures: Deque<Entry> = Deque(),    // The oldest may have lost their key frame.
   key_frames: Deque<Entry> = Deque(),  // These are in pictures too. Each still has all its sound.
   sounds: Deque<Entry> = Deque(),
   last_picture: Header? = none,  // These three outlast their packets' bytes.
   last_key_frame: Header? = none,
   last_sound: Header? = none,
+  last_lost_picture: Entry? = none,  // The last picture that was overwritten.
   sound_lost_until: Duration? = none,  // The end of the last sound that was overwritten.
   unbroken_since: Duration? = none,  // The first key frame since a picture was last missed.
   pub readonly has_lost_history: Bool = false,  // Whether a key frame has ever been given up.
@@ -83,8 +84,8 @@ pub fn Timeline.skip(edit self, header: Header, reason: Rejected) {
   if header.kind is not :sound and reason is not :needs_key_frame { @unbroken_since = none }
 }
 
-// Forgets the packets that begin before a position, and the pictures that can't be played without
-// them.
+// Forgets the packets that begin before a position, and the key frames that can't be played without
+// them. A picture that has lost its key frame stays, since it shows how busy the camera is.
 pub fn Timeline.forget_before(edit self, position: Int) {
   while @sounds.first() is some(sound) and sound.position < position {
     @sound_lost_until = sound.header.end()
@@ -96,15 +97,14 @@ pub fn Timeline.forget_before(edit self, position: Int) {
     @has_lost_history = true
   }
 
-  while @pictures.first() is some(picture) and not @has_key_frame(picture) { @pictures.pop_front() }
+  while @pictures.first() is some(picture) and picture.position < position {
+    @last_lost_picture = picture
+    @pictures.pop_front()
+  }
 }
 
 fn Timeline.has_lost_sound(self, key: Entry) -> Bool {
   @sound_lost_until is some(until) and key.header.time < until
-}
-
-fn Timeline.has_key_frame(self, picture: Entry) -> Bool {
-  @key_frames.first() is some(key) and key.position <= picture.position
 }
 
 // The moments that can be played. It ends where a packet for that moment may still be on its way.
@@ -131,9 +131,14 @@ pub fn Timeline.reserve_position(self, reserve: Duration, window: Duration) -> I
   live = try @live()
   key = try @key_frame_for(max(live.start, live.end - reserve))
   since = (try @last_picture).decode_time() - window
-  picture = @pictures.get(@first_picture_after(since)) else key
+  picture = @oldest_known_picture_after(since) else key
   sound = @sounds.get(@first_sound_for(key)) else key
   min(key.position, min(picture.position, sound.position))
+}
+
+fn Timeline.oldest_known_picture_after(self, decode_time: Duration) -> Entry? {
+  if @last_lost_picture is some(lost) and lost.header.decode_time() > decode_time { return lost }
+  @pictures.get(@first_picture_after(decode_time))
 }
 
 fn Timeline.first_picture_after(self, decode_time: Duration) -> Size {

@@ -51,7 +51,8 @@ test "a key frame is given up along with its sound" {
   timeline.forget_before(4)
   expect timeline.live() == Span { start: 80ms, end: 160ms }
   timeline.forget_before(5)
-  expect timeline.live() == Span { start: 160ms, end: 160ms } and timeline.pictures.size == 1
+  expect timeline.live() == Span { start: 160ms, end: 160ms }
+  expect timeline.key_frame_for(159ms) is none and timeline.pictures.size == 3
   timeline.forget_before(10)
   expect timeline.live() is none and timeline.pictures.is_empty()
 }

@@ -112,18 +112,17 @@ fn Model.span_for(self, from: Duration, to: Duration) -> Span? {
 }
 
 // The bytes since the first packet that the reserve is using. It uses what a replay of its own
-// length needs, and the live pictures of the last window.
+// length needs, and the pictures of the last window, as far back as the last that was overwritten.
 fn Model.bytes_in_use_by_reserve(self, window: Duration) -> Int {
   live = @live() else return 0
   span = @span_for(max(live.start, live.end - @settings.reserve), live.end) else panic("it's live")
   now = decoded(@last(false) else panic("history has a picture"))
-  oldest = @footage(live.start, live.start)[0]
   pictures = @recorded.filter(each => {
-    header = each.packet.header
-    header.kind != :sound and each.position >= oldest.position and decoded(header) > now - window
+    each.packet.header.kind != :sound and decoded(each.packet.header) > now - window
   })
 
-  (@footage(span.start, 99h) + pictures).map(each => @size - each.position).max() else 0
+  oldest = pictures.find_last_where(each => each.chunks[0] < @oldest_live_chunk) else 0
+  (@footage(span.start, 99h) + pictures[oldest..]).map(each => @size - each.position).max() else 0
 }
 
 fn Model.room_for_clips(self) -> Int {
@@ -281,8 +280,8 @@ fn HardCamera.film(edit self, edit rng: random.Rng, now: Int) -> List<Packet> {
   ]
 }
 
-// The volunteer marks all that they can.
-fn expect_reserve_is_kept(seed: u32, has_b_frames: Bool) {
+// The volunteer marks all that they can, from the tick first_mark on.
+fn expect_reserve_is_kept(seed: u32, has_b_frames: Bool, promised_rate: Int, first_mark: Int) {
   var rng = random.new(seed)
   chunk_size = 1 + rng.below(30)
   reserve = rng.below(5)
@@ -292,7 +291,7 @@ fn expect_reserve_is_kept(seed: u32, has_b_frames: Bool) {
     chunk_count: reserved_chunks + room,
     chunk_size,
     reserve: reserve * 1s,
-    peak_bytes_per_second: 24,
+    peak_bytes_per_second: promised_rate,
     key_frame_interval: 2s,
     max_lag: 1s,
   }
@@ -309,17 +308,25 @@ fn expect_reserve_is_kept(seed: u32, has_b_frames: Bool) {
       }
     }
 
-    if now >= 4 {
+    if now >= first_mark {
       moment = (store.live()?.end else panic("there's no live history")) - rng.below(12) * tick
       mark_in_both(edit store, edit model, moment, moment)
     }
 
     if rng.below(30) == 0 and not model.kept.is_empty() { store.release(model.kept.remove(0).clip) }
-    expect store.room_for_clips() == room - model.pinned().size
+    if now >= first_mark or promised_rate == 24 {
+      expect store.room_for_clips() == room - model.pinned().size
+    }
   }
 }
 
 test "clips never cut live history below the reserve, and get all the rest" (seed: u32) {
   set_time_limit(120s)
-  expect_reserve_is_kept(seed, each(false, true))
+  expect_reserve_is_kept(seed, each(false, true), 24, 4)
+}
+
+// The store can only know the real rate once it has seen a whole window, which is up to 8 seconds.
+test "nor do they for a steady camera that's busier than its settings" (seed: u32) {
+  set_time_limit(120s)
+  expect_reserve_is_kept(seed, each(false, true), 1, 8s / tick)
 }
