@@ -21,7 +21,24 @@ pub type Ring {
   pub readonly unpinned: Size,  // How many chunks have no pin.
   pub readonly start: Int = 0,
   pub readonly end: Int = 0,
+  pub readonly stream: ProofOnly<List<u8>> = proof_only([]),  // Every byte that was ever appended.
 }
+  // The live chunks hold the end of the stream, and all but the newest are full.
+  claim 0 <= @start <= @end and @end == @stream.size
+  claim (@live.size - 1) * @chunk_size <= @end - @start <= @live.size * @chunk_size
+  claim every i, chunk in @live {
+    chunk < @chunks.size
+      and @chunks[chunk].is_live
+      and holds_part(@chunks[chunk].bytes, @stream, @start + i * @chunk_size, @chunk_size)
+  }
+
+  claim every i in 0..@live.size {
+    every j in 0..i { @live[i] != @live[j] }
+  }
+
+  // No chunk goes missing: it's live, pinned or spare.
+  claim @live.size == @chunks.count(chunk => chunk.is_live)
+  claim @spare.size == @chunks.count(chunk => not chunk.is_live and chunk.pins == 0)
   claim @unpinned == @chunks.count(chunk => chunk.pins == 0)
   claim every i in @spare {
     i < @chunks.size and @chunks[i].pins == 0 and not @chunks[i].is_live
@@ -33,7 +50,8 @@ pub type Ring {
 // All the memory is set aside here, so that appending never has to ask for more.
 pub fn Ring.new(chunk_size: ChunkSize, chunk_count: Size) -> Ring {
   require chunk_count >= 1
-  claim result.unpinned == chunk_count
+  claim result.unpinned == chunk_count and result.chunk_size == chunk_size
+  claim result.start == 0 and result.end == 0
   claim every chunk: Int { result.pins(chunk) == 0 }
 
   var live = Deque<Size>()
@@ -55,10 +73,14 @@ pub fn Ring.largest_append(self) -> Int { (@unpinned - 1) * @chunk_size }
 
 // Adds bytes to the stream, in place of the oldest ones if there's no other room.
 pub fn Ring.append(edit self, bytes: [u8]) {
-  claim @keeps_pinned_bytes(old self)
+  claim @stream == old @stream + bytes
+  claim @keeps_pinned_bytes(old self) and @keeps_all_it_can(old self)
 
   var done: Size = 0
   while done < bytes.size {
+    invariant done <= bytes.size and @stream == old @stream + bytes[..done]
+    invariant @keeps_pinned_bytes(old self) and @keeps_all_it_can(old self)
+
     used = (@end - @start) - (@live.size - 1) * @chunk_size
     room = if used == @chunk_size {
       @open_chunk()
@@ -69,30 +91,43 @@ pub fn Ring.append(edit self, bytes: [u8]) {
 
     size = min(room, bytes.size - done)
     @chunks[@live[@live.size - 1]].bytes.extend(bytes[done..done + size])
+    @stream = proof_only(@stream + bytes[done..done + size])
     @end += size
     done += size
   }
 }
 
 fn Ring.open_chunk(edit self) {
-  claim @keeps_pinned_bytes(old self)
+  proved require @end - @start == @live.size * @chunk_size
+  claim @end - @start == (@live.size - 1) * @chunk_size and @stream == old @stream
+  claim @keeps_pinned_bytes(old self) and @keeps_all_it_can(old self)
 
-  chunk = @spare.pop() else { @evict() }
+  while @spare.is_empty() {
+    invariant @end - @start == @live.size * @chunk_size and @stream == old @stream
+    invariant @keeps_pinned_bytes(old self) and @keeps_all_it_can(old self)
+
+    @give_up_oldest_chunk()
+  }
+
+  chunk = @spare.pop() else panic("the loop leaves a spare chunk")
   @chunks[chunk].bytes.clear()
   @chunks[chunk].is_live = true
   @live.push_back(chunk)
 }
 
-// Gives up live chunks, oldest first, as far as the first that has no pin, and returns that one.
-fn Ring.evict(edit self) -> Size {
-  claim @keeps_pinned_bytes(old self) and @spare == old @spare
-  claim result < @chunks.size and @chunks[result].pins == 0
+fn Ring.give_up_oldest_chunk(edit self) {
+  proved require @end - @start == @live.size * @chunk_size and @spare.is_empty()
+  claim @end - @start == @live.size * @chunk_size and @stream == old @stream
+  claim @keeps_pinned_bytes(old self) and @keeps_all_it_can(old self)
 
-  loop {
-    chunk = @live.pop_front() else panic("the caller leaves a chunk unpinned")
-    @start += @chunk_size
-    @chunks[chunk].is_live = false
-    if @chunks[chunk].pins == 0 { return chunk }
+  chunk = @live.pop_front() else panic("the caller leaves a chunk unpinned")
+  @start += @chunk_size
+  @chunks[chunk].is_live = false
+  if @chunks[chunk].pins == 0 { @spare.push(chunk) }
+  prove every i in 0..@live.size {
+    @live[i] == (old @live)[i + 1]
+      and @live[i] != chunk
+      and @start + i * @chunk_size == old @start + (i + 1) * @chunk_size
   }
 }
 
@@ -155,6 +190,8 @@ pub fn Ring.unpin_all(edit self, chunks: [Size]) {
 // the first one's chunk.
 pub fn Ring.first_piece(self, from: Int, to: Int) -> Piece {
   require @start <= from < to <= @end
+  claim result.start < result.end and result.end - result.start <= to - from
+  claim @bytes_of(result) == @stream[from..from + (result.end - result.start)]
 
   offset = from - @start
   start = offset % @chunk_size
@@ -169,6 +206,22 @@ pub spec fn Ring.pins(self, chunk: Int) -> Int { @chunks.get(chunk)?.pins else 0
 
 pub spec fn Ring.contents(self, chunk: Int) -> [u8] {
   if 0 <= chunk < @chunks.size { @chunks[chunk].bytes } else { [] }
+}
+
+pub spec fn Ring.bytes_of(self, piece: Piece) -> [u8]? {
+  @contents(piece.chunk).slice(piece.start, piece.end)
+}
+
+// The bytes are those of the stream from a position on, up to a full chunk of them.
+spec fn holds_part(bytes: [u8], stream: [u8], position: Int, chunk_size: Int) -> Bool {
+  bytes.size == min(chunk_size, stream.size - position) and appears_at(stream, bytes, position)
+}
+
+// Bytes are only given up when there are enough others to fill all the unpinned chunks but one.
+pub spec fn Ring.keeps_all_it_can(self, before: Ring) -> Bool {
+  @chunk_size == before.chunk_size
+    and @start >= before.start
+    and (@start == before.start or @end - @start >= (@unpinned - 1) * @chunk_size)
 }
 
 // No pin has changed, and each pinned chunk still begins with all the bytes that it had.
@@ -186,6 +239,6 @@ pub spec fn Ring.keeps_pinned_bytes(self, before: Ring) -> Bool {
 
 // If the piece could be read before, it reads the same now.
 pub spec fn Ring.has_kept(self, piece: Piece, before: Ring) -> Bool {
-  bytes = before.contents(piece.chunk).slice(piece.start, piece.end) else return true
-  @contents(piece.chunk).slice(piece.start, piece.end) == bytes
+  bytes = before.bytes_of(piece) else return true
+  @bytes_of(piece) == bytes
 }
