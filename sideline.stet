@@ -5,10 +5,13 @@
 
 pub module
 
+import ./store/footage
 import ./store/packet
 import ./store/ring { Piece, Ring }
 import ./store/settings as config
 import ./store/timeline { Entry, Timeline }
+
+pub type Packet = footage.Packet
 
 pub type Settings = config.Settings
 pub type BadSettings = config.BadSettings
@@ -91,7 +94,13 @@ pub unique type Store {
 
   claim every clip, _ in @saved { clip.number <= @clips_marked }
 
+  // The index is of the ring's stream, and is up to date.
+  claim @timeline.start == @ring.start and @timeline.key_frames_have_sound()
+  claim every entry in @timeline.added { is_within(entry, @ring.stream) }
+
 pub fn Store.new(settings: Settings) -> Store fails BadSettings {
+  claim if succeeds { result.recording().size == 0 }
+
   reserved_chunks = settings.reserved_chunks()
   Store {
     settings,
@@ -104,6 +113,8 @@ pub fn Store.new(settings: Settings) -> Store fails BadSettings {
 // Records a packet, in place of the oldest live footage if there's no other room. After a picture
 // has been rejected, so are the frames that may depend on it, up to the next key frame.
 pub fn Store.record(edit self, header: Header, bytes: [u8]) fails Rejected {
+  claim @recording()
+    == (old self).recording() + if succeeds { [Packet { header, bytes }] } else { [] }
   claim every clip: Clip { @has_kept(clip, old self) }
 
   // Empty packets would fill the index, since they never push older ones out.
@@ -166,6 +177,7 @@ pub fn Store.mark(edit self, from: Duration, to: Duration) -> Clip fails Unavail
   }
 
   claim if fails { identical(self, old self) }
+  claim @recording() == (old self).recording()
   claim every clip: Clip { @has_kept(clip, old self) }
 
   places = @locate(from, to)
@@ -185,6 +197,7 @@ pub fn Store.mark(edit self, from: Duration, to: Duration) -> Clip fails Unavail
 pub fn Store.release(edit self, clip: Clip) fails NotSaved {
   claim fails == not (old @saved).has(clip) and not @saved.has(clip)
   claim every other: Clip { other == clip or @has_kept(other, old self) }
+  claim @recording() == (old self).recording()
 
   saved = @saved.swap_remove(clip) else fail NotSaved { number: clip.number }
   @ring.unpin_all(saved.chunks)
@@ -292,6 +305,25 @@ fn Store.slice_at(self, place: Place) -> Slice {
   from self
 
   Slice { header: place.header, bytes: @ring.read(place.piece), ends_packet: place.ends_packet }
+}
+
+// Every packet that record has accepted, in order, whether or not the store still has it.
+pub spec fn Store.recording(self) -> [Packet] {
+  @timeline.added.map(entry => packet_of(entry, @ring.stream))
+}
+
+spec fn packet_of(entry: Entry, stream: [u8]) -> Packet {
+  bytes = if is_within(entry, stream) {
+    stream[entry.position..entry.position + entry.size]
+  } else {
+    []
+  }
+
+  Packet { header: entry.header, bytes }
+}
+
+spec fn is_within(entry: Entry, stream: [u8]) -> Bool {
+  0 <= entry.position < entry.position + entry.size <= stream.size
 }
 
 // If the clip was saved before, it still is, with the same headers and the same bytes.

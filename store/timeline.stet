@@ -1,5 +1,6 @@
 // An index of the live packets by time, which knows what's needed to play from a given moment.
 
+import ./footage { decoded_at, ends_at, goes_with, plays_before }
 import ./packet { Header, Rejected, Span }
 
 // A packet, and where its bytes are in the ring's stream.
@@ -14,12 +15,57 @@ pub type Timeline {
   last_picture: Header? = none,  // These three outlast their packets' bytes.
   last_key_frame: Header? = none,
   last_sound: Header? = none,
-  last_lost_picture: Entry? = none,  // The last picture that was overwritten.
-  sound_lost_until: Duration? = none,  // The end of the last sound that was overwritten.
+  last_lost_picture: Entry? = none,  // These two are the last that were overwritten.
+  last_lost_sound: Entry? = none,
   unbroken_since: Duration? = none,  // The first key frame since a picture was last missed.
   pub readonly has_lost_history: Bool = false,  // Whether a key frame has ever been given up.
+
+  // Every entry that was ever added, and the position before which they've been forgotten.
+  pub readonly added: ProofOnly<List<Entry>> = proof_only([]),
+  pub readonly start: ProofOnly<Int> = proof_only(0),
 }
-  claim every key in @key_frames { key.header.kind is :key_frame }
+  claim in_order(@added)
+  claim in_order(@pictures.items()) and in_order(@key_frames.items()) and in_order(@sounds.items())
+  claim every entry in @added {
+    is_no_later(entry.header, @last_picture, @last_key_frame, @last_sound)
+  }
+
+  // The index has only entries that were added and are still live.
+  claim every entry in @pictures {
+    entry.header.kind is not :sound and @added.has(entry) and entry.position >= @start
+  }
+
+  claim every entry in @key_frames {
+    entry.header.kind is :key_frame and @added.has(entry) and entry.position >= @start
+  }
+
+  claim every entry in @sounds {
+    entry.header.kind is :sound and @added.has(entry) and entry.position >= @start
+  }
+
+  // It has all of those, apart from key frames that have lost their sound.
+  claim every entry in @added {
+    if entry.position >= @start {
+      if entry.header.kind is :sound { @sounds.has(entry) } else { @pictures.has(entry) }
+    }
+  }
+
+  claim every entry in @added {
+    if entry.header.kind is :key_frame and entry.position >= @start {
+      @key_frames.has(entry) or is_heard_from(@last_lost_sound, entry)
+    }
+  }
+
+  // No lost sound goes on for longer than the last of them.
+  claim if @last_lost_sound is some(lost) {
+    lost.header.kind is :sound and @added.has(lost) and lost.position < @start
+  }
+
+  claim every entry in @added {
+    if entry.header.kind is :sound and entry.position < @start {
+      @last_lost_sound is some(lost) and ends_at(entry.header) <= ends_at(lost.header)
+    }
+  }
 
 pub fn Timeline.new(max_lag: Duration) -> Timeline { Timeline { max_lag } }
 
@@ -63,6 +109,11 @@ fn Timeline.sound_rejection(self, header: Header) -> Rejected? {
 
 // Adds a packet for which there's no rejection.
 pub fn Timeline.add(edit self, entry: Entry) {
+  proved require @rejection(entry.header) is none and entry.position >= @start
+  proved require every earlier in @added { earlier.position < entry.position }
+  claim @added == old @added + [entry] and @start == old @start
+
+  @added = proof_only(@added + [entry])
   if entry.header.kind is :sound {
     @sounds.push_back(entry)
     @last_sound = entry.header
@@ -87,12 +138,24 @@ pub fn Timeline.skip(edit self, header: Header, reason: Rejected) {
 // Forgets the packets that begin before a position, and the key frames that can't be played without
 // them. A picture that has lost its key frame stays, since it shows how busy the camera is.
 pub fn Timeline.forget_before(edit self, position: Int) {
+  proved require position >= @start
+  claim @added == old @added and @start == position and @key_frames_have_sound()
+
+  @start = proof_only(position)
   while @sounds.first() is some(sound) and sound.position < position {
-    @sound_lost_until = sound.header.end()
+    invariant every entry in @added {
+      if entry.header.kind is :sound {
+        @sounds.has(entry)
+          or (@last_lost_sound is some(lost) and ends_at(entry.header) <= ends_at(lost.header))
+      }
+    }
+
+    @last_lost_sound = sound
     @sounds.pop_front()
   }
 
-  while @key_frames.first() is some(key) and (key.position < position or @has_lost_sound(key)) {
+  while @key_frames.first() is some(key)
+      and (key.position < position or overlaps(@last_lost_sound, key)) {
     @key_frames.pop_front()
     @has_lost_history = true
   }
@@ -103,8 +166,8 @@ pub fn Timeline.forget_before(edit self, position: Int) {
   }
 }
 
-fn Timeline.has_lost_sound(self, key: Entry) -> Bool {
-  @sound_lost_until is some(until) and key.header.time < until
+fn overlaps(lost_sound: Entry?, key: Entry) -> Bool {
+  lost_sound is some(sound) and key.header.time < sound.header.end()
 }
 
 // The moments that can be played. It ends where a packet for that moment may still be on its way.
@@ -180,4 +243,48 @@ fn count_leading(entries: Deque<Entry>, passes: fn(Header) -> Bool) -> Size {
   }
 
   low
+}
+
+// The claims above are written in terms of these.
+
+pub spec fn Timeline.key_frames_have_sound(self) -> Bool {
+  every key in @key_frames { not is_heard_from(@last_lost_sound, key) }
+}
+
+spec fn is_heard_from(sound: Entry?, key: Entry) -> Bool {
+  sound is some(entry) and key.header.time < ends_at(entry.header)
+}
+
+spec fn in_order(entries: [Entry]) -> Bool {
+  every j in 0..entries.size {
+    every i in 0..j {
+      entries[i].position < entries[j].position and may_follow(entries[j].header, entries[i].header)
+    }
+  }
+}
+
+// Each track moves forward, and so do the times at which key frames are shown.
+spec fn may_follow(later: Header, earlier: Header) -> Bool {
+  match (earlier.kind, later.kind) {
+    (:sound, :sound) => earlier.time < later.time and ends_at(earlier) <= ends_at(later)
+    (:sound, _) | (_, :sound) => true
+    (:key_frame, :key_frame) =>
+      decoded_at(earlier) < decoded_at(later) and earlier.time < later.time
+    else => decoded_at(earlier) < decoded_at(later)
+  }
+}
+
+// The header's timing is possible, and it's no later than the last of its kind.
+spec fn is_no_later(header: Header, picture: Header?, key_frame: Header?, sound: Header?) -> Bool {
+  if header.kind is :sound {
+    return header.decode_lead == 0s
+      and sound is some(last)
+      and header.time <= last.time
+      and ends_at(header) <= ends_at(last)
+  }
+
+  header.decode_lead >= 0s
+    and picture is some(last)
+    and decoded_at(header) <= decoded_at(last)
+    and (header.kind is :frame or (key_frame is some(key) and header.time <= key.time))
 }
