@@ -251,12 +251,11 @@ fn Store.locate(self, from: Duration, to: Duration) -> List<Place> fails Unavail
 
   key = @timeline.key_frame_for(from) else panic("live history starts at a key frame")
   var places = List<Place>()
-  add_places(edit places, @ring, key)
-  @timeline.each_entry_after(key, to, entry => {
-    invariant starts_at_key_frame(places, from)
+  for entry in @timeline.footage(key, to) {
+    invariant places.size == 0 or starts_at_key_frame(places, from)
 
     add_places(edit places, @ring, entry)
-  })
+  }
 
   places
 }

@@ -183,6 +183,10 @@ pub fn Timeline.live(self) -> Span? {
 // Returns the latest key frame at or before a moment.
 pub fn Timeline.key_frame_for(self, moment: Duration) -> Entry? {
   claim if result is some(key) { key.header.kind is :key_frame and key.header.time <= moment }
+  claim if result is some(key) { @key_frames.has(key) }
+  claim every other in @key_frames {
+    if other.header.time <= moment { result is some(key) and other.header.time <= key.header.time }
+  }
 
   @key_frames.get(count_leading(@key_frames, header => header.time <= moment) - 1)
 }
@@ -205,39 +209,110 @@ fn Timeline.oldest_known_picture_after(self, decode_time: Duration) -> Entry? {
 }
 
 fn Timeline.first_picture_after(self, decode_time: Duration) -> Size {
+  claim result <= @pictures.size
+  claim every i, picture in @pictures {
+    (i < result) == (decoded_at(picture.header) <= decode_time)
+  }
+
   count_leading(@pictures, header => header.decode_time() <= decode_time)
 }
 
 fn Timeline.first_sound_for(self, key: Entry) -> Size {
+  claim result <= @sounds.size
+  claim every i, sound in @sounds { (i < result) == (ends_at(sound.header) <= key.header.time) }
+
   count_leading(@sounds, header => header.end() <= key.header.time)
 }
 
-// Visits the other packets that play from a key frame to a moment, in the order of decoding, with a
-// picture ahead of a sound that has the same time.
-pub fn Timeline.each_entry_after(self, key: Entry, to: Duration, visit: fn(Entry)) {
-  var sound = @first_sound_for(key)
-  sounds_end = count_leading(@sounds, header => header.time <= to)
-  for index in @first_picture_after(key.header.decode_time())..@first_picture_after(to) {
-    picture = @pictures[index]
+fn Timeline.first_sound_after(self, moment: Duration) -> Size {
+  claim result <= @sounds.size
+  claim every i, sound in @sounds { (i < result) == (sound.header.time <= moment) }
 
-    // A frame that's shown before the key frame may need the one before that.
-    if picture.header.time < key.header.time { continue }
-    while sound < sounds_end and @sounds[sound].header.time < picture.header.decode_time() {
-      visit(@sounds[sound])
-      sound += 1
-    }
+  count_leading(@sounds, header => header.time <= moment)
+}
 
-    visit(picture)
+// Returns the packets that play from a key frame to a moment. That frame comes first, and the
+// others follow in the order of decoding, with a picture ahead of a sound that has the same time.
+pub fn Timeline.footage(self, key: Entry, to: Duration) -> List<Entry> {
+  proved require @key_frames.has(key) and @key_frames_have_sound()
+  claim result.size > 0 and result[0] == key
+  claim every entry in result { @added.has(entry) and entry.position >= @start }
+  claim every entry in result[1..] { goes_with(entry.header, key.header, to) }
+  claim every entry in @added {
+    if goes_with(entry.header, key.header, to) { result.has(entry) }
   }
 
-  for index in sound..sounds_end { visit(@sounds[index]) }
+  claim in_playing_order(result[1..])
+
+  prove @added.has(key) and key.position >= @start and key.header.kind is :key_frame
+  prove every entry in @added {
+    if goes_with(entry.header, key.header, to) { entry.position >= @start }
+  }
+
+  first_picture = @first_picture_after(key.header.decode_time())
+  pictures_end = @first_picture_after(to)
+  first_sound = @first_sound_for(key)
+  sounds_end = @first_sound_after(to)
+  var entries: List<Entry> = [key], picture = first_picture, sound = first_sound
+  entries.reserve(max(0, pictures_end - picture) + max(0, sounds_end - sound))
+  while picture < pictures_end or sound < sounds_end {
+    invariant first_picture <= picture and first_sound <= sound
+    invariant entries.size > 0 and entries[0] == key
+    invariant every entry in entries { @added.has(entry) and entry.position >= @start }
+    invariant every entry in entries[1..] { goes_with(entry.header, key.header, to) }
+    invariant every i in first_picture..picture {
+      i < @pictures.size
+        and (@pictures[i].header.time < key.header.time or entries.has(@pictures[i]))
+    }
+
+    invariant every i in first_sound..sound { i < @sounds.size and entries.has(@sounds[i]) }
+    invariant in_playing_order(entries[1..])
+    invariant every entry in entries[1..] {
+      if picture < pictures_end { plays_before(entry.header, @pictures[picture].header) }
+    }
+
+    invariant every entry in entries[1..] {
+      if sound < sounds_end { plays_before(entry.header, @sounds[sound].header) }
+    }
+
+    is_sound_next = picture >= pictures_end
+      or (sound < sounds_end
+        and @sounds[sound].header.time < @pictures[picture].header.decode_time())
+
+    if is_sound_next {
+      entries.push(@sounds[sound])
+      sound += 1
+    } else {
+      // A frame that's shown before the key frame may need the one before that.
+      if @pictures[picture].header.time >= key.header.time { entries.push(@pictures[picture]) }
+      picture += 1
+    }
+  }
+
+  prove every entry in @pictures {
+    if goes_with(entry.header, key.header, to) { entries.has(entry) }
+  }
+
+  prove every entry in @sounds {
+    if goes_with(entry.header, key.header, to) { entries.has(entry) }
+  }
+
+  entries
 }
 
 // Counts the entries that pass a test by binary search, so they must all come before those that
 // don't.
 fn count_leading(entries: Deque<Entry>, passes: fn(Header) -> Bool) -> Size {
+  claim result <= entries.size
+  claim result == 0 or passes(entries[result - 1].header)
+  claim result == entries.size or not passes(entries[result].header)
+
   var low: Size = 0, high = entries.size
   while low < high {
+    invariant low <= high <= entries.size
+    invariant low == 0 or passes(entries[low - 1].header)
+    invariant high == entries.size or not passes(entries[high].header)
+
     middle = low + (high - low) / 2
     if passes(entries[middle].header) { low = middle + 1 } else { high = middle }
   }
@@ -260,6 +335,12 @@ spec fn in_order(entries: [Entry]) -> Bool {
     every i in 0..j {
       entries[i].position < entries[j].position and may_follow(entries[j].header, entries[i].header)
     }
+  }
+}
+
+pub spec fn in_playing_order(entries: [Entry]) -> Bool {
+  every j in 0..entries.size {
+    every i in 0..j { plays_before(entries[i].header, entries[j].header) }
   }
 }
 

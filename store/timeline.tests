@@ -32,11 +32,8 @@ fn sample() -> Timeline {
 }
 
 fn Timeline.positions(self, from: Duration, to: Duration) -> List<Int> {
-  var positions = List<Int>()
   key = @key_frame_for(from) else return []
-  positions.push(key.position)
-  @each_entry_after(key, to, entry => positions.push(entry.position))
-  positions
+  @footage(key, to).map(entry => entry.position)
 }
 
 test "playing starts at the key frame, with the sound that's under way there" {
