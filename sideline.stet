@@ -5,27 +5,21 @@
 
 pub module
 
-import ./store/footage
+import ./store/footage { is_footage, is_nearest_start, plays }
 import ./store/packet
-import ./store/ring { Piece, Ring }
+import ./store/places { Place, chunks_of, is_within, packet_of, places_for, slices_at }
+import ./store/ring { Ring }
 import ./store/settings as config
 import ./store/timeline { Entry, Timeline }
-
-pub type Packet = footage.Packet
 
 pub type Settings = config.Settings
 pub type BadSettings = config.BadSettings
 pub type Kind = packet.Kind
 pub type Header = packet.Header
+pub type Slice = packet.Slice
 pub type Span = packet.Span
 pub type Rejected = packet.Rejected
-
-// A packet's bytes, or some of them. A packet that crosses from one chunk to another comes as
-// several slices in a row, with the same header, and only the last of them ends the packet.
-pub data Slice { header: Header, bytes: [u8], ends_packet: Bool }
-
-// Where a Slice is kept.
-type Place { header: Header, piece: Piece, ends_packet: Bool }
+pub type Packet = footage.Packet  // Only claims use this.
 
 // Refers to a saved clip in the store that made it. Its span starts at its key frame, and its
 // number counts the clips that the store has saved, from 1.
@@ -156,6 +150,13 @@ fn Store.chunks_in_use_by_reserve(self) -> Size {
 // nothing. That frame comes first, and the other pictures and the sound follow in the order of
 // decoding.
 pub fn Store.replay(self, from: Duration, to: Duration) -> List<Slice> fails Unavailable {
+  claim succeeds == @is_live(from, to)
+  claim if succeeds {
+    result.first() is some(key)
+      and is_nearest_start(key.header.time, from, @recording())
+      and plays(result, @recording(), Span { start: key.header.time, end: to })
+  }
+
   @locate(from, to).map(place => @slice_at(place))
 }
 
@@ -242,7 +243,13 @@ pub fn each_packet<E>(slices: [Slice], visit: fn(Header, [u8]) fails E) fails E 
 }
 
 fn Store.locate(self, from: Duration, to: Duration) -> List<Place> fails Unavailable {
-  claim if succeeds { from <= to and starts_at_key_frame(result, from) }
+  claim succeeds == @is_live(from, to)
+  claim if succeeds {
+    result.first() is some(key)
+      and key.header.kind is :key_frame
+      and is_nearest_start(key.header.time, from, @recording())
+      and plays(slices_at(result, @ring), @recording(), Span { start: key.header.time, end: to })
+  }
 
   if to < from { fail :backwards }
   live = @live() else fail :no_history
@@ -250,47 +257,10 @@ fn Store.locate(self, from: Duration, to: Duration) -> List<Place> fails Unavail
   if to > live.end { fail :not_recorded_yet(live.end) }
 
   key = @timeline.key_frame_for(from) else panic("live history starts at a key frame")
-  var places = List<Place>()
-  for entry in @timeline.footage(key, to) {
-    invariant places.size == 0 or starts_at_key_frame(places, from)
-
-    add_places(edit places, @ring, entry)
-  }
-
-  places
-}
-
-fn add_places(edit places: List<Place>, ring: Ring, entry: Entry) {
-  require entry.size > 0
-  claim places.size > old places.size and places[old places.size].header == entry.header
-  claim places[..old places.size] == old places
-
-  end = entry.position + entry.size
-  var position = entry.position
-  while position < end {
-    invariant every place in places[old places.size..] { place.header == entry.header }
-
-    piece = ring.first_piece(position, end)
-    position += piece.end - piece.start
-    places.push(Place { header: entry.header, piece, ends_packet: position == end })
-  }
-}
-
-fn chunks_of(places: [Place]) -> List<Size> {
-  claim every place in places { result.has(place.piece.chunk) }
-  claim every i in 0..result.size {
-    every j in 0..i { result[j] != result[i] }
-  }
-
-  // Most places are in the same chunk as the one before, so this leaves little to sort.
-  var chunks = List<Size>()
-  for place in places {
-    if chunks.last() != place.piece.chunk { chunks.push(place.piece.chunk) }
-  }
-
-  chunks.sort()
-  chunks.dedup()
-  chunks
+  entries = @timeline.footage(key, to)
+  spec packets = entries.map(entry => packet_of(entry, @ring.stream))
+  prove is_footage(packets, @recording(), Span { start: key.header.time, end: to })
+  places_for(entries, @ring)
 }
 
 fn Store.places_of(self, clip: Clip) -> [Place] fails NotSaved {
@@ -311,20 +281,6 @@ pub spec fn Store.recording(self) -> [Packet] {
   @timeline.added.map(entry => packet_of(entry, @ring.stream))
 }
 
-spec fn packet_of(entry: Entry, stream: [u8]) -> Packet {
-  bytes = if is_within(entry, stream) {
-    stream[entry.position..entry.position + entry.size]
-  } else {
-    []
-  }
-
-  Packet { header: entry.header, bytes }
-}
-
-spec fn is_within(entry: Entry, stream: [u8]) -> Bool {
-  0 <= entry.position < entry.position + entry.size <= stream.size
-}
-
 // If the clip was saved before, it still is, with the same headers and the same bytes.
 pub spec fn Store.has_kept(self, clip: Clip, before: Store) -> Bool {
   saved = before.saved.get(clip) else return true
@@ -332,6 +288,6 @@ pub spec fn Store.has_kept(self, clip: Clip, before: Store) -> Bool {
     and every place in saved.places { @ring.has_kept(place.piece, before.ring) }
 }
 
-spec fn starts_at_key_frame(places: [Place], moment: Duration) -> Bool {
-  places.first() is some(first) and first.header.kind is :key_frame and first.header.time <= moment
+pub spec fn Store.is_live(self, from: Duration, to: Duration) -> Bool {
+  @live() is some(live) and live.start <= from <= to <= live.end
 }

@@ -1,7 +1,7 @@
 // What a clip or a replay has to contain. Only claims use these terms, and they call none of the
 // store's code, so that one slip can't change both.
 
-import ./packet { Header }
+import ./packet { Header, Slice, Span }
 
 pub spec data Packet { header: Header, bytes: [u8] }
 
@@ -23,4 +23,56 @@ pub spec fn plays_before(first: Header, second: Header) -> Bool {
     or (decoded_at(first) == decoded_at(second)
       and first.kind is not :sound
       and second.kind is :sound)
+}
+
+// The packets are the recording's key frame at the start of the span, and then each recorded packet
+// that goes with it, once and in order, and nothing else.
+pub spec fn is_footage(packets: [Packet], recording: [Packet], span: Span) -> Bool {
+  key = packets.first() else return false
+  key.header.kind is :key_frame
+    and key.header.time == span.start
+    and (every packet in packets { recording.has(packet) })
+    and (every packet in packets[1..] { goes_with(packet.header, key.header, span.end) })
+    and (every packet in recording {
+      if goes_with(packet.header, key.header, span.end) { packets.has(packet) }
+    })
+    and every j in 1..packets.size {
+      every i in 1..j { plays_before(packets[i].header, packets[j].header) }
+    }
+}
+
+// The start is at or before the moment, and no key frame that was recorded is any nearer.
+pub spec fn is_nearest_start(start: Duration, moment: Duration, recording: [Packet]) -> Bool {
+  start <= moment and every packet in recording {
+    if packet.header.kind is :key_frame { not start < packet.header.time <= moment }
+  }
+}
+
+// Joined into packets, the slices are the recording's footage of the span.
+pub spec fn plays(slices: [Slice], recording: [Packet], span: Span) -> Bool {
+  is_whole(slices) and is_footage(packets_in(slices), recording, span)
+}
+
+pub spec fn packets_in(slices: [Slice]) -> [Packet] {
+  last = slices.last() else return []
+  earlier = slices[..slices.size - 1]
+  if not last.ends_packet { return packets_in(earlier) }
+  packets_in(earlier) + [Packet { header: last.header, bytes: unfinished(earlier) + last.bytes }]
+}
+
+// The bytes since the last slice that ended a packet.
+pub spec fn unfinished(slices: [Slice]) -> [u8] {
+  last = slices.last() else return []
+  if last.ends_packet { [] } else { unfinished(slices[..slices.size - 1]) + last.bytes }
+}
+
+// No packet is left unfinished, and all of a packet's slices have its header.
+pub spec fn is_whole(slices: [Slice]) -> Bool {
+  (slices.last()?.ends_packet else true) and keeps_headers(slices)
+}
+
+pub spec fn keeps_headers(slices: [Slice]) -> Bool {
+  every i in 1..slices.size {
+    slices[i - 1].ends_packet or slices[i - 1].header == slices[i].header
+  }
 }

@@ -188,6 +188,12 @@ pub fn Timeline.key_frame_for(self, moment: Duration) -> Entry? {
     if other.header.time <= moment { result is some(key) and other.header.time <= key.header.time }
   }
 
+  claim if result is some(key) and @key_frames_have_sound() {
+    every other in @added {
+      if other.header.kind is :key_frame { not key.header.time < other.header.time <= moment }
+    }
+  }
+
   @key_frames.get(count_leading(@key_frames, header => header.time <= moment) - 1)
 }
 

@@ -1,0 +1,113 @@
+// Finds where the bytes of some packets are in the ring's chunks.
+
+import ./footage { Packet, is_whole, keeps_headers, packets_in, unfinished }
+import ./packet { Header, Slice }
+import ./ring { Piece, Ring }
+import ./timeline { Entry }
+
+// Where a Slice is kept.
+pub data Place { header: Header, piece: Piece, ends_packet: Bool }
+
+pub fn places_for(entries: [Entry], ring: Ring) -> List<Place> {
+  proved require every entry in entries {
+    is_within(entry, ring.stream) and entry.position >= ring.start
+  }
+
+  claim is_whole(slices_at(result, ring))
+  claim packets_in(slices_at(result, ring)) == entries.map(entry => packet_of(entry, ring.stream))
+  claim if entries.size > 0 { result.size > 0 and result[0].header == entries[0].header }
+
+  var places = List<Place>()
+  for index, entry in entries {
+    invariant is_whole(slices_at(places, ring))
+    invariant packets_in(slices_at(places, ring))
+      == entries[..index].map(each => packet_of(each, ring.stream))
+    invariant if index > 0 {
+      places.size > 0 and places[0].header == entries[0].header
+    } else {
+      places.size == 0
+    }
+
+    add_places(edit places, ring, entry)
+  }
+
+  places
+}
+
+fn add_places(edit places: List<Place>, ring: Ring, entry: Entry) {
+  require entry.size > 0
+  proved require is_within(entry, ring.stream) and is_whole(slices_at(places, ring))
+  claim places.size > old places.size and places[old places.size].header == entry.header
+  claim places[..old places.size] == old places
+  claim is_whole(slices_at(places, ring))
+  claim packets_in(slices_at(places, ring))
+    == packets_in(slices_at(old places, ring)) + [packet_of(entry, ring.stream)]
+
+  end = entry.position + entry.size
+  var position = entry.position
+  while position < end {
+    invariant every place in places[old places.size..] { place.header == entry.header }
+    invariant entry.position <= position <= end
+    invariant keeps_headers(slices_at(places, ring))
+    invariant if position == entry.position {
+      places == old places
+    } else {
+      places.size > old places.size and places[places.size - 1].ends_packet == (position == end)
+    }
+
+    invariant if position < end {
+      unfinished(slices_at(places, ring)) == ring.stream[entry.position..position]
+        and packets_in(slices_at(places, ring)) == packets_in(slices_at(old places, ring))
+    } else {
+      packets_in(slices_at(places, ring))
+        == packets_in(slices_at(old places, ring)) + [packet_of(entry, ring.stream)]
+    }
+
+    spec before = slices_at(places, ring)
+    piece = ring.first_piece(position, end)
+    position += piece.end - piece.start
+    places.push(Place { header: entry.header, piece, ends_packet: position == end })
+    prove slices_at(places, ring)[..before.size] == before
+  }
+}
+
+pub fn chunks_of(places: [Place]) -> List<Size> {
+  claim every place in places { result.has(place.piece.chunk) }
+  claim every i in 0..result.size {
+    every j in 0..i { result[j] != result[i] }
+  }
+
+  // Most places are in the same chunk as the one before, so this leaves little to sort.
+  var chunks = List<Size>()
+  for place in places {
+    if chunks.last() != place.piece.chunk { chunks.push(place.piece.chunk) }
+  }
+
+  chunks.sort()
+  chunks.dedup()
+  chunks
+}
+
+// The claims above are written in terms of these.
+
+pub spec fn packet_of(entry: Entry, stream: [u8]) -> Packet {
+  bytes = if is_within(entry, stream) {
+    stream[entry.position..entry.position + entry.size]
+  } else {
+    []
+  }
+
+  Packet { header: entry.header, bytes }
+}
+
+pub spec fn is_within(entry: Entry, stream: [u8]) -> Bool {
+  0 <= entry.position < entry.position + entry.size <= stream.size
+}
+
+pub spec fn slices_at(places: [Place], ring: Ring) -> [Slice] {
+  places.map(place => Slice {
+    header: place.header,
+    bytes: ring.bytes_of(place.piece) else [],
+    ends_packet: place.ends_packet,
+  })
+}
