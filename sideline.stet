@@ -5,9 +5,11 @@
 
 pub module
 
-import ./store/footage { is_footage, is_nearest_start, plays }
+import ./store/footage { is_footage, is_nearest_start, plays, still_plays }
 import ./store/packet
-import ./store/places { Place, chunks_of, is_within, packet_of, places_for, slices_at }
+import ./store/places {
+  Place, can_read, chunks_of, is_within, packet_of, places_for, reads_the_same, slices_at,
+}
 import ./store/ring { Ring }
 import ./store/settings as config
 import ./store/timeline { Entry, Timeline }
@@ -30,6 +32,9 @@ Clip is Equal
 // The clip has one pin on each of these chunks, which are those that its places are in.
 type Saved { places: List<Place>, chunks: List<Size> }
   claim every place in @places { @chunks.has(place.piece.chunk) }
+  claim every chunk in @chunks {
+    any place in @places { place.piece.chunk == chunk }
+  }
   claim every i in 0..@chunks.size {
     every j in 0..i { @chunks[j] != @chunks[i] }
   }
@@ -92,6 +97,15 @@ pub unique type Store {
   claim @timeline.start == @ring.start and @timeline.key_frames_have_sound()
   claim every entry in @timeline.added { is_within(entry, @ring.stream) }
 
+  // Each clip has all the footage of its span, and there's no more of that to come.
+  claim every clip, saved in @saved {
+    can_read(saved.places, @ring) and @timeline.has_settled(clip.span.end)
+  }
+
+  claim every clip, saved in @saved {
+    plays(slices_at(saved.places, @ring), @recording(), clip.span)
+  }
+
 pub fn Store.new(settings: Settings) -> Store fails BadSettings {
   claim if succeeds { result.recording().size == 0 }
 
@@ -124,6 +138,23 @@ pub fn Store.record(edit self, header: Header, bytes: [u8]) fails Rejected {
   @timeline.add(Entry { header, position: @ring.end, size: bytes.size })
   @ring.append(bytes)
   @timeline.forget_before(@ring.start)
+
+  spec recorded = Packet { header, bytes }
+  prove @recording() == (old self).recording() + [recorded]
+  prove every _, saved in @saved {
+    every place in saved.places { (old @ring).pins(place.piece.chunk) > 0 }
+  }
+
+  prove every _, saved in @saved {
+    every place in saved.places { @ring.has_kept(place.piece, old @ring) }
+  }
+
+  prove every clip, saved in @saved {
+    can_read(saved.places, @ring) and plays(slices_at(saved.places, @ring), @recording(), clip.span)
+  } by {
+    reads_the_same(saved.places, @ring, old @ring)
+    still_plays(slices_at(saved.places, @ring), (old self).recording(), clip.span, recorded)
+  }
 }
 
 // The moments that can be replayed: from the oldest key frame that still has its sound, to the
@@ -164,6 +195,8 @@ pub fn Store.replay(self, from: Duration, to: Duration) -> List<Slice> fails Una
 // refusal changes nothing.
 pub fn Store.mark(edit self, from: Duration, to: Duration) -> Clip fails Unavailable | NoRoom {
   claim if succeeds { result.span.start <= from <= to and result.span.end == to }
+  claim if succeeds { is_nearest_start(result.span.start, from, @recording()) }
+  claim (fails Unavailable(_)) == not (old self).is_live(from, to)
   claim if succeeds { @saved.has(result) and not (old @saved).has(result) }
   claim if succeeds {
     if @slice(result, 0) returns found {
@@ -210,6 +243,7 @@ pub fn Store.clips(self) -> List<Clip> { @saved.keys().sorted_by(clip => clip.nu
 // Returns a clip's footage, in the same order as replay does.
 pub fn Store.slices(self, clip: Clip) -> List<Slice> fails NotSaved {
   claim fails == not @saved.has(clip)
+  claim if succeeds { plays(result, @recording(), clip.span) }
 
   @places_of(clip).map(place => @slice_at(place))
 }
@@ -244,6 +278,7 @@ pub fn each_packet<E>(slices: [Slice], visit: fn(Header, [u8]) fails E) fails E 
 
 fn Store.locate(self, from: Duration, to: Duration) -> List<Place> fails Unavailable {
   claim succeeds == @is_live(from, to)
+  claim if succeeds { can_read(result, @ring) and @timeline.has_settled(to) }
   claim if succeeds {
     result.first() is some(key)
       and key.header.kind is :key_frame

@@ -50,6 +50,8 @@ pub spec fn is_nearest_start(start: Duration, moment: Duration, recording: [Pack
 
 // Joined into packets, the slices are the recording's footage of the span.
 pub spec fn plays(slices: [Slice], recording: [Packet], span: Span) -> Bool {
+  opaque
+
   is_whole(slices) and is_footage(packets_in(slices), recording, span)
 }
 
@@ -75,4 +77,11 @@ pub spec fn keeps_headers(slices: [Slice]) -> Bool {
   every i in 1..slices.size {
     slices[i - 1].ends_packet or slices[i - 1].header == slices[i].header
   }
+}
+
+// Footage stays complete when a packet is recorded that's decoded after its end.
+pub proof fn still_plays(slices: [Slice], recording: [Packet], span: Span, next: Packet) {
+  require plays(slices, recording, span)
+  require next.header.time > span.end and decoded_at(next.header) > span.end
+  claim plays(slices, recording + [next], span)
 }

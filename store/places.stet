@@ -13,13 +13,13 @@ pub fn places_for(entries: [Entry], ring: Ring) -> List<Place> {
     is_within(entry, ring.stream) and entry.position >= ring.start
   }
 
-  claim is_whole(slices_at(result, ring))
+  claim can_read(result, ring) and is_whole(slices_at(result, ring))
   claim packets_in(slices_at(result, ring)) == entries.map(entry => packet_of(entry, ring.stream))
   claim if entries.size > 0 { result.size > 0 and result[0].header == entries[0].header }
 
   var places = List<Place>()
   for index, entry in entries {
-    invariant is_whole(slices_at(places, ring))
+    invariant can_read(places, ring) and is_whole(slices_at(places, ring))
     invariant packets_in(slices_at(places, ring))
       == entries[..index].map(each => packet_of(each, ring.stream))
     invariant if index > 0 {
@@ -39,7 +39,7 @@ fn add_places(edit places: List<Place>, ring: Ring, entry: Entry) {
   proved require is_within(entry, ring.stream) and is_whole(slices_at(places, ring))
   claim places.size > old places.size and places[old places.size].header == entry.header
   claim places[..old places.size] == old places
-  claim is_whole(slices_at(places, ring))
+  claim can_read(places[old places.size..], ring) and is_whole(slices_at(places, ring))
   claim packets_in(slices_at(places, ring))
     == packets_in(slices_at(old places, ring)) + [packet_of(entry, ring.stream)]
 
@@ -48,7 +48,7 @@ fn add_places(edit places: List<Place>, ring: Ring, entry: Entry) {
   while position < end {
     invariant every place in places[old places.size..] { place.header == entry.header }
     invariant entry.position <= position <= end
-    invariant keeps_headers(slices_at(places, ring))
+    invariant can_read(places[old places.size..], ring) and keeps_headers(slices_at(places, ring))
     invariant if position == entry.position {
       places == old places
     } else {
@@ -73,6 +73,10 @@ fn add_places(edit places: List<Place>, ring: Ring, entry: Entry) {
 
 pub fn chunks_of(places: [Place]) -> List<Size> {
   claim every place in places { result.has(place.piece.chunk) }
+  claim every chunk in result {
+    any place in places { place.piece.chunk == chunk }
+  }
+
   claim every i in 0..result.size {
     every j in 0..i { result[j] != result[i] }
   }
@@ -104,10 +108,22 @@ pub spec fn is_within(entry: Entry, stream: [u8]) -> Bool {
   0 <= entry.position < entry.position + entry.size <= stream.size
 }
 
+pub spec fn can_read(places: [Place], ring: Ring) -> Bool {
+  every place in places { ring.bytes_of(place.piece) is not none }
+}
+
 pub spec fn slices_at(places: [Place], ring: Ring) -> [Slice] {
   places.map(place => Slice {
     header: place.header,
     bytes: ring.bytes_of(place.piece) else [],
     ends_packet: place.ends_packet,
   })
+}
+
+pub proof fn reads_the_same(places: [Place], ring: Ring, before: Ring) {
+  require can_read(places, before)
+  require every place in places { ring.has_kept(place.piece, before) }
+  claim can_read(places, ring) and slices_at(places, ring) == slices_at(places, before)
+
+  prove every i in 0..places.size { slices_at(places, ring)[i] == slices_at(places, before)[i] }
 }

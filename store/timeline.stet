@@ -112,6 +112,9 @@ pub fn Timeline.add(edit self, entry: Entry) {
   proved require @rejection(entry.header) is none and entry.position >= @start
   proved require every earlier in @added { earlier.position < entry.position }
   claim @added == old @added + [entry] and @start == old @start
+  claim every moment: Duration {
+    if (old self).has_settled(moment) { @has_settled(moment) and decoded_at(entry.header) > moment }
+  }
 
   @added = proof_only(@added + [entry])
   if entry.header.kind is :sound {
@@ -172,6 +175,8 @@ fn overlaps(lost_sound: Entry?, key: Entry) -> Bool {
 
 // The moments that can be played. It ends where a packet for that moment may still be on its way.
 pub fn Timeline.live(self) -> Span? {
+  claim if result is some(span) { @has_settled(span.end) }
+
   start = (try @key_frames.first()).header.time
   pictures_end = (try @last_picture).decode_time()
   silence_end = pictures_end - @max_lag
@@ -330,6 +335,14 @@ fn count_leading(entries: Deque<Entry>, passes: fn(Header) -> Bool) -> Size {
 
 pub spec fn Timeline.key_frames_have_sound(self) -> Bool {
   every key in @key_frames { not is_heard_from(@last_lost_sound, key) }
+}
+
+// No packet for this moment or an earlier one can be added any more.
+pub spec fn Timeline.has_settled(self, moment: Duration) -> Bool {
+  picture = @last_picture else return false
+  moment <= decoded_at(picture)
+    and (moment <= decoded_at(picture) - @max_lag
+      or (@last_sound is some(sound) and moment <= sound.time))
 }
 
 spec fn is_heard_from(sound: Entry?, key: Entry) -> Bool {
