@@ -5,7 +5,9 @@
 
 pub module
 
-import ./store/footage { is_footage, is_nearest_start, plays, still_plays }
+import ./store/footage {
+  is_footage, is_nearest_start, packets_come_in_order, packets_in, plays, still_plays, unfinished,
+}
 import ./store/packet
 import ./store/places {
   Place, can_read, chunks_of, is_within, packet_of, places_for, reads_the_same, slices_at,
@@ -260,20 +262,34 @@ pub fn Store.slice(self, clip: Clip, index: Int) -> Slice? fails NotSaved {
 // Calls visit with each whole packet in a list of slices. It only copies those that are split.
 pub fn each_packet<E>(slices: [Slice], visit: fn(Header, [u8]) fails E) fails E {
   require slices.last()?.ends_packet else true
+  claim before give(header, bytes, _) {
+    packets_in(slices).get(give.calls.size) == Packet { header, bytes }
+  }
+
+  claim if succeeds { give.calls.size == packets_in(slices).size }
 
   var joined = List<u8>()
-  for slice in slices {
+  for index, slice in slices {
+    invariant joined == unfinished(slices[..index])
+    invariant give.calls.size == packets_in(slices[..index]).size
+
+    proof packets_come_in_order(slices, index + 1)
     if slice.ends_packet and joined.is_empty() {
-      visit(slice.header, slice.bytes)
+      give(slice.header, slice.bytes, visit)
       continue
     }
 
     joined.extend(slice.bytes)
     if slice.ends_packet {
-      visit(slice.header, joined)
+      give(slice.header, joined, visit)
       joined.clear()
     }
   }
+}
+
+// A claim can name this function's calls, but not a closure's.
+fn give<E>(header: Header, bytes: [u8], visit: fn(Header, [u8]) fails E) fails E {
+  visit(header, bytes)
 }
 
 fn Store.locate(self, from: Duration, to: Duration) -> List<Place> fails Unavailable {

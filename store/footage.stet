@@ -85,3 +85,10 @@ pub proof fn still_plays(slices: [Slice], recording: [Packet], span: Span, next:
   require next.header.time > span.end and decoded_at(next.header) > span.end
   claim plays(slices, recording + [next], span)
 }
+
+pub proof fn packets_come_in_order(slices: [Slice], count: Int) {
+  require 0 <= count <= slices.size
+  claim packets_in(slices[..count]).is_prefix_of(packets_in(slices))
+
+  if count < slices.size { packets_come_in_order(slices[..slices.size - 1], count) }
+}
