@@ -5,6 +5,9 @@
 
 pub module
 
+part proofs/reserve
+
+import ./store/camera { has_key_frame, keeps_to, size_of }
 import ./store/footage {
   is_footage, is_nearest_start, packets_come_in_order, packets_in, plays, still_plays, unfinished,
 }
@@ -14,7 +17,7 @@ import ./store/places {
 }
 import ./store/ring { Ring }
 import ./store/settings as config
-import ./store/timeline { Entry, Timeline }
+import ./store/timeline { Entry, Timeline, keeps_key_frame }
 
 pub type Settings = config.Settings
 pub type BadSettings = config.BadSettings
@@ -99,6 +102,16 @@ pub unique type Store {
   claim @timeline.start == @ring.start and @timeline.key_frames_have_sound()
   claim every entry in @timeline.added { is_within(entry, @ring.stream) }
 
+  claim every i, entry in @timeline.added {
+    entry.position + @timeline.added[i..].sum(later => later.size) == @ring.end
+  }
+
+  // The ring has lost nothing, or it still has as many bytes as the reserve can need.
+  claim @ring.start == 0 or @ring.end - @ring.start >= (@reserved_chunks - 1) * @ring.chunk_size
+  claim config.holds_reserve(@reserved_chunks, @settings)
+  claim @ring.chunk_size == @settings.chunk_size and @timeline.max_lag == @settings.max_lag
+  claim every method { @settings == old @settings }
+
   // Each clip has all the footage of its span, and there's no more of that to come.
   claim every clip, saved in @saved {
     can_read(saved.places, @ring) and @timeline.has_settled(clip.span.end)
@@ -109,7 +122,7 @@ pub unique type Store {
   }
 
 pub fn Store.new(settings: Settings) -> Store fails BadSettings {
-  claim if succeeds { result.recording().size == 0 }
+  claim if succeeds { result.settings == settings and result.recording().size == 0 }
 
   reserved_chunks = settings.reserved_chunks()
   Store {
@@ -165,6 +178,25 @@ pub fn Store.live(self) -> Span? { @timeline.live() }
 
 // How much live history remains. Its float_seconds() is the number to put on the screen.
 pub fn Store.live_history(self) -> Duration { @live()?.length() else 0s }
+
+// Rule 4, in seconds. While the camera keeps to its settings, whatever clips are saved, live
+// history is as long as the reserve, or else it still goes back to the first key frame. There's
+// none only while that frame waits for its sound.
+pub proof fn reserve_is_kept(store: Store, clock: [Int]) {
+  require keeps_to(store.settings, store.recording(), clock)
+  claim every packet in store.recording() {
+    if packet.header.kind is :key_frame {
+      match store.live() {
+        some(live) =>
+          store.live_history() >= store.settings.reserve or live.start <= packet.header.time
+        none =>
+          packet.header.time.micros() > clock[clock.size - 1] - store.settings.max_lag.micros()
+      }
+    }
+  } by {
+    history_is_long_enough(store, clock, packet)
+  }
+}
 
 // How many more chunks clips may pin. It leaves what the settings say that the reserve needs, or
 // what the camera is really using if that's more.

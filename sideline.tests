@@ -118,6 +118,13 @@ test "a store has to be large enough for its reserve" {
   expect Store.new(small(8)).room_for_clips() == 0
   expect Store.new(small(20)).room_for_clips() == 12
   expect Store.new(Settings { ..small(20), reserve: 2s + 1us }).room_for_clips() == 11
+
+  ages = (1 << 60) * 1us
+  expect Store.new(Settings {
+    ..small(20),
+    reserve: ages,
+    key_frame_interval: ages,
+  }) fails :too_few_chunks(2_305_843_009_217)
 }
 
 test "a camera that's busier than was promised gets the room that it really needs" {

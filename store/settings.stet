@@ -40,6 +40,8 @@ BadSettings is Shown {
 // Checks the settings, and returns how many chunks have to stay unpinned to hold the reserve. The
 // rest of chunk_count is the room for clips.
 pub fn Settings.reserved_chunks(self) -> Size fails BadSettings {
+  claim if succeeds { holds_reserve(result, self) }
+
   if @chunk_count <= 0 { fail :not_positive("chunk_count") }
   if @chunk_size <= 0 { fail :not_positive("chunk_size") }
   if @reserve < 0s { fail :negative_reserve }
@@ -48,7 +50,7 @@ pub fn Settings.reserved_chunks(self) -> Size fails BadSettings {
   if @max_lag <= 0s { fail :not_positive("max_lag") }
   if @chunk_count > Size.max_items() / @chunk_size { fail :too_much_memory }
 
-  seconds = reserve_window(self).micros().ceil_div(1_000_000)
+  seconds = window_micros(self).ceil_div(1_000_000)
   if seconds > Size.max_items() / @peak_bytes_per_second { fail :too_much_memory }
   needed = chunks_to_hold(seconds * @peak_bytes_per_second, @chunk_size)
   if needed > @chunk_count { fail :too_few_chunks(needed) }
@@ -57,8 +59,11 @@ pub fn Settings.reserved_chunks(self) -> Size fails BadSettings {
 
 // How much of the recording has to be kept for the reserve to be playable. History can't start
 // until a key frame, whose sound may have come early, and it ends where sound may still be coming.
-pub fn reserve_window(settings: Settings) -> Duration {
-  settings.reserve + settings.key_frame_interval + settings.max_lag * 2
+pub fn reserve_window(settings: Settings) -> Duration { window_micros(settings) * 1us }
+
+// A sum of Durations would stop at the end of their range, and reserve too little.
+fn window_micros(settings: Settings) -> Int {
+  settings.reserve.micros() + settings.key_frame_interval.micros() + settings.max_lag.micros() * 2
 }
 
 // The extra chunk is the newest, which may have only just been started.
@@ -66,4 +71,18 @@ pub fn chunks_to_hold(bytes: Size, chunk_size: Int) -> Size {
   require chunk_size >= 1
 
   bytes.ceil_div(chunk_size) + 1
+}
+
+// All but one of the chunks hold the reserve's window, at the peak rate.
+pub spec fn holds_reserve(chunks: Int, settings: Settings) -> Bool {
+  settings.reserve >= 0s
+    and settings.key_frame_interval > 0s
+    and settings.max_lag > 0s
+    and (chunks - 1) * settings.chunk_size
+      >= window_seconds(settings) * settings.peak_bytes_per_second
+}
+
+pub spec fn window_seconds(settings: Settings) -> Int {
+  Settings { reserve, key_frame_interval, max_lag, .. } = settings
+  (reserve.micros() + key_frame_interval.micros() + 2 * max_lag.micros()).ceil_div(1_000_000)
 }

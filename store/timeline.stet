@@ -8,11 +8,11 @@ pub data Entry { header: Header, position: Int, size: Size }
 
 // Each Deque is in the order of recording, which is also the order of decoding and of position.
 pub type Timeline {
-  max_lag: Duration,
+  pub readonly max_lag: Duration,
   pictures: Deque<Entry> = Deque(),    // The oldest may have lost their key frame.
   key_frames: Deque<Entry> = Deque(),  // These are in pictures too. Each still has all its sound.
   sounds: Deque<Entry> = Deque(),
-  last_picture: Header? = none,  // These three outlast their packets' bytes.
+  pub readonly last_picture: Header? = none,  // These three outlast their packets' bytes.
   last_key_frame: Header? = none,
   last_sound: Header? = none,
   last_lost_picture: Entry? = none,  // These two are the last that were overwritten.
@@ -28,6 +28,10 @@ pub type Timeline {
   claim in_order(@pictures.items()) and in_order(@key_frames.items()) and in_order(@sounds.items())
   claim every entry in @added {
     is_no_later(entry.header, @last_picture, @last_key_frame, @last_sound)
+  }
+
+  claim if @last_picture is some(last) {
+    any entry in @added { entry.header == last and last.kind is not :sound }
   }
 
   // The index has only entries that were added and are still live.
@@ -337,6 +341,10 @@ pub spec fn Timeline.key_frames_have_sound(self) -> Bool {
   every key in @key_frames { not is_heard_from(@last_lost_sound, key) }
 }
 
+pub spec fn Timeline.reaches_back_to(self, moment: Duration) -> Bool {
+  @key_frames.first() is some(key) and key.header.time <= moment
+}
+
 // No packet for this moment or an earlier one can be added any more.
 pub spec fn Timeline.has_settled(self, moment: Duration) -> Bool {
   picture = @last_picture else return false
@@ -387,4 +395,17 @@ spec fn is_no_later(header: Header, picture: Header?, key_frame: Header?, sound:
     and picture is some(last)
     and decoded_at(header) <= decoded_at(last)
     and (header.kind is :frame or (key_frame is some(key) and header.time <= key.time))
+}
+
+// A key frame is only given up when it or some of its sound has been overwritten.
+pub proof fn keeps_key_frame(timeline: Timeline, key: Entry) {
+  require timeline.added.has(key) and key.header.kind is :key_frame
+  require key.position >= timeline.start
+  require every sound in timeline.added {
+    if sound.header.kind is :sound and key.header.time < ends_at(sound.header) {
+      sound.position >= timeline.start
+    }
+  }
+
+  claim timeline.reaches_back_to(key.header.time)
 }
