@@ -177,7 +177,12 @@ pub fn Store.record(edit self, header: Header, bytes: [u8]) fails Rejected {
 pub fn Store.live(self) -> Span? { @timeline.live() }
 
 // How much live history remains. Its float_seconds() is the number to put on the screen.
-pub fn Store.live_history(self) -> Duration { @live()?.length() else 0s }
+pub fn Store.live_history(self) -> Duration {
+  claim never panics
+  claim if @live() is some(live) { @is_live(live.end - result, live.end) } else { result == 0s }
+
+  @live()?.length() else 0s
+}
 
 // Rule 4, in seconds. While the camera keeps to its settings, whatever clips are saved, live
 // history is as long as the reserve, or else it still goes back to the first key frame. There's
@@ -215,6 +220,7 @@ fn Store.chunks_in_use_by_reserve(self) -> Size {
 // nothing. That frame comes first, and the other pictures and the sound follow in the order of
 // decoding.
 pub fn Store.replay(self, from: Duration, to: Duration) -> List<Slice> fails Unavailable {
+  claim never panics
   claim succeeds == @is_live(from, to)
   claim if succeeds {
     result.first() is some(key)
@@ -263,11 +269,13 @@ pub fn Store.mark(edit self, from: Duration, to: Duration) -> Clip fails Unavail
 
 // Lets recording have a clip's chunks, apart from those that other clips share.
 pub fn Store.release(edit self, clip: Clip) fails NotSaved {
+  claim never panics
   claim fails == not (old @saved).has(clip) and not @saved.has(clip)
   claim every other: Clip { other == clip or @has_kept(other, old self) }
   claim @recording() == (old self).recording()
 
   saved = @saved.swap_remove(clip) else fail NotSaved { number: clip.number }
+  prove every chunk in saved.chunks { @ring.pins(chunk) > 0 }
   @ring.unpin_all(saved.chunks)
 }
 
@@ -276,6 +284,7 @@ pub fn Store.clips(self) -> List<Clip> { @saved.keys().sorted_by(clip => clip.nu
 
 // Returns a clip's footage, in the same order as replay does.
 pub fn Store.slices(self, clip: Clip) -> List<Slice> fails NotSaved {
+  claim never panics
   claim fails == not @saved.has(clip)
   claim if succeeds { plays(result, @recording(), clip.span) }
 
@@ -285,6 +294,7 @@ pub fn Store.slices(self, clip: Clip) -> List<Slice> fails NotSaved {
 // Returns one of those slices, or none if there's no such index. Slices borrow from the store, so a
 // player that takes turns with the recorder keeps an index and calls this.
 pub fn Store.slice(self, clip: Clip, index: Int) -> Slice? fails NotSaved {
+  claim never panics
   claim fails == not @saved.has(clip)
   claim if @slices(clip) returns all { succeeds and result == all.get(index) }
 

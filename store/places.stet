@@ -109,7 +109,7 @@ pub spec fn is_within(entry: Entry, stream: [u8]) -> Bool {
 }
 
 pub spec fn can_read(places: [Place], ring: Ring) -> Bool {
-  every place in places { ring.bytes_of(place.piece) is not none }
+  every place in places { ring.bytes_of(place.piece) is some(bytes) and bytes.size > 0 }
 }
 
 pub spec fn slices_at(places: [Place], ring: Ring) -> [Slice] {

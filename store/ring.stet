@@ -183,7 +183,11 @@ pub fn Ring.unpin_all(edit self, chunks: [Size]) {
   claim every chunk: Int { @contents(chunk) == (old self).contents(chunk) }
   claim @unpinned >= old @unpinned
 
-  for chunk in chunks { @unpin(chunk) }
+  for index, chunk in chunks {
+    invariant every later in chunks[index..] { @pins(later) == (old self).pins(later) }
+
+    @unpin(chunk)
+  }
 }
 
 // Returns where the live bytes from one position up to another are, or as many of them as are in
