@@ -39,7 +39,6 @@ proof fn recent_key_frame_is_live(store: Store, clock: [Int], key: Packet) {
       sound.position >= store.timeline.start
     }
   } by {
-    prove store.recording()[i].header == sound.header
     window_is_live(store, clock, i)
   }
 
@@ -57,6 +56,8 @@ proof fn history_is_long_enough(store: Store, clock: [Int], key: Packet) {
   now = clock[clock.size - 1]
   index = store.recording().find(key) else return
   camera.clock_is_at_last_picture(store.recording(), clock, index)
+
+  // So history ends no more than max_lag before now.
   prove store.timeline.last_picture is some(last) and footage.decoded_at(last).micros() == now
 
   // The reserve starts no earlier than this.
@@ -65,7 +66,6 @@ proof fn history_is_long_enough(store: Store, clock: [Int], key: Packet) {
     recent_key_frame_is_live(store, clock, key)
   } else {
     from = moment - store.settings.key_frame_interval.micros()
-    prove has_key_frame(store.recording(), Int.min_value(), moment)
     prove has_key_frame(store.recording(), from, moment)
     nearer = store.recording().first_where(packet => {
       packet.header.kind is :key_frame and from <= packet.header.time.micros() <= moment

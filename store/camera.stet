@@ -77,19 +77,11 @@ pub proof fn last_seconds_fit(
   claim size_of(recording[first..]) <= seconds * peak
   decreases clock.size - first
 
-  prove seconds >= 1
-  prove size_of(recording[first..first + 1]) <= peak
-  prove peak >= 0
-
+  // Take off the first second, which has no more than the peak, and do the same for the rest.
   if clock[first..].find_where(time => time - clock[first] >= second) is some(count) {
     next = first + count
     last_seconds_fit(recording, clock, peak, next, seconds - 1)
     prove size_of(recording[first..(next - 1) + 1]) <= peak
-    prove size_of(recording[first..])
-      == size_of(recording[first..next]) + size_of(recording[next..])
-  } else {
-    prove clock[first..][clock.size - 1 - first] - clock[first] < second
-    prove size_of(recording[first..(clock.size - 1) + 1]) <= peak
   }
 }
 
@@ -122,15 +114,7 @@ pub proof fn a_steady_camera_keeps_to(settings: Settings, recording: [Packet]) {
   claim keeps_to(settings, recording, recording.map(packet => packet.header.time.micros()))
 
   clock = recording.map(packet => packet.header.time.micros())
-  prove every i, time in clock { time == i / 2 * second }
-  prove is_clock_of(recording, clock)
-  prove every last in 0..clock.size {
-    every first in 0..=last {
-      size_of(recording[first..last + 1]) == 4 * (last + 1 - first)
-    }
-  }
 
-  prove keeps_rate(recording, clock, 8)
   prove every moment: Int {
     if clock.size > 0 and 0 <= moment <= clock[clock.size - 1] {
       has_key_frame(recording, moment - 3 * second, moment)

@@ -124,6 +124,4 @@ pub proof fn reads_the_same(places: [Place], ring: Ring, before: Ring) {
   require can_read(places, before)
   require every place in places { ring.has_kept(place.piece, before) }
   claim can_read(places, ring) and slices_at(places, ring) == slices_at(places, before)
-
-  prove every i in 0..places.size { slices_at(places, ring)[i] == slices_at(places, before)[i] }
 }

@@ -324,6 +324,7 @@ fn count_leading(entries: Deque<Entry>, passes: fn(Header) -> Bool) -> Size {
 
   var low: Size = 0, high = entries.size
   while low < high {
+    // The last entry that passes is somewhere from just before low to just before high.
     invariant low <= high <= entries.size
     invariant low == 0 or passes(entries[low - 1].header)
     invariant high == entries.size or not passes(entries[high].header)
