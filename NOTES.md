@@ -3,7 +3,8 @@
 ## Open questions about the spec
 - **How many bytes is the reserved minimum?** It's a time, and a clip costs bytes of footage that
   hasn't been recorded yet. So the caller says how busy the camera can get, and the store keeps that
-  many chunks free of clips. If the camera later gets busier than that, rule 3 wins over rule 4.
+  many chunks free of clips. If the camera is busier than that, new clips are judged by what it has
+  sent lately, and for those that are already saved, rule 3 wins over rule 4.
 - **May a clip reach into the future?** The spec doesn't say. A saved clip never changes, so one
   whose end hasn't been recorded is refused, and the caller marks it a moment later.
 - **Does a pause count as live history?** Here it does: history is how far back on the recording's
@@ -30,7 +31,7 @@
 - Live history ends where both tracks have arrived. It waits for sound for up to `max_lag`, and then
   goes on in silence. Sound that comes later than that is rejected.
 - With B-frames, a clip may end with a few pictures that are shown after its span, and have no sound.
-  It leaves out the frames that are shown before its key frame.
+  It leaves out the frames that are shown before its key frame, or decoded before it.
 - Frames are rejected before the first key frame, and from a rejected picture to the next key frame.
   A clip across such a gap still plays.
 - An empty packet is rejected, but doesn't count as a rejected picture.
