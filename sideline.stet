@@ -180,6 +180,7 @@ pub fn Store.live(self) -> Span? { @timeline.live() }
 pub fn Store.live_history(self) -> Duration {
   claim never panics
   claim if @live() is some(live) { @is_live(live.end - result, live.end) } else { result == 0s }
+  claim if @live() is some(live) { result == live.end - live.start }
 
   @live()?.length() else 0s
 }
