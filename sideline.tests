@@ -168,6 +168,21 @@ test "so does a large picture whose start has been overwritten" {
   expect store.live_history() == 2s and store.room_for_clips() == 0
 }
 
+test "a clip that a busy camera has no room for is still refused after half time" {
+  var store = Store.new(Settings { ..small(12), peak_bytes_per_second: 1 })
+  store.film(0, 30)
+  _ = store.mark(24s, 27s)
+  expect store.mark(27s, 30s) fails NoRoom { needed: 3, room: 0 }
+  store.film(600, 601)
+  expect store.mark(27s, 30s) fails NoRoom { needed: 3, room: 0 }
+}
+
+test "an early clip can't take what a busy camera will need" {
+  var store = Store.new(Settings { ..small(24), reserve: 15s, peak_bytes_per_second: 1 })
+  store.film(0, 10)
+  expect store.mark(0s, 10s) fails NoRoom { needed: 11, room: 3 }
+}
+
 test "there's no room for clips while history is short of the reserve" {
   var store = Store.new(Settings { ..small(20), reserve: 19s, peak_bytes_per_second: 1 })
   store.film(0, 20)
