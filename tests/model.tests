@@ -234,19 +234,24 @@ const tick = 250ms
 
 // This camera is as hard on the reserve as it can be, with key frames at most 2 seconds apart and
 // less than a second of lag. It sends 24 bytes in every second, unevenly, and its sound runs early,
-// runs late or stops.
+// runs late or stops. If it has pauses, the recording's clock runs on through them.
 type HardCamera {
   sizes: [Int; 4],
   leads: List<Duration>,
+  next_pause: Int?,
+  paused: Duration = 0s,
   next_key: Header = Header { kind: :key_frame, time: 0s, duration: tick },
   next_sound: Int = 0,
   sound_offset: Int = 0,
 }
 
-fn HardCamera.new(edit rng: random.Rng, has_b_frames: Bool) -> HardCamera {
+data Trial { has_b_frames: Bool, has_pauses: Bool, promised_rate: Int = 24 }
+
+fn HardCamera.new(edit rng: random.Rng, trial: Trial) -> HardCamera {
   HardCamera {
     sizes: [[6, 6, 6, 6], [18, 2, 2, 2], [2, 2, 2, 18]][rng.below(3)],
-    leads: if has_b_frames { [0s, 250ms, 750ms, 999ms] } else { [0s] },
+    leads: if trial.has_b_frames { [0s, 250ms, 750ms, 999ms] } else { [0s] },
+    next_pause: if trial.has_pauses { 5 + rng.below(40) } else { none },
   }
 }
 
@@ -265,6 +270,17 @@ fn HardCamera.picture(edit self, edit rng: random.Rng, now: Duration) -> Header 
 
 // Returns the packets of one tick.
 fn HardCamera.film(edit self, edit rng: random.Rng, now: Int) -> List<Packet> {
+  if @next_pause == now {
+    @paused += [1s, 2.5s, 10m][rng.below(3)]
+    @next_pause = now + 30 + rng.below(10)
+  }
+
+  var packets = @packets(edit rng, now)
+  for edit packet in packets { packet.header.time += @paused }
+  packets
+}
+
+fn HardCamera.packets(edit self, edit rng: random.Rng, now: Int) -> List<Packet> {
   picture = @picture(edit rng, now * tick)
   size = @sizes[now % 4]
   if rng.below(6) == 0 { @sound_offset = [-3, 0, 2, -99][rng.below(4)] }
@@ -280,8 +296,9 @@ fn HardCamera.film(edit self, edit rng: random.Rng, now: Int) -> List<Packet> {
   ]
 }
 
-// The volunteer marks all that they can, from the tick first_mark on.
-fn expect_reserve_is_kept(seed: u32, has_b_frames: Bool, promised_rate: Int, first_mark: Int) {
+// The volunteer marks all that they can, as soon as the camera has filmed a whole second.
+fn expect_reserve_is_kept(seed: u32, trial: Trial) {
+  first_mark = 1s / tick
   var rng = random.new(seed)
   chunk_size = 1 + rng.below(30)
   reserve = rng.below(5)
@@ -291,13 +308,13 @@ fn expect_reserve_is_kept(seed: u32, has_b_frames: Bool, promised_rate: Int, fir
     chunk_count: reserved_chunks + room,
     chunk_size,
     reserve: reserve * 1s,
-    peak_bytes_per_second: promised_rate,
+    peak_bytes_per_second: trial.promised_rate,
     key_frame_interval: 2s,
     max_lag: 1s,
   }
 
   var store = Store.new(settings), model = Model { settings }
-  var camera = HardCamera.new(edit rng, has_b_frames)
+  var camera = HardCamera.new(edit rng, trial)
   for now in 0..120 {
     for packet in camera.film(edit rng, now) {
       store.record(packet.header, packet.bytes)
@@ -314,7 +331,7 @@ fn expect_reserve_is_kept(seed: u32, has_b_frames: Bool, promised_rate: Int, fir
     }
 
     if rng.below(30) == 0 and not model.kept.is_empty() { store.release(model.kept.remove(0).clip) }
-    if now >= first_mark or promised_rate == 24 {
+    if now >= first_mark or trial.promised_rate == 24 {
       expect store.room_for_clips() == room - model.pinned().size
     }
   }
@@ -322,11 +339,17 @@ fn expect_reserve_is_kept(seed: u32, has_b_frames: Bool, promised_rate: Int, fir
 
 test "clips never cut live history below the reserve, and get all the rest" (seed: u32) {
   set_time_limit(120s)
-  expect_reserve_is_kept(seed, each(false, true), 24, 4)
+  expect_reserve_is_kept(seed, Trial {
+    has_b_frames: each(false, true),
+    has_pauses: each(false, true),
+  })
 }
 
-// The store can only know the real rate once it has seen a whole window, which is up to 8 seconds.
 test "nor do they for a steady camera that's busier than its settings" (seed: u32) {
   set_time_limit(120s)
-  expect_reserve_is_kept(seed, each(false, true), 1, 8s / tick)
+  expect_reserve_is_kept(seed, Trial {
+    has_b_frames: each(false, true),
+    has_pauses: each(false, true),
+    promised_rate: 1,
+  })
 }
