@@ -36,5 +36,6 @@
   A clip across such a gap still plays.
 - An empty packet is rejected, but doesn't count as a rejected picture.
 - A packet is rejected if it's larger than all the unpinned chunks but one.
+- In measuring the camera, more than a second from one picture to the next is a pause.
 - A clip that needs no chunk beyond those already pinned is never refused for lack of room.
 - A clip's number is never reused. Playing or releasing a released clip fails with `NotSaved`.

@@ -11,6 +11,7 @@ import ./store/camera { has_key_frame, keeps_to, size_of }
 import ./store/footage {
   is_footage, is_nearest_start, packets_come_in_order, packets_in, plays, still_plays, unfinished,
 }
+import ./store/meter { Meter }
 import ./store/packet
 import ./store/places {
   Place, can_read, chunks_of, is_within, packet_of, places_for, reads_the_same, slices_at,
@@ -85,6 +86,7 @@ pub unique type Store {
   reserved_chunks: Size,
   ring: Ring,
   timeline: Timeline,
+  meter: Meter,
   saved: Map<Clip, Saved> = Map(),
   clips_marked: Int = 0,
 }
@@ -130,6 +132,7 @@ pub fn Store.new(settings: Settings) -> Store fails BadSettings {
     reserved_chunks,
     ring: Ring.new(settings.chunk_size, settings.chunk_count),
     timeline: Timeline.new(settings.max_lag),
+    meter: Meter.new(settings),
   }
 }
 
@@ -153,6 +156,7 @@ pub fn Store.record(edit self, header: Header, bytes: [u8]) fails Rejected {
   @timeline.add(Entry { header, position: @ring.end, size: bytes.size })
   @ring.append(bytes)
   @timeline.forget_before(@ring.start)
+  @meter.add(header, bytes.size)
 
   spec recorded = Packet { header, bytes }
   prove @recording() == (old self).recording() + [recorded]
@@ -205,16 +209,18 @@ pub proof fn reserve_is_kept(store: Store, clock: [Int]) {
 }
 
 // How many more chunks clips may pin. It leaves what the settings say that the reserve needs, or
-// what the camera is really using if that's more.
+// what it's really using or is going to, if that's more.
 pub fn Store.room_for_clips(self) -> Size {
   if @timeline.has_lost_history and @live_history() < @settings.reserve { return 0 }
-  max(0, @ring.unpinned - max(@reserved_chunks, @chunks_in_use_by_reserve()))
+
+  bytes = max(@bytes_in_use_by_reserve(), @meter.forecast())
+  max(0, @ring.unpinned - max(@reserved_chunks, config.chunks_to_hold(bytes, @ring.chunk_size)))
 }
 
-fn Store.chunks_in_use_by_reserve(self) -> Size {
+fn Store.bytes_in_use_by_reserve(self) -> Size {
   window = config.reserve_window(@settings)
   start = @timeline.reserve_position(@settings.reserve, window) else return 0
-  config.chunks_to_hold(@ring.end - start, @ring.chunk_size)
+  @ring.end - start
 }
 
 // Returns the live footage from the key frame for one moment up to another moment, and pins

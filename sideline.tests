@@ -190,7 +190,7 @@ test "there's no room for clips while history is short of the reserve" {
 }
 
 test "history that's exactly the reserve leaves room, and a microsecond less doesn't" {
-  (reserve, room) = each((3s, 14), (3s + 1us, 0))
+  (reserve, room) = each((3s, 11), (3s + 1us, 0))
   var store = Store.new(Settings { ..small(20), reserve, peak_bytes_per_second: 1 })
 
   // Newer footage pushes out this key frame, and then the burst can't be played.

@@ -125,6 +125,34 @@ fn Model.bytes_in_use_by_reserve(self, window: Duration) -> Int {
   (@footage(span.start, 99h) + pictures[oldest..]).map(each => @size - each.position).max() else 0
 }
 
+// The stretches of pictures between pauses.
+fn Model.shots(self) -> List<List<Recorded>> {
+  var shots = List<List<Recorded>>(), previous = -99h
+  for picture in @recorded.filter(each => each.packet.header.kind != :sound) {
+    if decoded(picture.packet.header) - previous > 1s { shots.push([]) }
+    shots[shots.size - 1].push(picture)
+    previous = decoded(picture.packet.header)
+  }
+
+  shots
+}
+
+// The positions at which each whole second of a shot starts and ends.
+fn whole_seconds(shot: [Recorded]) -> List<(Int, Int)> {
+  start = decoded(shot[0].packet.header)
+  next = shot.find_where(each => decoded(each.packet.header) >= start + 1s) else return []
+  [(shot[0].position, shot[next].position)] + whole_seconds(shot[next..])
+}
+
+// The bytes of a window, at the average of the last window of whole seconds.
+fn Model.forecast(self, window: Duration) -> Int {
+  count = window.round_up(1s).seconds()
+  seconds = @shots().flat_map(shot => whole_seconds(shot))
+  recent = seconds.last_items(count)
+  if recent.is_empty() { return 0 }
+  (recent.sum(((start, end)) => end - start) * count).ceil_div(recent.size)
+}
+
 fn Model.room_for_clips(self) -> Int {
   Settings { chunk_count, chunk_size, reserve, key_frame_interval, max_lag, .. } = @settings
   history = @live().map(live => live.end - live.start) else 0s
@@ -132,7 +160,8 @@ fn Model.room_for_clips(self) -> Int {
 
   window = reserve + key_frame_interval + max_lag + max_lag
   promised = window.round_up(1s).seconds() * @settings.peak_bytes_per_second
-  reserved = max(promised, @bytes_in_use_by_reserve(window)).ceil_div(chunk_size) + 1
+  measured = max(@bytes_in_use_by_reserve(window), @forecast(window))
+  reserved = max(promised, measured).ceil_div(chunk_size) + 1
   max(0, chunk_count - reserved - @pinned().size)
 }
 
