@@ -12,12 +12,11 @@ fn small(chunk_count: Int) -> Settings {
   }
 }
 
-// Each second has a picture and a sound of four bytes each, which fill one of small's chunks. Every
-// third picture is a key frame.
-fn Store.film(edit self, from: Int, to: Int) {
+// Each second has a picture and a sound of four bytes each, which fill one of small's chunks.
+fn Store.film(edit self, from: Int, to: Int, key_frame_seconds: Int = 3) {
   for second in from..=to {
     number = second.zero_pad(3)
-    if second % 3 == 0 {
+    if second % key_frame_seconds == 0 {
       @record(at(:key_frame, second), "K{number}")
     } else {
       @record(at(:frame, second), "f{number}")
@@ -181,6 +180,19 @@ test "an early clip can't take what a busy camera will need" {
   var store = Store.new(Settings { ..small(24), reserve: 15s, peak_bytes_per_second: 1 })
   store.film(0, 10)
   expect store.mark(0s, 10s) fails NoRoom { needed: 11, room: 3 }
+}
+
+test "a clip can't take what the reserve needs while it waits for a distant key frame" {
+  var store = Store.new(small(20))
+  store.film(0, 20, key_frame_seconds: 9)
+
+  // Just now the reserve starts at a key frame, but in 8 seconds it will still need that one.
+  expect store.mark(9s, 20s) fails NoRoom { needed: 12, room: 6 }
+  _ = store.mark(9s, 14s)
+  for second in 21..=60 {
+    store.film(second, second, key_frame_seconds: 9)
+    expect store.live_history() >= 2s
+  }
 }
 
 test "there's no room for clips while history is short of the reserve" {
