@@ -261,12 +261,13 @@ fn record_in_both(edit store: Store, edit model: Model, header: Header, size: Si
 
 const tick = 250ms
 
-// This camera is as hard on the reserve as it can be, with key frames at most 2 seconds apart and
-// less than a second of lag. It sends 24 bytes in every second, unevenly, and its sound runs early,
-// runs late or stops. If it has pauses, the recording's clock runs on through them.
+// This camera is as hard on the reserve as it can be, with less than a second of lag. It sends 24
+// bytes in every second, unevenly, and its sound runs early, runs late or stops. If it has pauses,
+// the recording's clock runs on through them.
 type HardCamera {
   sizes: [Int; 4],
   leads: List<Duration>,
+  key_frame_steps: List<Duration>,
   next_pause: Int?,
   paused: Duration = 0s,
   next_key: Header = Header { kind: :key_frame, time: 0s, duration: tick },
@@ -274,12 +275,22 @@ type HardCamera {
   sound_offset: Int = 0,
 }
 
-data Trial { has_b_frames: Bool, has_pauses: Bool, promised_rate: Int = 24 }
+data Trial {
+  has_b_frames: Bool,
+  has_pauses: Bool,
+  promised_rate: Int = 24,
+  key_frame_seconds: Int = 2,  // The settings always promise 2.
+}
 
 fn HardCamera.new(edit rng: random.Rng, trial: Trial) -> HardCamera {
   HardCamera {
     sizes: [[6, 6, 6, 6], [18, 2, 2, 2], [2, 2, 2, 18]][rng.below(3)],
     leads: if trial.has_b_frames { [0s, 250ms, 750ms, 999ms] } else { [0s] },
+    key_frame_steps: if trial.key_frame_seconds == 2 {
+      [2s, 2s, 2s, 750ms]
+    } else {
+      [trial.key_frame_seconds * 1s]
+    },
     next_pause: if trial.has_pauses { 5 + rng.below(40) } else { none },
   }
 }
@@ -291,7 +302,7 @@ fn HardCamera.picture(edit self, edit rng: random.Rng, now: Duration) -> Header 
     return Header { kind: :frame, time: now + decode_lead, duration: tick, decode_lead }
   }
 
-  latest = key.time + [2s, 2s, 2s, 750ms][rng.below(4)]
+  latest = key.time + @key_frame_steps[rng.below(@key_frame_steps.size)]
   time = max(now + tick, (latest - decode_lead).round_down(tick)) + decode_lead
   @next_key = Header { ..key, time, decode_lead }
   key
@@ -325,13 +336,14 @@ fn HardCamera.packets(edit self, edit rng: random.Rng, now: Int) -> List<Packet>
   ]
 }
 
-// The volunteer marks all that they can, as soon as the camera has filmed a whole second.
+// The volunteer marks all that they can, as soon as the camera has filmed a whole second. If its
+// key frames are further apart than was promised, they wait for the second of those.
 fn expect_reserve_is_kept(seed: u32, trial: Trial) {
-  first_mark = 1s / tick
+  first_mark = (if trial.key_frame_seconds == 2 { 1s } else { trial.key_frame_seconds * 1s }) / tick
   var rng = random.new(seed)
   chunk_size = 1 + rng.below(30)
   reserve = rng.below(5)
-  reserved_chunks = ((reserve + 2 + 1 + 1) * 24).ceil_div(chunk_size) + 1
+  reserved_chunks = ((reserve + trial.key_frame_seconds + 1 + 1) * 24).ceil_div(chunk_size) + 1
   room = rng.below(reserved_chunks)
   settings = Settings {
     chunk_count: reserved_chunks + room,
@@ -360,7 +372,7 @@ fn expect_reserve_is_kept(seed: u32, trial: Trial) {
     }
 
     if rng.below(30) == 0 and not model.kept.is_empty() { store.release(model.kept.remove(0).clip) }
-    if now >= first_mark or trial.promised_rate == 24 {
+    if now >= first_mark or (trial.promised_rate == 24 and trial.key_frame_seconds == 2) {
       expect store.room_for_clips() == room - model.pinned().size
     }
   }
@@ -380,5 +392,15 @@ test "nor do they for a steady camera that's busier than its settings" (seed: u3
     has_b_frames: each(false, true),
     has_pauses: each(false, true),
     promised_rate: 1,
+  })
+}
+
+test "nor for one whose key frames are steadily further apart" (seed: u32) {
+  set_time_limit(120s)
+  expect_reserve_is_kept(seed, Trial {
+    has_b_frames: each(false, true),
+    has_pauses: each(false, true),
+    promised_rate: [1, 24][seed % 2],
+    key_frame_seconds: 3 + seed % 5,
   })
 }
