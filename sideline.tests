@@ -216,7 +216,7 @@ test "history that's exactly the reserve leaves room, and a microsecond less doe
 test "the key frame that the reserve starts from is kept, however long ago it was" {
   var store = Store.new(small(20))
   store.film(0, 0)
-  for second in 1..=11 { store.record(at(:frame, second), "8 bytes!") }
+  store.record(at(:frame, 6), "x".repeat(88))
 
   // History ends at this key frame, but its last two seconds start from the one before.
   store.film(12, 12)
@@ -224,6 +224,19 @@ test "the key frame that the reserve starts from is kept, however long ago it wa
   store.film(13, 13)
   expect store.room_for_clips() == 5
   store.film(14, 14)
+  expect store.room_for_clips() == 12
+}
+
+test "one late key frame doesn't take room from clips for ever" {
+  var store = Store.new(small(20))
+  store.film(0, 12, key_frame_seconds: 12)
+  for second in 13..=21 {
+    store.film(second, second)
+    expect store.room_for_clips() == 3
+  }
+
+  // A whole window has now been filmed since a key frame came on time.
+  store.film(22, 23)
   expect store.room_for_clips() == 12
 }
 

@@ -125,32 +125,51 @@ fn Model.bytes_in_use_by_reserve(self, window: Duration) -> Int {
   (@footage(span.start, 99h) + pictures[oldest..]).map(each => @size - each.position).max() else 0
 }
 
-// The stretches of pictures between pauses.
-fn Model.shots(self) -> List<List<Recorded>> {
-  var shots = List<List<Recorded>>(), previous = -99h
-  for picture in @recorded.filter(each => each.packet.header.kind != :sound) {
-    if decoded(picture.packet.header) - previous > 1s { shots.push([]) }
-    shots[shots.size - 1].push(picture)
-    previous = decoded(picture.packet.header)
+// Paused is the length of all the pauses before the picture.
+type Picture { header: Header, position: Int, paused: Duration }
+
+fn Model.pictures(self) -> List<Picture> {
+  var pictures = List<Picture>(), paused = 0s
+  for each in @recorded {
+    header = each.packet.header
+    if header.kind == :sound { continue }
+    step = decoded(header) - decoded(pictures.last()?.header else header)
+    if step > 1s { paused += step }
+    pictures.push(Picture { header, position: each.position, paused })
   }
 
-  shots
+  pictures
 }
 
-// The positions at which each whole second of a shot starts and ends.
-fn whole_seconds(shot: [Recorded]) -> List<(Int, Int)> {
-  start = decoded(shot[0].packet.header)
-  next = shot.find_where(each => decoded(each.packet.header) >= start + 1s) else return []
-  [(shot[0].position, shot[next].position)] + whole_seconds(shot[next..])
+// The positions at which each whole second without a pause starts and ends.
+fn whole_seconds(pictures: [Picture]) -> List<(Int, Int)> {
+  first = pictures.first() else return []
+  next =
+    pictures.find_where(each => decoded(each.header) >= decoded(first.header) + 1s) else return []
+  later = whole_seconds(pictures[next..])
+  if pictures[next].paused > first.paused { return later }
+  [(first.position, pictures[next].position)] + later
 }
 
-// The bytes of a window, at the average of the last window of whole seconds.
+// The longest gap between key frames, from the last one that ended before a position.
+fn longest_key_frame_gap(pictures: [Picture], since: Int) -> Duration {
+  keys = pictures.filter(each => each.header.kind == :key_frame)
+  first = max(0, keys.count(key => key.position < since) - 2)
+  times = keys[first..].map(key => key.header.time - key.paused)
+  List.filled_by(times.size - 1, i => times[i + 1] - times[i]).max() else 0s
+}
+
+// The bytes that the reserve will need, going by the last window of whole seconds.
 fn Model.forecast(self, window: Duration) -> Int {
-  count = window.round_up(1s).seconds()
-  seconds = @shots().flat_map(shot => whole_seconds(shot))
-  recent = seconds.last_items(count)
+  pictures = @pictures()
+  seconds = whole_seconds(pictures)
+  recent = seconds.last_items(window.round_up(1s).seconds())
   if recent.is_empty() { return 0 }
-  (recent.sum(((start, end)) => end - start) * count).ceil_div(recent.size)
+
+  (_, since) = seconds.get(seconds.size - recent.size - 1) else (0, 0)
+  overdue = max(0s, longest_key_frame_gap(pictures, since) - @settings.key_frame_interval)
+  size = recent.sum(((start, end)) => end - start)
+  (size * (window + overdue).round_up(1s).seconds()).ceil_div(recent.size)
 }
 
 fn Model.room_for_clips(self) -> Int {
