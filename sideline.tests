@@ -201,6 +201,22 @@ test "there's no room for clips while history is short of the reserve" {
   expect store.live_history() == 17s and store.room_for_clips() == 0
 }
 
+test "releasing clips makes room at once, even if history has yet to grow back" {
+  var store = Store.new(Settings { ..small(40), reserve: 10s, peak_bytes_per_second: 2 })
+
+  // This clip takes most of the store, and then the camera gets four times as busy.
+  for second in -128..0 { store.record(at(:key_frame, second), "zz") }
+  large = store.mark(-128s, -2s)
+  store.film(0, 31)
+  expect store.live_history() == 7s and store.room_for_clips() == 0
+
+  store.release(large)
+  expect store.room_for_clips() == 24
+  _ = store.mark(30s, 31s)
+  store.film(32, 99)
+  expect store.live_history() == 36s
+}
+
 test "history that's exactly the reserve leaves room, and a microsecond less doesn't" {
   (reserve, room) = each((3s, 11), (3s + 1us, 0))
   var store = Store.new(Settings { ..small(20), reserve, peak_bytes_per_second: 1 })
