@@ -423,3 +423,39 @@ test "nor for one whose key frames are steadily further apart" (seed: u32) {
     key_frame_seconds: 3 + seed % 5,
   })
 }
+
+test "after a surge, a release gives back all that the reserve can spare" (seed: u32) {
+  set_time_limit(120s)
+  var rng = random.new(seed)
+  chunk_size = 1 + rng.below(30)
+  reserve = 1 + rng.below(4)
+  surge = 2 + rng.below(3)
+  reserved_chunks = ((reserve + 2 + 1 + 1) * 24 * surge).ceil_div(chunk_size) + 1
+  room = rng.below(8)
+  settings = Settings {
+    chunk_count: reserved_chunks + room,
+    chunk_size,
+    reserve: reserve * 1s,
+    peak_bytes_per_second: 24,
+  }
+
+  var store = Store.new(settings), model = Model { settings }
+  var camera = HardCamera.new(edit rng, Trial { has_b_frames: seed % 2 == 0, has_pauses: false })
+
+  // Clips fill the store for half a minute, and then the camera is busy for over a window.
+  for now in 0..160 + rng.below(8) {
+    for packet in camera.film(edit rng, now) {
+      size = packet.bytes.size * if now < 120 { 1 } else { surge }
+      record_in_both(edit store, edit model, packet.header, size)
+    }
+
+    if now < 120 and now % 8 == 0 and store.live() is some(live) {
+      mark_in_both(edit store, edit model, max(live.start, live.end - 2s), live.end)
+    }
+  }
+
+  while not model.kept.is_empty() {
+    store.release(model.kept.remove(rng.below(model.kept.size)).clip)
+    expect store.room_for_clips() == max(0, room - model.pinned().size)
+  }
+}
