@@ -211,9 +211,14 @@ pub proof fn reserve_is_kept(store: Store, clock: [Int]) {
 // How many more chunks clips may pin. It leaves what the settings say that the reserve needs, or
 // what it's really using or is going to, if that's more.
 pub fn Store.room_for_clips(self) -> Size {
-  if @timeline.has_lost_history and @live_history() < @settings.reserve { return 0 }
+  bytes = if @timeline.has_lost_history and @live_history() < @settings.reserve {
+    // The reserve needs all that's live, and only the meter can say how much more.
+    forecast = @meter.forecast() else return 0
+    max(@ring.end - @ring.start, forecast)
+  } else {
+    max(@bytes_in_use_by_reserve(), @meter.forecast() else 0)
+  }
 
-  bytes = max(@bytes_in_use_by_reserve(), @meter.forecast())
   max(0, @ring.unpinned - max(@reserved_chunks, config.chunks_to_hold(bytes, @ring.chunk_size)))
 }
 

@@ -58,8 +58,9 @@ fn Meter.add_key_frame(edit self, time: Duration) {
 
 // The bytes that the reserve will need, if the camera keeps to its recent average rate and its
 // longest recent gap between key frames. If it keeps to its settings, they reserve at least that.
-pub fn Meter.forecast(self) -> Size {
-  if @seconds.is_empty() { return 0 }
+// There's no forecast until a whole second has been filmed.
+pub fn Meter.forecast(self) -> Size? {
+  if @seconds.is_empty() { return none }
 
   var size = 0, key_frame_interval = max(@settings.key_frame_interval, @current.key_frame_gap)
   for second in @seconds {

@@ -175,11 +175,14 @@ fn Model.forecast(self, window: Duration) -> Int {
 fn Model.room_for_clips(self) -> Int {
   Settings { chunk_count, chunk_size, reserve, key_frame_interval, max_lag, .. } = @settings
   history = @live().map(live => live.end - live.start) else 0s
-  if history < reserve and @key_frames().any(time => not @is_live_from(time)) { return 0 }
-
+  is_short = history < reserve and @key_frames().any(time => not @is_live_from(time))
   window = reserve + key_frame_interval + max_lag + max_lag
+  forecast = @forecast(window)
+  if is_short and forecast == 0 { return 0 }
+
+  live_size = @size - @oldest_live_chunk * chunk_size
   promised = window.round_up(1s).seconds() * @settings.peak_bytes_per_second
-  measured = max(@bytes_in_use_by_reserve(window), @forecast(window))
+  measured = max(forecast, if is_short { live_size } else { @bytes_in_use_by_reserve(window) })
   reserved = max(promised, measured).ceil_div(chunk_size) + 1
   max(0, chunk_count - reserved - @pinned().size)
 }
