@@ -88,6 +88,15 @@ test "rejected sound and empty packets cost no pictures" {
   expect shown(store.replay(0s, 1s)) == "K000 s000 f001 s001"
 }
 
+test "an empty key frame is a lost one" {
+  var store = Store.new(small(10))
+  store.film(0, 2)
+  expect store.record(at(:key_frame, 3), "") fails :empty
+  expect store.record(at(:frame, 4), "f004") fails :needs_key_frame
+  store.film(6, 7)
+  expect shown(store.replay(4s, 7s)) == "K000 s000 f001 s001 f002 s002 K006 s006 f007 s007"
+}
+
 data Stop {}
 
 test "each_packet stops at its closure's first failure" {
