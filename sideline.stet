@@ -113,6 +113,7 @@ pub unique type Store {
   claim config.holds_reserve(@reserved_chunks, @settings)
   claim @ring.chunk_size == @settings.chunk_size and @timeline.max_lag == @settings.max_lag
   claim every method { @settings == old @settings }
+  claim every method except [record] { @awaits_key_frame() == (old self).awaits_key_frame() }
 
   // Each clip has all the footage of its span, and there's no more of that to come.
   claim every clip, saved in @saved {
@@ -125,6 +126,7 @@ pub unique type Store {
 
 pub fn Store.new(settings: Settings) -> Store fails BadSettings {
   claim if succeeds { result.settings == settings and result.recording().size == 0 }
+  claim if succeeds { result.awaits_key_frame() }
 
   reserved_chunks = settings.reserved_chunks()
   Store {
@@ -142,6 +144,13 @@ pub fn Store.record(edit self, header: Header, bytes: [u8]) fails Rejected {
   claim @recording()
     == (old self).recording() + if succeeds { [Packet { header, bytes }] } else { [] }
   claim every clip: Clip { @has_kept(clip, old self) }
+
+  // Whatever a key frame is rejected for, no frame gets in until another key frame has.
+  claim if header.kind is :key_frame {
+    @awaits_key_frame() == fails
+  } else if (old self).awaits_key_frame() {
+    @awaits_key_frame() and (fails or header.kind is :sound)
+  }
 
   // Empty packets would fill the index, since they never push older ones out.
   if bytes.is_empty() { fail :empty }
@@ -396,3 +405,5 @@ pub spec fn Store.has_kept(self, clip: Clip, before: Store) -> Bool {
 pub spec fn Store.is_live(self, from: Duration, to: Duration) -> Bool {
   @live() is some(live) and live.start <= from <= to <= live.end
 }
+
+pub spec fn Store.awaits_key_frame(self) -> Bool { @timeline.unbroken_since is none }

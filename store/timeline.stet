@@ -17,8 +17,8 @@ pub type Timeline {
   last_sound: Header? = none,
   last_lost_picture: Entry? = none,  // These two are the last that were overwritten.
   last_lost_sound: Entry? = none,
-  unbroken_since: Duration? = none,  // The first key frame since a picture was last missed.
-  pub readonly has_lost_history: Bool = false,  // Whether a key frame has ever been given up.
+  pub readonly unbroken_since: Duration? = none,  // The first key frame since a picture was missed.
+  pub readonly has_lost_history: Bool = false,    // Whether a key frame has ever been given up.
 
   // Every entry that was ever added, and the position before which they've been forgotten.
   pub readonly added: ProofOnly<List<Entry>> = proof_only([]),
