@@ -34,7 +34,7 @@
   It leaves out the frames that are shown before its key frame, or decoded before it.
 - Frames are rejected before the first key frame, and from a rejected picture to the next key frame.
   A clip across such a gap still plays.
-- An empty packet is rejected, but doesn't count as a rejected picture.
+- An empty packet is rejected, and only counts as a rejected picture if it's a key frame.
 - A packet is rejected if it's larger than all the unpinned chunks but one.
 - In measuring the camera, more than a second from one picture to the next is a pause.
 - A clip that needs no chunk beyond those already pinned is never refused for lack of room.

@@ -152,12 +152,7 @@ pub fn Store.record(edit self, header: Header, bytes: [u8]) fails Rejected {
     @awaits_key_frame() and (fails or header.kind is :sound)
   }
 
-  // Empty packets would fill the index, since they never push older ones out.
-  if bytes.is_empty() { fail :empty }
-
-  limit = @ring.largest_append()
-  rejection = if bytes.size > limit { :too_large(limit) } else { @timeline.rejection(header) }
-  if rejection is some(reason) {
+  if @rejection(header, bytes.size) is some(reason) {
     @timeline.skip(header, reason)
     fail reason
   }
@@ -183,6 +178,14 @@ pub fn Store.record(edit self, header: Header, bytes: [u8]) fails Rejected {
     reads_the_same(saved.places, @ring, old @ring)
     still_plays(slices_at(saved.places, @ring), (old self).recording(), clip.span, recorded)
   }
+}
+
+fn Store.rejection(self, header: Header, size: Size) -> Rejected? {
+  // Empty packets would fill the index, since they never push older ones out.
+  if size == 0 { return :empty }
+
+  limit = @ring.largest_append()
+  if size > limit { :too_large(limit) } else { @timeline.rejection(header) }
 }
 
 // The moments that can be replayed: from the oldest key frame that still has its sound, to the

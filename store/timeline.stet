@@ -137,9 +137,15 @@ pub fn Timeline.add(edit self, entry: Entry) {
   @last_picture = entry.header
 }
 
-// Notes that a packet was rejected. A frame that couldn't have been shown is no further loss.
+// Notes that a packet was rejected. Nothing needs a frame that's empty or couldn't have been shown.
 pub fn Timeline.skip(edit self, header: Header, reason: Rejected) {
-  if header.kind is not :sound and reason is not :needs_key_frame { @unbroken_since = none }
+  is_needed_later = match header.kind {
+    :key_frame => true
+    :frame => reason is not :empty and reason is not :needs_key_frame
+    :sound => false
+  }
+
+  if is_needed_later { @unbroken_since = none }
 }
 
 // Forgets the packets that begin before a position, and the key frames that can't be played without
