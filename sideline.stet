@@ -190,7 +190,17 @@ fn Store.rejection(self, header: Header, size: Size) -> Rejected? {
 
 // The moments that can be replayed: from the oldest key frame that still has its sound, to the
 // latest moment for which both pictures and sound are in.
-pub fn Store.live(self) -> Span? { @timeline.live() }
+pub fn Store.live(self) -> Span? {
+  // History keeps up with the pictures.
+  claim if result is some(live) {
+    every packet in @recording() {
+      packet.header.kind is :sound
+        or footage.decoded_at(packet.header) - @settings.max_lag <= live.end
+    }
+  }
+
+  @timeline.live()
+}
 
 // How much live history remains. Its float_seconds() is the number to put on the screen.
 pub fn Store.live_history(self) -> Duration {
