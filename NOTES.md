@@ -4,7 +4,16 @@
 - **How many bytes is the reserved minimum?** It's a time, and a clip costs bytes of footage that
   hasn't been recorded yet. So the caller says how busy the camera can get, and the store keeps that
   many chunks free of clips. If the camera is busier than that, new clips are judged by what it has
-  sent lately, and for those that are already saved, rule 3 wins over rule 4.
+  sent lately, and for those that are already saved, rule 3 wins over rule 4. So history can fall
+  short if the camera gets busier later, or if sound goes on for minutes while the pictures stop.
+- **How far may the clock jump?** Here any jump ahead is a pause. So one packet that's stamped an hour
+  ahead gets the next hour of its track rejected, and replays of that hour are lost, unless the
+  caller adds an offset. Saved clips stay. A setting for the longest pause would reject that packet
+  instead, but also everything after a longer break.
+- **Should a caller be able to say that recording has ended?** Here it can't, so the pictures after
+  the last sound, up to `max_lag` of them, can't be played until more is recorded.
+- **Will there be more than one camera?** A store can't tell another store's clip from its own, if
+  they have the same number and span. Telling them apart would need a name for each store.
 - **May a clip reach into the future?** The spec doesn't say. A saved clip never changes, so one
   whose end hasn't been recorded is refused, and the caller marks it a moment later.
 - **Does a pause count as live history?** Here it does: history is how far back on the recording's
