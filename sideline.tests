@@ -121,6 +121,12 @@ test "impossible settings are refused" {
   expect Store.new(Settings { ..small(10), peak_bytes_per_second: 1 << 62 }) fails :too_much_memory
 }
 
+test "the longest jump has to be more than zero" {
+  settings = Settings { ..small(10), longest_jump: each(0s, -1us) }
+  expect Store.new(settings) fails :not_positive("longest_jump")
+  expect Store.new(Settings { ..settings, longest_jump: 1us }).room_for_clips() == 2
+}
+
 test "a store has to be large enough for its reserve" {
   expect Store.new(small(7)) fails :too_few_chunks(8)
   expect Store.new(small(8)).room_for_clips() == 0
@@ -402,6 +408,7 @@ test "a refusal tells the volunteer what's wrong" {
   expect "{Unavailable.too_old(90s)}" == "live history only goes back to 90s"
   expect "{NotSaved { number: 3 }}" == "clip 3 isn't in the store"
   expect "{Rejected.late_sound}" == "the sound is max_lag or more behind the pictures"
+  expect "{Rejected.too_far_ahead(9.96s)}" == "the packet is more than longest_jump ahead of 9.96s"
   expect "{BadSettings.not_positive("max_lag")}" == "max_lag has to be more than zero"
 }
 

@@ -36,6 +36,7 @@ pub type Rejected =
   | out_of_order(Header)  // This has the header of the packet that it should have followed.
   | late_sound
   | needs_key_frame
+  | too_far_ahead(Duration)  // This has the greatest time of any packet that was accepted.
 
 Rejected is Shown {
   fn text(self) -> Text {
@@ -46,6 +47,7 @@ Rejected is Shown {
       :out_of_order(last) => "the packet doesn't follow the one at {last.time} on its track"
       :late_sound => "the sound is max_lag or more behind the pictures"
       :needs_key_frame => "the frame depends on a picture that wasn't recorded"
+      :too_far_ahead(greatest) => "the packet is more than longest_jump ahead of {greatest}"
     }
   }
 }

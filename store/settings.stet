@@ -18,6 +18,10 @@ pub data Settings {
   // When a sound is recorded, it starts less than this far behind the pictures, and ends less than
   // this far ahead. A picture's decode_lead is less than this too.
   max_lag: Duration = 1s,
+
+  // A packet is too far ahead if its time is more than this after every packet that was accepted,
+  // and after the one that was offered just before it. If it's left out, any jump is a pause.
+  longest_jump: Duration? = none,
 }
 
 pub type BadSettings =
@@ -48,6 +52,7 @@ pub fn Settings.reserved_chunks(self) -> Size fails BadSettings {
   if @peak_bytes_per_second <= 0 { fail :not_positive("peak_bytes_per_second") }
   if @key_frame_interval <= 0s { fail :not_positive("key_frame_interval") }
   if @max_lag <= 0s { fail :not_positive("max_lag") }
+  if @longest_jump is some(jump) and jump <= 0s { fail :not_positive("longest_jump") }
   if @chunk_count > Size.max_items() / @chunk_size { fail :too_much_memory }
 
   seconds = window_micros(self).ceil_div(1_000_000)
