@@ -89,6 +89,7 @@ pub unique type Store {
   meter: Meter,
   saved: Map<Clip, Saved> = Map(),
   clips_marked: Int = 0,
+  last_offered: ProofOnly<Duration?> = proof_only(none),
 }
   // Clips never have the chunks that the reserve needs.
   claim @ring.unpinned >= @reserved_chunks
@@ -114,6 +115,7 @@ pub unique type Store {
   claim @ring.chunk_size == @settings.chunk_size and @timeline.max_lag == @settings.max_lag
   claim every method { @settings == old @settings }
   claim every method except [record] { @awaits_key_frame() == (old self).awaits_key_frame() }
+  claim every method except [record] { @last_offered_time() == (old self).last_offered_time() }
 
   // Each clip has all the footage of its span, and there's no more of that to come.
   claim every clip, saved in @saved {
@@ -126,7 +128,7 @@ pub unique type Store {
 
 pub fn Store.new(settings: Settings) -> Store fails BadSettings {
   claim if succeeds { result.settings == settings and result.recording().size == 0 }
-  claim if succeeds { result.awaits_key_frame() }
+  claim if succeeds { result.awaits_key_frame() and result.last_offered_time() is none }
 
   reserved_chunks = settings.reserved_chunks()
   Store {
@@ -152,6 +154,25 @@ pub fn Store.record(edit self, header: Header, bytes: [u8]) fails Rejected {
     @awaits_key_frame() and (fails or header.kind is :sound)
   }
 
+  // A packet that's too far ahead never gets in, and no other is rejected for that.
+  spec is_stray = (old self).is_too_far_ahead(header.time)
+
+  claim @last_offered_time() == header.time
+  claim if is_stray { fails }
+  claim if fails :too_far_ahead(greatest) {
+    is_stray and @is_greatest_time(greatest) and (header.kind is :sound or @awaits_key_frame())
+  }
+
+  // It costs no footage, and whatever could have come next still can, unless that depends on it.
+  claim if fails { @live() == (old self).live() }
+  claim succeeds == (old self).would_accept(header, bytes.size)
+  claim every next: Header, size: Size {
+    if is_stray and (old self).would_accept(next, size) {
+      @would_accept(next, size) or (next.kind is :frame and header.kind is not :sound)
+    }
+  }
+
+  @last_offered = proof_only(header.time)
   if @rejection(header, bytes.size) is some(reason) {
     @timeline.skip(header, reason)
     fail reason
@@ -420,3 +441,24 @@ pub spec fn Store.is_live(self, from: Duration, to: Duration) -> Bool {
 }
 
 pub spec fn Store.awaits_key_frame(self) -> Bool { @timeline.unbroken_since is none }
+
+pub spec fn Store.would_accept(self, header: Header, size: Size) -> Bool {
+  @rejection(header, size) is none
+}
+
+// The time of the last packet that record was given, whether or not it was accepted.
+pub spec fn Store.last_offered_time(self) -> Duration? { @last_offered }
+
+// It's in microseconds, since a Duration's arithmetic stops at the ends of its range.
+pub spec fn Store.is_too_far_ahead(self, time: Duration) -> Bool {
+  jump = @settings.longest_jump else return false
+  previous = @last_offered_time() else return false
+  @recording().size > 0
+    and time.micros() - previous.micros() > jump.micros()
+    and every packet in @recording() { time.micros() - packet.header.time.micros() > jump.micros() }
+}
+
+pub spec fn Store.is_greatest_time(self, time: Duration) -> Bool {
+  (any packet in @recording() { packet.header.time == time })
+    and every packet in @recording() { packet.header.time <= time }
+}

@@ -16,7 +16,10 @@ type Model {
   oldest_live_chunk: Int = 0,
   kept: List<Kept> = [],
   key_frames_since_loss: List<Duration> = [],
+  offered: List<Duration> = [],
 }
+
+type Outcome = accepted | too_far_ahead(Duration) | otherwise_rejected
 
 fn decoded(header: Header) -> Duration { header.time - header.decode_lead }
 
@@ -47,21 +50,35 @@ fn Model.is_in_order(self, header: Header) -> Bool {
   header.kind == :frame or @key_frames().all(time => time < header.time)
 }
 
-// Returns whether the packet was accepted.
-fn Model.record(edit self, packet: Packet) -> Bool {
+// Returns the greatest time that was accepted, if this one is too far ahead.
+fn Model.jumped_from(self, time: Duration) -> Duration? {
+  jump = try @settings.longest_jump
+  greatest = try @recorded.map(each => each.packet.header.time).max()
+  previous = try @offered.last()
+  if time - greatest > jump and time - previous > jump { greatest } else { none }
+}
+
+fn Model.record(edit self, packet: Packet) -> Outcome {
   Packet { header, bytes } = packet
   Settings { chunk_size, chunk_count, .. } = @settings
+  jumped_from = @jumped_from(header.time)
+  @offered.push(header.time)
   pinned = @pinned()
   if bytes.size > (chunk_count - pinned.size - 1) * chunk_size or not @is_in_order(header) {
     if header.kind != :sound { @key_frames_since_loss.clear() }
-    return false
+    return :otherwise_rejected
+  }
+
+  if header.kind == :frame and not @key_frames_since_loss.any(time => time <= header.time) {
+    return :otherwise_rejected
+  }
+
+  if jumped_from is some(greatest) {
+    if header.kind != :sound { @key_frames_since_loss.clear() }
+    return :too_far_ahead(greatest)
   }
 
   if header.kind == :key_frame { @key_frames_since_loss.push(header.time) }
-  if header.kind == :frame and not @key_frames_since_loss.any(time => time <= header.time) {
-    return false
-  }
-
   chunks = List.filled_by(bytes.size, i => (@size + i) / chunk_size)
   @recorded.push(Recorded { packet, position: @size, chunks })
   @size += bytes.size
@@ -72,7 +89,7 @@ fn Model.record(edit self, packet: Packet) -> Bool {
     @oldest_live_chunk += 1
   }
 
-  true
+  :accepted
 }
 
 fn Model.footage(self, start: Duration, end: Duration) -> List<Recorded> {
@@ -214,6 +231,15 @@ fn next_packet(edit rng: random.Rng, model: Model) -> Packet {
   }
 }
 
+fn offer(edit store: Store, packet: Packet) -> Outcome {
+  store.record(packet.header, packet.bytes) catch reason {
+    :too_far_ahead(greatest) = reason else return :otherwise_rejected
+    return :too_far_ahead(greatest)
+  }
+
+  :accepted
+}
+
 fn mark_in_both(edit store: Store, edit model: Model, from: Duration, to: Duration) {
   span = model.span_for(from, to) else {
     expect store.mark(from, to) fails Unavailable(_)
@@ -238,6 +264,7 @@ fn mark_in_both(edit store: Store, edit model: Model, from: Duration, to: Durati
 
 test "the store agrees with a plain list of packets" (seed: u32) {
   set_time_limit(120s)
+  has_bad_stamps = each(false, true)
   var rng = random.new(seed)
   settings = Settings {
     chunk_count: 12 + rng.below(12),
@@ -245,16 +272,16 @@ test "the store agrees with a plain list of packets" (seed: u32) {
     reserve: [0s, 2s, 2s, 2s, 4.5s, 7s, 10s][rng.below(7)],
     peak_bytes_per_second: 1,
     max_lag: (1 + rng.below(4)) * 1s,
+    longest_jump: if has_bad_stamps { (1 + rng.below(6)) * 1s } else { none },
   }
 
   var store = Store.new(settings), model = Model { settings }
   for _ in 0..120 {
     action = rng.below(20)
     if action < 15 {
-      packet = next_packet(edit rng, model)
-      var is_accepted = true
-      store.record(packet.header, packet.bytes) catch _ { is_accepted = false }
-      expect is_accepted == model.record(packet)
+      var packet = next_packet(edit rng, model)
+      if has_bad_stamps and rng.below(10) == 0 { packet.header.time += (rng.below(40) - 10) * 1s }
+      expect offer(edit store, packet) == model.record(packet)
     } else if action < 19 {
       to = (store.live()?.end else 0s) + (1 - rng.below(20)) * 0.5s
       mark_in_both(edit store, edit model, to + (1 - rng.below(10)) * 0.5s, to)
@@ -278,7 +305,7 @@ test "the store agrees with a plain list of packets" (seed: u32) {
 fn record_in_both(edit store: Store, edit model: Model, header: Header, size: Size) {
   packet = Packet { header, bytes: List.filled(size, u8(1)) }
   store.record(header, packet.bytes)
-  expect model.record(packet)
+  expect model.record(packet) is :accepted
 }
 
 const tick = 250ms
@@ -381,7 +408,7 @@ fn expect_reserve_is_kept(seed: u32, trial: Trial) {
   for now in 0..120 {
     for packet in camera.film(edit rng, now) {
       store.record(packet.header, packet.bytes)
-      expect model.record(packet)
+      expect model.record(packet) is :accepted
       if now >= 4 {
         live = store.live() else panic("there's no live history")
         expect store.live_history() >= min(settings.reserve, live.end)
@@ -461,4 +488,49 @@ test "after a surge, a release gives back all that the reserve can spare" (seed:
     store.release(model.kept.remove(rng.below(model.kept.size)).clip)
     expect store.room_for_clips() == max(0, room - model.pinned().size)
   }
+}
+
+// This doesn't use the model, or the rule. It knows which packets it has spoiled.
+test "a lone bad stamp costs only its packet, and frames up to the next key frame" (seed: u32) {
+  set_time_limit(120s)
+  var rng = random.new(seed)
+  var store = Store.new(Settings {
+    chunk_count: 60,
+    chunk_size: 8,
+    reserve: 2s,
+    peak_bytes_per_second: 24,
+    longest_jump: 2s,
+  })
+
+  var camera =
+    HardCamera.new(edit rng, Trial { has_b_frames: each(false, true), has_pauses: false })
+  var follows_good_packet = false, playable_from: Duration? = none
+  for now in 0..120 {
+    for packet in camera.film(edit rng, now) {
+      Header { kind, time, .. } = packet.header
+      if follows_good_packet and rng.below(15) == 0 {
+        header = Header { ..packet.header, time: time + [4s, 1h, 99_999h][rng.below(3)] }
+        expect_dropped_without_trace(edit store, Packet { ..packet, header })
+        follows_good_packet = false
+        if kind != :sound { playable_from = none }
+        continue
+      }
+
+      if kind == :key_frame and playable_from is none { playable_from = time }
+      is_playable = kind != :frame or (playable_from is some(from) and from <= time)
+      expect offer(edit store, packet) == if is_playable { :accepted } else { :otherwise_rejected }
+      follows_good_packet = true
+    }
+  }
+}
+
+fn expect_dropped_without_trace(edit store: Store, packet: Packet) {
+  before = (store.live(), live_packets(store), store.room_for_clips())
+  expect offer(edit store, packet) is not :accepted
+  expect (store.live(), live_packets(store), store.room_for_clips()) == before
+}
+
+fn live_packets(store: Store) -> List<Packet> {
+  live = store.live() else return []
+  packets_in(store.replay(live.start, live.end))
 }
