@@ -11,6 +11,9 @@
 5. Footage that's in several clips is stored once, and I get its room back when the last of them is
    released.
 6. When the store says that it has so many seconds of live history, I can replay any of them.
+7. With the longest jump set, a lone packet that's stamped further ahead than that, among good ones,
+   costs me only that packet and the frames up to the next key frame. Rejecting it changes neither
+   live history nor any clip.
 
 ## Other rules
 - The reserve is sized from the caller's peak rate. If the camera later exceeds its settings, saved
@@ -30,7 +33,8 @@
   It leaves out the frames that are shown before its key frame, or decoded before it.
 - Frames are rejected before the first key frame, and from a rejected picture to the next key frame.
   A clip across such a gap still plays.
-- An empty packet is rejected, and only counts as a rejected picture if it's a key frame.
+- An empty packet is rejected, and only counts as a rejected picture if it's a key frame. That's so
+  even if it's also too far ahead.
 - A packet is rejected if it's larger than all the unpinned chunks but one.
 - In measuring the camera, more than a second from one picture to the next is a pause.
 - A clip that needs no chunk beyond those already pinned is never refused for lack of room.

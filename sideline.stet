@@ -89,7 +89,6 @@ pub unique type Store {
   meter: Meter,
   saved: Map<Clip, Saved> = Map(),
   clips_marked: Int = 0,
-  last_offered: ProofOnly<Duration?> = proof_only(none),
 }
   // Clips never have the chunks that the reserve needs.
   claim @ring.unpinned >= @reserved_chunks
@@ -109,10 +108,17 @@ pub unique type Store {
     entry.position + @timeline.added[i..].sum(later => later.size) == @ring.end
   }
 
+  claim match @timeline.greatest_time {
+    some(greatest) => @is_greatest_time(greatest)
+    none => @recording().size == 0
+  }
+
   // The ring has lost nothing, or it still has as many bytes as the reserve can need.
   claim @ring.start == 0 or @ring.end - @ring.start >= (@reserved_chunks - 1) * @ring.chunk_size
   claim config.holds_reserve(@reserved_chunks, @settings)
   claim @ring.chunk_size == @settings.chunk_size and @timeline.max_lag == @settings.max_lag
+  claim @timeline.longest_jump == @settings.longest_jump
+  claim if @settings.longest_jump is some(jump) { jump > 0s }
   claim every method { @settings == old @settings }
   claim every method except [record] { @awaits_key_frame() == (old self).awaits_key_frame() }
   claim every method except [record] { @last_offered_time() == (old self).last_offered_time() }
@@ -128,14 +134,16 @@ pub unique type Store {
 
 pub fn Store.new(settings: Settings) -> Store fails BadSettings {
   claim if succeeds { result.settings == settings and result.recording().size == 0 }
-  claim if succeeds { result.awaits_key_frame() and result.last_offered_time() is none }
+  claim if succeeds {
+    result.awaits_key_frame() and result.last_offered_time() is none
+  }
 
   reserved_chunks = settings.reserved_chunks()
   Store {
     settings,
     reserved_chunks,
     ring: Ring.new(settings.chunk_size, settings.chunk_count),
-    timeline: Timeline.new(settings.max_lag),
+    timeline: Timeline.new(settings.max_lag, settings.longest_jump),
     meter: Meter.new(settings),
   }
 }
@@ -172,7 +180,6 @@ pub fn Store.record(edit self, header: Header, bytes: [u8]) fails Rejected {
     }
   }
 
-  @last_offered = proof_only(header.time)
   if @rejection(header, bytes.size) is some(reason) {
     @timeline.skip(header, reason)
     fail reason
@@ -202,6 +209,8 @@ pub fn Store.record(edit self, header: Header, bytes: [u8]) fails Rejected {
 }
 
 fn Store.rejection(self, header: Header, size: Size) -> Rejected? {
+  claim if @is_too_far_ahead(header.time) { result is not none }
+
   // Empty packets would fill the index, since they never push older ones out.
   if size == 0 { return :empty }
 
@@ -447,7 +456,7 @@ pub spec fn Store.would_accept(self, header: Header, size: Size) -> Bool {
 }
 
 // The time of the last packet that record was given, whether or not it was accepted.
-pub spec fn Store.last_offered_time(self) -> Duration? { @last_offered }
+pub spec fn Store.last_offered_time(self) -> Duration? { @timeline.last_offered_time }
 
 // It's in microseconds, since a Duration's arithmetic stops at the ends of its range.
 pub spec fn Store.is_too_far_ahead(self, time: Duration) -> Bool {

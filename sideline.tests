@@ -402,6 +402,57 @@ test "key frames are shown in order, and nothing is shown before it's decoded" {
   expect store.record(Header { ..at(:sound, 9), decode_lead: 1us }, "s") fails :bad_timing
 }
 
+fn with_longest_jump(longest_jump: Duration) -> Store {
+  Store.new(Settings { ..small(12), longest_jump })
+}
+
+test "any other reason for rejection is given ahead of a jump" {
+  (header, size, reason) = each(
+    (at(:sound, 99), 0, Rejected.empty),
+    (at(:key_frame, 99), 89, Rejected.too_large(88)),
+    (Header { ..at(:sound, 99), duration: 0s }, 1, Rejected.bad_timing),
+    (Header { ..at(:frame, 99), decode_lead: 99s }, 1, Rejected.out_of_order(at(:frame, 1))),
+  )
+
+  var store = with_longest_jump(5s)
+  store.film(0, 1)
+  expect store.record(header, "x".repeat(size)) fails Rejected(given) and given == reason
+
+  // That packet was still offered, so the next one isn't alone.
+  expect store.record(at(:sound, 104), "s104") succeeds
+}
+
+test "an empty frame costs no others, however far ahead it is" {
+  var store = with_longest_jump(5s)
+  store.film(0, 0)
+  expect store.record(at(:frame, 99), "") fails :empty
+  expect store.record(at(:frame, 1), "f001") succeeds
+}
+
+test "nothing is too far ahead until a packet has been accepted" {
+  var store = with_longest_jump(5s)
+  expect store.record(at(:frame, 0), "f000") fails :needs_key_frame
+  expect store.record(at(:key_frame, 99), "K099") succeeds
+}
+
+test "a jump goes by when pictures are shown, and not by when they're decoded" {
+  var store = with_longest_jump(5s)
+  store.film_reordered(-1, ["K0", "P3", "B1"])
+  expect store.film_reordered(2, ["P9"]) fails :too_far_ahead(3s)
+  expect store.film_reordered(2, ["B2"]) fails :needs_key_frame
+  expect store.film_reordered(3, ["K8"]) succeeds
+}
+
+test "a jump can be longer than any Duration" {
+  ages = (1 << 60) * 1us
+  var store = with_longest_jump(ages)
+  store.record(Header { kind: :key_frame, time: -ages, duration: 0s }, "K")
+  expect store.record(
+    Header { kind: :key_frame, time: 1us, duration: 0s },
+    "K",
+  ) fails :too_far_ahead(_)
+}
+
 test "a refusal tells the volunteer what's wrong" {
   expect "{NoRoom { needed: 2, room: 1 }}"
     == "the clip needs 2 more chunks, and the reserve leaves 1"

@@ -69,6 +69,7 @@ fn main() {
     chunk_size: 128 << 10,
     reserve: 45s,
     peak_bytes_per_second: 120_000,
+    longest_jump: 10s,
   })
 
   for second in 0..match_seconds {

@@ -9,6 +9,7 @@ pub data Entry { header: Header, position: Int, size: Size }
 // Each Deque is in the order of recording, which is also the order of decoding and of position.
 pub type Timeline {
   pub readonly max_lag: Duration,
+  pub readonly longest_jump: Duration?,
   pictures: Deque<Entry> = Deque(),    // The oldest may have lost their key frame.
   key_frames: Deque<Entry> = Deque(),  // These are in pictures too. Each still has all its sound.
   sounds: Deque<Entry> = Deque(),
@@ -19,6 +20,10 @@ pub type Timeline {
   last_lost_sound: Entry? = none,
   pub readonly unbroken_since: Duration? = none,  // The first key frame since a picture was missed.
   pub readonly has_lost_history: Bool = false,    // Whether a key frame has ever been given up.
+
+  // A jump is measured from these. With B-frames, the greatest time needn't be a last packet's.
+  pub readonly greatest_time: Duration? = none,
+  pub readonly last_offered_time: Duration? = none,  // That packet was either added or skipped.
 
   // Every entry that was ever added, and the position before which they've been forgotten.
   pub readonly added: ProofOnly<List<Entry>> = proof_only([]),
@@ -71,14 +76,18 @@ pub type Timeline {
     }
   }
 
-pub fn Timeline.new(max_lag: Duration) -> Timeline { Timeline { max_lag } }
+pub fn Timeline.new(max_lag: Duration, longest_jump: Duration?) -> Timeline {
+  Timeline { max_lag, longest_jump }
+}
 
 // Says why a packet can't come next, if it can't.
 pub fn Timeline.rejection(self, header: Header) -> Rejected? {
-  match header.kind {
+  track_rejection = match header.kind {
     :key_frame | :frame => @picture_rejection(header)
     :sound => @sound_rejection(header)
   }
+
+  track_rejection else @jump_rejection(header.time)
 }
 
 fn Timeline.picture_rejection(self, header: Header) -> Rejected? {
@@ -111,6 +120,14 @@ fn Timeline.sound_rejection(self, header: Header) -> Rejected? {
   none
 }
 
+// One packet can't tell a bad stamp from a pause, so a long jump is believed when the next agrees.
+fn Timeline.jump_rejection(self, time: Duration) -> Rejected? {
+  jump = try @longest_jump
+  greatest = try @greatest_time
+  previous = try @last_offered_time
+  if time > max(greatest, previous) + jump { :too_far_ahead(greatest) } else { none }
+}
+
 // Adds a packet for which there's no rejection.
 pub fn Timeline.add(edit self, entry: Entry) {
   proved require @rejection(entry.header) is none and entry.position >= @start
@@ -121,6 +138,9 @@ pub fn Timeline.add(edit self, entry: Entry) {
   }
 
   @added = proof_only(@added + [entry])
+  time = entry.header.time
+  @greatest_time = max(@greatest_time else time, time)
+  @last_offered_time = time
   if entry.header.kind is :sound {
     @sounds.push_back(entry)
     @last_sound = entry.header
@@ -130,7 +150,7 @@ pub fn Timeline.add(edit self, entry: Entry) {
   if entry.header.kind is :key_frame {
     @key_frames.push_back(entry)
     @last_key_frame = entry.header
-    if @unbroken_since is none { @unbroken_since = entry.header.time }
+    if @unbroken_since is none { @unbroken_since = time }
   }
 
   @pictures.push_back(entry)
@@ -139,6 +159,7 @@ pub fn Timeline.add(edit self, entry: Entry) {
 
 // Notes that a packet was rejected. Nothing needs a frame that's empty or couldn't have been shown.
 pub fn Timeline.skip(edit self, header: Header, reason: Rejected) {
+  @last_offered_time = header.time
   is_needed_later = match header.kind {
     :key_frame => true
     :frame => reason is not :empty and reason is not :needs_key_frame

@@ -4,7 +4,7 @@ fn at(kind: Kind, ms: Int) -> Header { Header { kind, time: ms * 1ms, duration: 
 
 // Each packet has one byte, so its position is its index.
 fn timeline_of(headers: [Header]) -> Timeline {
-  var timeline = Timeline.new(100ms)
+  var timeline = Timeline.new(100ms, longest_jump: none)
   for position, header in headers {
     expect timeline.rejection(header) is none
     timeline.add(Entry { header, position, size: 1 })
