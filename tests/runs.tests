@@ -1,0 +1,47 @@
+// Playing only a run of a clip's slices, as a caller does who skips ahead or stops early.
+
+import sideline { Clip, Header, Settings, Slice, Store }
+import sim
+import tasks
+
+fn packets_in(slices: [Slice]) -> List<Text> {
+  var packets = List<Text>()
+  sideline.each_packet(slices, (_, bytes) => packets.push(bytes.utf8_lossy()))
+  packets
+}
+
+data HandedOver { bytes: Text }
+
+// A refusal is a panic, and it has to come before the first packet.
+fn expect_refused(slices: [Slice]) {
+  sim.allow_panics(1)
+  expect tasks.isolated(() => {
+    sideline.each_packet(slices, (_, bytes) => { fail HandedOver { bytes: bytes.utf8_lossy() } })
+  }) fails tasks.StopReport(_)
+}
+
+// The key frame is in three chunks, and its sound is in the last of them.
+fn store_with_split_key_frame() -> Store {
+  var store =
+    Store.new(Settings { chunk_count: 100, chunk_size: 4, reserve: 1s, peak_bytes_per_second: 20 })
+  store.record(Header { kind: :key_frame, time: 0s, duration: 1s }, "0123456789")
+  store.record(Header { kind: :sound, time: 0s, duration: 1s }, "ab")
+  store
+}
+
+test "a list of whole packets is played" {
+  var store = store_with_split_key_frame()
+  clip = store.mark(0s, 0s)
+  slices = store.slices(clip)
+  expect slices.size == 4
+  expect packets_in(slices) == ["0123456789", "ab"]
+  expect packets_in(slices[3..]) == ["ab"]
+  expect packets_in(slices[4..]).is_empty()
+}
+
+test "a list that starts or ends in the middle of a packet is refused" {
+  var store = store_with_split_key_frame()
+  clip = store.mark(0s, 0s)
+  (from, to) = each((0, 2), (2, 4), (1, 4))
+  expect_refused(store.slices(clip)[from..to])
+}
