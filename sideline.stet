@@ -374,6 +374,13 @@ pub fn each_packet<E>(slices: [Slice], visit: fn(Header, [u8]) fails E) fails E 
 
   claim if succeeds { give.calls.size == packets_in(slices).size }
 
+  // For any unbroken run of a clip's or a replay's slices, each of those is a recorded packet.
+  claim every all: [Slice], from: Size, to: Size, recording: [Packet], span: Span {
+    if plays(all, recording, span) and from <= to <= all.size and slices == all[from..to] {
+      every packet in packets_in(slices) { recording.has(packet) }
+    }
+  }
+
   var joined = List<u8>()
   for index, slice in slices {
     invariant joined == unfinished(slices[..index])

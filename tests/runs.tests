@@ -1,6 +1,6 @@
 // Playing only a run of a clip's slices, as a caller does who skips ahead or stops early.
 
-import sideline { Clip, Header, Settings, Slice, Store }
+import sideline { Header, Settings, Slice, Store }
 import sim
 import tasks
 
@@ -44,4 +44,46 @@ test "a list that starts or ends in the middle of a packet is refused" {
   clip = store.mark(0s, 0s)
   (from, to) = each((0, 2), (2, 4), (1, 4))
   expect_refused(store.slices(clip)[from..to])
+}
+
+type ChunkSize = Int where 1 <= it <= 5
+type PacketSize = Int where 1 <= it <= 7
+type PacketSizes = List<PacketSize> where 1 <= it.size <= 4
+
+test "any run of slices gives whole packets, or is refused" (
+  chunk_size: ChunkSize,
+  sizes: PacketSizes,
+) {
+  var store =
+    Store.new(Settings { chunk_count: 40, chunk_size, reserve: 0s, peak_bytes_per_second: 1 })
+
+  // Key frames are followed by one sound, so the packets play in the order that they're recorded.
+  var packets = List<Text>()
+  for second, size in sizes {
+    packets.push("{second}".repeat(size))
+    store.record(Header { kind: :key_frame, time: second * 1s, duration: 1s }, packets[second])
+  }
+
+  end = (sizes.size - 1) * 1s
+  packets.push("ssh")
+  store.record(Header { kind: :sound, time: end, duration: 1s }, "ssh")
+
+  clip = store.mark(0s, end)
+  slices = if each(true, false) { store.slices(clip) } else { store.replay(0s, end) }
+  for from in 0..slices.size {
+    for to in from + 1..=slices.size {
+      if whole_count(packets, slices[..from]) is some(first)
+          and whole_count(packets, slices[..to]) is some(last) {
+        expect packets_in(slices[from..to]) == packets[first..last]
+      } else {
+        expect_refused(slices[from..to])
+      }
+    }
+  }
+}
+
+// How many of the first packets have just as many bytes as the slices do, if any number has.
+fn whole_count(packets: [Text], slices: [Slice]) -> Int? {
+  totals = List.filled_by(packets.size + 1, count => packets[..count].sum(packet => packet.size))
+  totals.find(slices.sum(slice => slice.bytes.size))
 }
