@@ -14,6 +14,8 @@
 7. With the longest jump set, a lone packet that's stamped further ahead than that, among good ones,
    costs me only that packet and the frames up to the next key frame. Rejecting it changes neither
    live history nor any clip.
+8. Whatever unbroken run of a clip's or a replay's slices I play, my decoder is only ever handed
+   whole packets.
 
 ## Other rules
 - The reserve is sized from the caller's peak rate. If the camera later exceeds its settings, saved

@@ -11,6 +11,7 @@ pub fn change_around(edit store: Store, kept: Clip, changes: [Change]) {
       store.slice(kept, index) is some(after)
         and after.header == before.header
         and after.bytes == before.bytes
+        and after.starts_packet == before.starts_packet
         and after.ends_packet == before.ends_packet
     }
   }

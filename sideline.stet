@@ -9,7 +9,8 @@ part proofs/reserve
 
 import ./store/camera { has_key_frame, keeps_to, size_of }
 import ./store/footage {
-  is_footage, is_nearest_start, packets_come_in_order, packets_in, plays, still_plays, unfinished,
+  is_footage, is_nearest_start, is_run_from, packets_come_in_order, packets_in, plays,
+  run_is_recorded, still_plays, unfinished,
 }
 import ./store/meter { Meter }
 import ./store/packet
@@ -365,8 +366,10 @@ pub fn Store.slice(self, clip: Clip, index: Int) -> Slice? fails NotSaved {
   @slice_at(try @places_of(clip).get(index))
 }
 
-// Calls visit with each whole packet in a list of slices. It only copies those that are split.
+// Calls visit with each whole packet in a list of slices. It only copies those that are split. It
+// panics, before any call, if the list starts or ends in the middle of a packet.
 pub fn each_packet<E>(slices: [Slice], visit: fn(Header, [u8]) fails E) fails E {
+  require slices.first()?.starts_packet else true
   require slices.last()?.ends_packet else true
   claim before give(header, bytes, _) {
     packets_in(slices).get(give.calls.size) == Packet { header, bytes }
@@ -375,12 +378,13 @@ pub fn each_packet<E>(slices: [Slice], visit: fn(Header, [u8]) fails E) fails E 
   claim if succeeds { give.calls.size == packets_in(slices).size }
 
   // For any unbroken run of a clip's or a replay's slices, each of those is a recorded packet.
-  claim every all: [Slice], from: Size, to: Size, recording: [Packet], span: Span {
-    if plays(all, recording, span) and from <= to <= all.size and slices == all[from..to] {
-      every packet in packets_in(slices) { recording.has(packet) }
+  claim before give(header, bytes, _) {
+    every recording: [Packet] {
+      if is_run_from(slices, recording) { recording.has(Packet { header, bytes }) }
     }
   }
 
+  proof run_is_recorded(slices)
   var joined = List<u8>()
   for index, slice in slices {
     invariant joined == unfinished(slices[..index])
@@ -437,7 +441,12 @@ fn Store.places_of(self, clip: Clip) -> [Place] fails NotSaved {
 fn Store.slice_at(self, place: Place) -> Slice {
   from self
 
-  Slice { header: place.header, bytes: @ring.read(place.piece), ends_packet: place.ends_packet }
+  Slice {
+    header: place.header,
+    bytes: @ring.read(place.piece),
+    starts_packet: place.starts_packet,
+    ends_packet: place.ends_packet,
+  }
 }
 
 // Every packet that record has accepted, in order, whether or not the store still has it.

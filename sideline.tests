@@ -352,16 +352,22 @@ test "a clip can be played a slice at a time while recording continues" {
   expect played == ["K000", "s000", "f001", "s001"]
 }
 
-test "a player that takes a slice at a time is told where a split packet ends" {
+test "a player that takes a slice at a time is told where a split packet starts and ends" {
   var store = Store.new(small(12))
   store.record(at(:key_frame, 0), "a big picture")
   store.record(at(:sound, 0), "ssh")
   clip = store.mark(0s, 0s)
-  expect store.slice(clip, 0)
-    == Slice { header: at(:key_frame, 0), bytes: "a big pi", ends_packet: false }
+  expect store.slice(clip, 0) == Slice {
+    header: at(:key_frame, 0),
+    bytes: "a big pi",
+    starts_packet: true,
+    ends_packet: false,
+  }
+
   expect store.slice(clip, 1)
-    == Slice { header: at(:key_frame, 0), bytes: "cture", ends_packet: true }
-  expect store.slice(clip, 2) == Slice { header: at(:sound, 0), bytes: "ssh", ends_packet: true }
+    == Slice { header: at(:key_frame, 0), bytes: "cture", starts_packet: false, ends_packet: true }
+  expect store.slice(clip, 2)
+    == Slice { header: at(:sound, 0), bytes: "ssh", starts_packet: true, ends_packet: true }
   expect store.slice(clip, each(Int.min_value(), -1, 3, Int.max_value())) is none
 }
 

@@ -55,6 +55,13 @@ pub spec fn plays(slices: [Slice], recording: [Packet], span: Span) -> Bool {
   is_whole(slices) and is_footage(packets_in(slices), recording, span)
 }
 
+// The run is an unbroken part of the slices for some of the recording's footage.
+pub spec fn is_run_from(run: [Slice], recording: [Packet]) -> Bool {
+  any all: [Slice], span: Span, from: Size, to: Size {
+    plays(all, recording, span) and from <= to <= all.size and run == all[from..to]
+  }
+}
+
 pub spec fn packets_in(slices: [Slice]) -> [Packet] {
   last = slices.last() else return []
   earlier = slices[..slices.size - 1]
@@ -68,15 +75,20 @@ pub spec fn unfinished(slices: [Slice]) -> [u8] {
   if last.ends_packet { [] } else { unfinished(slices[..slices.size - 1]) + last.bytes }
 }
 
-// No packet is left unfinished, and all of a packet's slices have its header.
+// No packet is left unfinished, and all of a packet's slices have its header and say where it
+// starts.
 pub spec fn is_whole(slices: [Slice]) -> Bool {
-  (slices.last()?.ends_packet else true) and keeps_headers(slices)
+  (slices.last()?.ends_packet else true) and keeps_headers(slices) and marks_starts(slices)
 }
 
 pub spec fn keeps_headers(slices: [Slice]) -> Bool {
   every i in 1..slices.size {
     slices[i - 1].ends_packet or slices[i - 1].header == slices[i].header
   }
+}
+
+pub spec fn marks_starts(slices: [Slice]) -> Bool {
+  every i, slice in slices { slice.starts_packet == (i == 0 or slices[i - 1].ends_packet) }
 }
 
 // Footage stays complete when a packet is recorded that's decoded after its end.
@@ -91,4 +103,31 @@ pub proof fn packets_come_in_order(slices: [Slice], count: Int) {
   claim packets_in(slices[..count]).is_prefix_of(packets_in(slices))
 
   if count < slices.size { packets_come_in_order(slices[..slices.size - 1], count) }
+}
+
+// A run has only recorded packets, if it starts where one of them does.
+pub proof fn run_is_recorded(run: [Slice]) {
+  require run.first()?.starts_packet else true
+  claim every recording: [Packet] {
+    if is_run_from(run, recording) {
+      every packet in packets_in(run) { recording.has(packet) }
+    }
+  }
+
+  prove every all: [Slice], from: Size, to: Size {
+    if is_whole(all) and from < to <= all.size and run == all[from..to] {
+      every packet in packets_in(run) { packets_in(all).has(packet) }
+    }
+  } by {
+    splits_between_packets(all, from, to)
+    packets_come_in_order(all, to)
+  }
+}
+
+proof fn splits_between_packets(all: [Slice], from: Size, to: Size) {
+  require from <= to <= all.size and (from == 0 or all[from - 1].ends_packet)
+  claim unfinished(all[..to]) == unfinished(all[from..to])
+  claim packets_in(all[..to]) == packets_in(all[..from]) + packets_in(all[from..to])
+
+  if from < to { splits_between_packets(all, from, to - 1) }
 }

@@ -20,8 +20,9 @@ pub fn Header.decode_time(self) -> Duration { @time - @decode_lead }
 pub fn Header.end(self) -> Duration { @time + @duration }
 
 // A packet's bytes, or some of them. A packet that crosses from one chunk to another comes as
-// several slices in a row, with the same header, and only the last of them ends the packet.
-pub data Slice { header: Header, bytes: [u8], ends_packet: Bool }
+// several slices in a row, with the same header. Only the first of them starts the packet, and only
+// the last ends it.
+pub data Slice { header: Header, bytes: [u8], starts_packet: Bool, ends_packet: Bool }
 
 // A stretch of the recording, which includes both of its ends.
 pub data Span { start: Duration, end: Duration }

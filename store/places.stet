@@ -1,12 +1,12 @@
 // Finds where the bytes of some packets are in the ring's chunks.
 
-import ./footage { Packet, is_whole, keeps_headers, packets_in, unfinished }
+import ./footage { Packet, is_whole, keeps_headers, marks_starts, packets_in, unfinished }
 import ./packet { Header, Slice }
 import ./ring { Piece, Ring }
 import ./timeline { Entry }
 
 // Where a Slice is kept.
-pub data Place { header: Header, piece: Piece, ends_packet: Bool }
+pub data Place { header: Header, piece: Piece, starts_packet: Bool, ends_packet: Bool }
 
 pub fn places_for(entries: [Entry], ring: Ring) -> List<Place> {
   proved require every entry in entries {
@@ -49,6 +49,7 @@ fn add_places(edit places: List<Place>, ring: Ring, entry: Entry) {
     invariant every place in places[old places.size..] { place.header == entry.header }
     invariant entry.position <= position <= end
     invariant can_read(places[old places.size..], ring) and keeps_headers(slices_at(places, ring))
+    invariant marks_starts(slices_at(places, ring))
     invariant if position == entry.position {
       places == old places
     } else {
@@ -65,8 +66,9 @@ fn add_places(edit places: List<Place>, ring: Ring, entry: Entry) {
 
     spec before = slices_at(places, ring)
     piece = ring.first_piece(position, end)
+    starts_packet = position == entry.position
     position += piece.end - piece.start
-    places.push(Place { header: entry.header, piece, ends_packet: position == end })
+    places.push(Place { header: entry.header, piece, starts_packet, ends_packet: position == end })
     prove slices_at(places, ring)[..before.size] == before
   }
 }
@@ -116,6 +118,7 @@ pub spec fn slices_at(places: [Place], ring: Ring) -> [Slice] {
   places.map(place => Slice {
     header: place.header,
     bytes: ring.bytes_of(place.piece) else [],
+    starts_packet: place.starts_packet,
     ends_packet: place.ends_packet,
   })
 }

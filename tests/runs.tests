@@ -33,7 +33,7 @@ test "a list of whole packets is played" {
   var store = store_with_split_key_frame()
   clip = store.mark(0s, 0s)
   slices = store.slices(clip)
-  expect slices.size == 4
+  expect slices.map(slice => slice.starts_packet) == [true, false, false, true]
   expect packets_in(slices) == ["0123456789", "ab"]
   expect packets_in(slices[3..]) == ["ab"]
   expect packets_in(slices[4..]).is_empty()
@@ -55,9 +55,9 @@ test "any run of slices gives whole packets, or is refused" (
   sizes: PacketSizes,
 ) {
   var store =
-    Store.new(Settings { chunk_count: 40, chunk_size, reserve: 0s, peak_bytes_per_second: 1 })
+    Store.new(Settings { chunk_count: 80, chunk_size, reserve: 0s, peak_bytes_per_second: 10 })
 
-  // Key frames are followed by one sound, so the packets play in the order that they're recorded.
+  // The only sound is last, so the packets play in the order that they're recorded.
   var packets = List<Text>()
   for second, size in sizes {
     packets.push("{second}".repeat(size))
