@@ -7,6 +7,7 @@ const hours = 8
 const tick = 20ms  // There are 50 pictures and 50 sounds in a second, at about 12 Mbit/s.
 const ticks_per_key_frame = 100
 const ticks_per_try = 4_567
+const ticks_per_bad_stamp = 10_000
 const sound_lag_ticks = 10
 const reserve = 2m
 
@@ -29,6 +30,11 @@ fn picture_at(number: Int) -> Header {
 }
 
 fn sound_at(number: Int) -> Header { Header { kind: :sound, time: number * tick, duration: tick } }
+
+fn offer_bad_stamp(edit store: Store, now: Int) {
+  store.record(sound_at(now + 1h / tick), "a stray sound") catch :too_far_ahead(_) { return }
+  panic("a bad stamp was believed")
+}
 
 fn verify(store: Store, clip: Clip, noise: [u8]) {
   first = clip.span.start / tick
@@ -72,7 +78,13 @@ fn mark_try(edit store: Store, noise: [u8], edit totals: Totals) {
 
 fn main() {
   noise = Random.bytes(1 << 20)
-  var store = Store.new(Settings { chunk_count: 1024, reserve, peak_bytes_per_second: 2_000_000 })
+  var store = Store.new(Settings {
+    chunk_count: 1024,
+    reserve,
+    peak_bytes_per_second: 2_000_000,
+    longest_jump: 10s,
+  })
+
   var totals = Totals {}, size = 0, least_history = 24h
   ticks = hours * 1h / tick
   start = Clock.monotonic()
@@ -83,6 +95,7 @@ fn main() {
       size += bytes.size
     }
 
+    if now % ticks_per_bad_stamp == 0 { offer_bad_stamp(edit store, now) }
     if now * tick > reserve + 1s { least_history = min(least_history, store.live_history()) }
     if now % ticks_per_try == ticks_per_try - 1 { mark_try(edit store, noise, edit totals) }
   }
