@@ -1,5 +1,15 @@
 # Notes
 
+## Open questions about the spec
+- **Should the longest jump limit a sound's duration too?** Here it only goes by a packet's time. One
+  sound that has a good time, but says that it lasts an hour, gets that hour's sound rejected as out
+  of order. Once it's overwritten, live history is 0 s for the rest of the hour.
+- **Should the reserve allow for a rejected key frame?** A bad stamp or a long pause can cost one.
+  The sound up to the next still takes room, so if clips fill the store and the camera is at its
+  peak, history can later dip below the reserve by that sound's share of `key_frame_interval`. With
+  key frames 10 s apart and half of the bytes in sound, a 60 s reserve fell to 56.4 s. With 2 s it
+  held. Reserving one more interval would take that much room from clips, so here it isn't done.
+
 ## Rules that must always hold
 1. My clip plays: it starts at a key frame at or before the moment that I asked for, and has every
    picture from there to its end.
