@@ -1,14 +1,7 @@
 # Notes
 
 ## Open questions about the spec
-- **Should the longest jump limit a sound's duration too?** Here it only goes by a packet's time. One
-  sound that has a good time, but says that it lasts an hour, gets that hour's sound rejected as out
-  of order. Once it's overwritten, live history is 0 s for the rest of the hour.
-- **Should the reserve allow for a rejected key frame?** A bad stamp or a long pause can cost one.
-  The sound up to the next still takes room, so if clips fill the store and the camera is at its
-  peak, history can later dip below the reserve by that sound's share of `key_frame_interval`. With
-  key frames 10 s apart and half of the bytes in sound, a 60 s reserve fell to 56.4 s. With 2 s it
-  held. Reserving one more interval would take that much room from clips, so here it isn't done.
+There are none.
 
 ## Rules that must always hold
 1. My clip plays: it starts at a key frame at or before the moment that I asked for, and has every
@@ -16,8 +9,10 @@
 2. My clip has the sound that goes with its pictures.
 3. A clip that I saved stays exactly as it was until I release it, whatever is recorded, and
    whichever other clips are released.
-4. Saving clips never leaves me with less live history than I reserved. A clip that would is
-   refused, and the refusal changes nothing.
+4. Saving or booking clips never leaves me with less live history than I reserved. A clip or a
+   booking that would is refused, and the refusal changes nothing. The reserve doesn't allow for a
+   rejected key frame: the sound up to the next one still takes room, so history can later dip
+   below the reserve by that much.
 5. Footage that's in several clips is stored once, and I get its room back when the last of them is
    released.
 6. When the store says that it has so many seconds of live history, I can replay any of them.
@@ -26,17 +21,23 @@
    live history nor any clip.
 8. Whatever unbroken run of a clip's or a replay's slices I play, my decoder is only ever handed
    whole packets.
+9. An accepted booking that I don't stop or cancel is saved whole when its end is live, whatever
+   else is marked, booked or released, so long as the camera keeps to its settings.
+10. A booked clip, whole or cut short, plays exactly as a mark of its span would, and keeps every
+    rule of a saved clip.
+11. While a booking waits, its footage so far stays live, so I can replay it.
 
 ## Other rules
 - The reserve is sized from the caller's peak rate. If the camera later exceeds its settings, saved
-  clips win: rule 3 holds, and rule 4 may not. That includes sound that goes on for minutes while the
-  pictures stop.
+  clips win, and so does what's set aside for bookings: rule 3 holds, and rules 4 and 9 may not. That
+  includes sound that goes on for minutes while the pictures stop.
 - A pause counts as live history.
 - A store serves one camera, and a clip is only for the store that made it.
 - The store is in memory. A program that wants to keep a highlight writes its slices out.
-- A clip whose end isn't live yet is refused, and there's no call to end a recording. So the pictures
-  after the last sound, up to `max_lag` of them, can't be played until more is recorded.
-- A clip includes both of its ends, and is refused, not shortened, if either is outside live history.
+- There's no call to end a recording. So the pictures after the last sound, up to `max_lag` of them,
+  can't be played until more is recorded, and stopping a booking leaves them out.
+- A clip includes both of its ends. A mark is refused, not shortened, if either is outside live
+  history, and a booking is if its start is.
 - A clip has each sound that overlaps its span, whole, so its first sound may start just before the
   key frame.
 - Live history ends where both tracks have arrived. It waits for sound for up to `max_lag`, and then
@@ -47,7 +48,10 @@
   A clip across such a gap still plays.
 - An empty packet is rejected, and only counts as a rejected picture if it's a key frame. That's so
   even if it's also too far ahead.
-- A packet is rejected if it's larger than all the unpinned chunks but one.
+- A packet is rejected if it's larger than all the unpinned chunks but one. A waiting booking's pins
+  count as a clip's do, and what's only set aside doesn't.
+- With the longest jump set, a sound that lasts longer than that is rejected as bad timing.
 - In measuring the camera, more than a second from one picture to the next is a pause.
 - A clip that needs no chunk beyond those already pinned is never refused for lack of room.
-- A clip's number is never reused. Playing or releasing a released clip fails with `NotSaved`.
+- A clip's number is never reused, even if its booking was cancelled. Playing or releasing a released
+  clip fails with `NotSaved`.
