@@ -1,0 +1,49 @@
+// A store of the size that README.md gives, and a camera to fill it.
+
+import sideline { Clip, Header, Kind, Rejected, Settings, Store }
+
+pub const tick = 40ms
+
+pub data Dropped { kind: Kind, time: Duration, reason: Rejected }
+
+pub data Recorder {
+  store: Store,
+  picture: List<u8> = List.filled(60_000, u8(1)),
+  sound: List<u8> = List.filled(600, u8(2)),
+  dropped: List<Dropped> = [],
+}
+
+pub fn Recorder.new(longest_jump: Duration? = 10s) -> Recorder {
+  settings = Settings {
+    chunk_count: 256,
+    reserve: 60s,
+    peak_bytes_per_second: 2_000_000,
+    longest_jump,
+  }
+
+  Recorder { store: Store.new(settings) }
+}
+
+pub fn Recorder.offer(edit self, kind: Kind, time: Duration) {
+  bytes = if kind is :sound { @sound[..] } else { @picture[..] }
+  @store.record(Header { kind, time, duration: tick }, bytes) catch reason {
+    @dropped.push(Dropped { kind, time, reason })
+  }
+}
+
+pub fn Recorder.film(edit self, from: Duration, to: Duration, has_sound: Bool = true) {
+  for number in from / tick..to / tick {
+    time = number * tick
+    @offer(if time % 2s == 0s { :key_frame } else { :frame }, time)
+    if has_sound { @offer(:sound, time) }
+  }
+}
+
+pub fn Recorder.pictures_and_sounds(self, clip: Clip) -> (Int, Int) {
+  var pictures = 0, sounds = 0
+  sideline.each_packet(@store.slices(clip), (header, _) => {
+    if header.kind is :sound { sounds += 1 } else { pictures += 1 }
+  })
+
+  (pictures, sounds)
+}
