@@ -172,7 +172,12 @@ pub fn Store.record(edit self, header: Header, bytes: [u8]) fails Rejected {
     is_stray and @is_greatest_time(greatest) and (header.kind is :sound or @awaits_key_frame())
   }
 
-  // It costs no footage, and whatever could have come next still can, unless that depends on it.
+  // Nor does a sound that lasts longer than the longest jump.
+  claim if header.kind is :sound and @settings.longest_jump is some(jump) {
+    header.duration <= jump or fails
+  }
+
+  // A stray costs no footage, and what could have come next still can, unless that depends on it.
   claim if fails { @live() == (old self).live() }
   claim succeeds == (old self).would_accept(header, bytes.size)
   claim every next: Header, size: Size {

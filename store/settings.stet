@@ -20,7 +20,8 @@ pub data Settings {
   max_lag: Duration = 1s,
 
   // A packet is too far ahead if its time is more than this after every packet that was accepted,
-  // and after the one that was offered just before it. If it's left out, any jump is a pause.
+  // and after the one that was offered just before it. No sound may last longer than this either.
+  // If it's left out, any jump is a pause.
   longest_jump: Duration? = none,
 }
 

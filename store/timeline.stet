@@ -106,6 +106,7 @@ fn Timeline.picture_rejection(self, header: Header) -> Rejected? {
 
 fn Timeline.sound_rejection(self, header: Header) -> Rejected? {
   if header.end() <= header.time or header.decode_lead != 0s { return :bad_timing }
+  if @longest_jump is some(jump) and header.duration > jump { return :bad_timing }
 
   // Sounds may overlap, as rounded times often do, but they're searched by their ends too.
   if @last_sound is some(last) and (header.time <= last.time or header.end() < last.end()) {

@@ -78,3 +78,26 @@ test "a bad stamp doesn't vouch for another that comes later" {
   expect recorder.dropped
     == [too_far_ahead(:sound, 3660s, 9.96s), too_far_ahead(:sound, 3661s, 11.96s)]
 }
+
+test "a sound that lasts an hour is bad timing, and recording carries on" {
+  var recorder = Recorder.new()
+  recorder.film(0s, 60s)
+  recorder.offer(:sound, 60s, duration: 1h)
+  recorder.film(60s, 300s)
+  expect recorder.dropped == [Dropped { kind: :sound, time: 60s, reason: :bad_timing }]
+  expect recorder.store.live() == Span { start: 124s, end: 299.96s }
+}
+
+test "only a sound is limited, and only if it lasts longer than a longest jump that's set" {
+  (kind, duration, has_limit, is_accepted) = each(
+    (Kind.sound, 10s, true, true),
+    (Kind.sound, 10s + 1us, true, false),
+    (Kind.sound, 1h, false, true),
+    (Kind.key_frame, 1h, true, true),
+  )
+
+  var recorder = Recorder.new(longest_jump: if has_limit { 10s } else { none })
+  recorder.film(0s, 60s)
+  recorder.offer(kind, 60s, duration)
+  expect recorder.dropped.is_empty() == is_accepted
+}

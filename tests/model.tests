@@ -69,6 +69,10 @@ fn Model.record(edit self, packet: Packet) -> Outcome {
     return :otherwise_rejected
   }
 
+  if header.kind == :sound and header.duration > (@settings.longest_jump else header.duration) {
+    return :otherwise_rejected
+  }
+
   if header.kind == :frame and not @key_frames_since_loss.any(time => time <= header.time) {
     return :otherwise_rejected
   }

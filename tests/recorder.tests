@@ -24,9 +24,9 @@ pub fn Recorder.new(longest_jump: Duration? = 10s) -> Recorder {
   Recorder { store: Store.new(settings) }
 }
 
-pub fn Recorder.offer(edit self, kind: Kind, time: Duration) {
+pub fn Recorder.offer(edit self, kind: Kind, time: Duration, duration: Duration = tick) {
   bytes = if kind is :sound { @sound[..] } else { @picture[..] }
-  @store.record(Header { kind, time, duration: tick }, bytes) catch reason {
+  @store.record(Header { kind, time, duration }, bytes) catch reason {
     @dropped.push(Dropped { kind, time, reason })
   }
 }
