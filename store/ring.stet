@@ -5,20 +5,27 @@
 //
 // A pinned chunk leaves the live bytes in its turn, but it isn't reused until its last pin is gone.
 // Nothing is ever moved, so a Piece of a pinned chunk stays valid.
+//
+// The newest chunks can also be held. That pins them, and each one that's opened after them, so
+// they all stay live. For this, chunks are numbered from 0 in the order in which they're opened.
 
 pub type ChunkSize = Size where it >= 1
 
 // A run of bytes inside one chunk.
 pub data Piece { chunk: Size, start: Size, end: Size }
 
-type Chunk { bytes: List<u8>, pins: Size = 0, is_live: Bool = false }
+type Chunk { bytes: List<u8>, pins: Size = 0, is_live: Bool = false, is_held: Bool = false }
+
+fn Chunk.is_pinned(self) -> Bool { @pins > 0 or @is_held }
 
 pub type Ring {
   pub readonly chunk_size: ChunkSize,
   chunks: List<Chunk>,
   live: Deque<Size>,            // The chunks that hold the live bytes, oldest first.
   spare: List<Size>,            // The chunks that are neither live nor pinned.
-  pub readonly unpinned: Size,  // How many chunks have no pin.
+  pub readonly unpinned: Size,  // How many chunks have no pin, and aren't held.
+  pub readonly held: Size = 0,  // How many of the newest chunks are held.
+  pub readonly opened: Int = 0,
   pub readonly start: Int = 0,
   pub readonly end: Int = 0,
   pub readonly stream: ProofOnly<List<u8>> = proof_only([]),  // Every byte that was ever appended.
@@ -36,10 +43,17 @@ pub type Ring {
     every j in 0..i { @live[i] != @live[j] }
   }
 
+  claim @start + @live.size * @chunk_size == @opened * @chunk_size
+
+  // The held chunks are the newest.
+  claim @held <= @live.size and @held == @chunks.count(chunk => chunk.is_held)
+  claim every i, chunk in @live { @chunks[chunk].is_held == (i >= @live.size - @held) }
+  claim every chunk in @chunks { chunk.is_live or not chunk.is_held }
+
   // No chunk goes missing: it's live, pinned or spare.
   claim @live.size == @chunks.count(chunk => chunk.is_live)
   claim @spare.size == @chunks.count(chunk => not chunk.is_live and chunk.pins == 0)
-  claim @unpinned == @chunks.count(chunk => chunk.pins == 0)
+  claim @unpinned == @chunks.count(chunk => not chunk.is_pinned())
   claim every i in @spare {
     i < @chunks.size and @chunks[i].pins == 0 and not @chunks[i].is_live
   }
@@ -70,6 +84,12 @@ fn empty_chunk(chunk_size: ChunkSize) -> Chunk {
 // The most bytes that are sure to be live after they've been appended. They may begin anywhere in a
 // chunk, which costs up to one more.
 pub fn Ring.largest_append(self) -> Int { (@unpinned - 1) * @chunk_size }
+
+// How many chunks would be opened to append so many bytes.
+pub fn Ring.chunks_to_open(self, size: Size) -> Size {
+  room = @live.size * @chunk_size - (@end - @start)
+  max(0, size - room).ceil_div(@chunk_size)
+}
 
 // Adds bytes to the stream, in place of the oldest ones if there's no other room.
 pub fn Ring.append(edit self, bytes: [u8]) {
@@ -113,9 +133,16 @@ fn Ring.open_chunk(edit self) {
   @chunks[chunk].bytes.clear()
   @chunks[chunk].is_live = true
   @live.push_back(chunk)
+  @opened += 1
+  if @held > 0 {
+    @chunks[chunk].is_held = true
+    @held += 1
+    @unpinned -= 1
+  }
 }
 
 fn Ring.give_up_oldest_chunk(edit self) {
+  require @held < @live.size
   proved require @end - @start == @live.size * @chunk_size and @spare.is_empty()
   claim @end - @start == @live.size * @chunk_size and @stream == old @stream
   claim @keeps_pinned_bytes(old self) and @keeps_all_it_can(old self)
@@ -131,7 +158,7 @@ fn Ring.give_up_oldest_chunk(edit self) {
   }
 }
 
-pub fn Ring.is_pinned(self, chunk: Size) -> Bool { @chunks[chunk].pins > 0 }
+pub fn Ring.is_pinned(self, chunk: Size) -> Bool { @chunks[chunk].is_pinned() }
 
 // Keeps the bytes that a live chunk has. If it's the newest, the rest of it is still filled.
 pub fn Ring.pin(edit self, chunk: Size) {
@@ -140,18 +167,18 @@ pub fn Ring.pin(edit self, chunk: Size) {
   claim every other: Int { @contents(other) == (old self).contents(other) }
   claim @unpinned == old @unpinned - Int((old self).pins(chunk) == 0)
 
-  if @chunks[chunk].pins == 0 { @unpinned -= 1 }
+  if not @is_pinned(chunk) { @unpinned -= 1 }
   @chunks[chunk].pins += 1
 }
 
 pub fn Ring.unpin(edit self, chunk: Size) {
-  require @is_pinned(chunk)
+  require @chunks[chunk].pins > 0
   claim every other: Int { @pins(other) == (old self).pins(other) - Int(other == chunk) }
   claim every other: Int { @contents(other) == (old self).contents(other) }
   claim @unpinned == old @unpinned + Int(@pins(chunk) == 0)
 
   @chunks[chunk].pins -= 1
-  if @chunks[chunk].pins > 0 { return }
+  if @is_pinned(chunk) { return }
   @unpinned += 1
   if not @chunks[chunk].is_live { @spare.push(chunk) }
 }
@@ -188,6 +215,37 @@ pub fn Ring.unpin_all(edit self, chunks: [Size]) {
 
     @unpin(chunk)
   }
+}
+
+// Holds this many of the newest chunks, in place of those that were held.
+pub fn Ring.hold_newest(edit self, count: Size) {
+  require count <= @live.size
+
+  while @held < count {
+    @held += 1
+    chunk = @live[@live.size - @held]
+    @chunks[chunk].is_held = true
+    if @chunks[chunk].pins == 0 { @unpinned -= 1 }
+  }
+
+  while @held > count {
+    chunk = @live[@live.size - @held]
+    @held -= 1
+    @chunks[chunk].is_held = false
+    if @chunks[chunk].pins == 0 { @unpinned += 1 }
+  }
+}
+
+// How many more chunks would be pinned if this many of the newest were held.
+pub fn Ring.unpinned_among_newest(self, count: Size) -> Size {
+  require count <= @live.size
+
+  var unpinned: Size = 0
+  for age in 0..count {
+    if not @is_pinned(@live[@live.size - 1 - age]) { unpinned += 1 }
+  }
+
+  unpinned
 }
 
 // Returns where the live bytes from one position up to another are, or as many of them as are in
