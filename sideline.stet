@@ -5,7 +5,7 @@
 
 pub module
 
-part proofs/reserve
+part bookings, proofs/reserve
 
 import ./store/camera { has_key_frame, keeps_to, size_of }
 import ./store/footage {
@@ -31,7 +31,7 @@ pub type Rejected = packet.Rejected
 pub type Packet = footage.Packet  // Only claims use this.
 
 // Refers to a saved clip in the store that made it. Its span starts at its key frame, and its
-// number counts the clips that the store has saved, from 1.
+// number counts the marks and bookings that the store has accepted, from 1.
 pub type Clip { pub readonly number: Int, pub readonly span: Span }
 
 Clip is Equal
@@ -64,8 +64,8 @@ Unavailable is Shown {
   }
 }
 
-// Keeping the clip would cut live history below the reserve. Both numbers count chunks that no
-// other clip has pinned.
+// Keeping the clip would cut live history below the reserve. Both numbers count chunks that
+// aren't already pinned or set aside.
 pub data NoRoom { needed: Size, room: Size }
 
 NoRoom is Shown {
@@ -89,7 +89,8 @@ pub unique type Store {
   timeline: Timeline,
   meter: Meter,
   saved: Map<Clip, Saved> = Map(),
-  clips_marked: Int = 0,
+  waiting: Map<Booking, Hold> = Map(),
+  last_number: Int = 0,
 }
   // Clips never have the chunks that the reserve needs.
   claim @ring.unpinned >= @reserved_chunks
@@ -99,7 +100,7 @@ pub unique type Store {
     @ring.pins(chunk) == @saved.values().count(saved => saved.chunks.has(chunk))
   }
 
-  claim every clip, _ in @saved { clip.number <= @clips_marked }
+  claim every clip, _ in @saved { clip.number <= @last_number }
 
   // The index is of the ring's stream, and is up to date.
   claim @timeline.start == @ring.start and @timeline.key_frames_have_sound()
@@ -150,7 +151,8 @@ pub fn Store.new(settings: Settings) -> Store fails BadSettings {
 }
 
 // Records a packet, in place of the oldest live footage if there's no other room. After a picture
-// has been rejected, so are the frames that may depend on it, up to the next key frame.
+// has been rejected, so are the frames that may depend on it, up to the next key frame. It also
+// saves each booking whose end becomes live.
 pub fn Store.record(edit self, header: Header, bytes: [u8]) fails Rejected {
   claim @recording()
     == (old self).recording() + if succeeds { [Packet { header, bytes }] } else { [] }
@@ -212,6 +214,8 @@ pub fn Store.record(edit self, header: Header, bytes: [u8]) fails Rejected {
     reads_the_same(saved.places, @ring, old @ring)
     still_plays(slices_at(saved.places, @ring), (old self).recording(), clip.span, recorded)
   }
+
+  @save_finished_bookings()
 }
 
 fn Store.rejection(self, header: Header, size: Size) -> Rejected? {
@@ -267,7 +271,8 @@ pub proof fn reserve_is_kept(store: Store, clock: [Int]) {
 }
 
 // How many more chunks clips may pin. It leaves what the settings say that the reserve needs, or
-// what it's really using or is going to, if that's more.
+// what it's really using or is going to, if that's more. It also leaves what's set aside for
+// waiting bookings.
 pub fn Store.room_for_clips(self) -> Size {
   bytes = if @timeline.has_lost_history and @live_history() < @settings.reserve {
     // The reserve needs all that's live, and only the meter can say how much more.
@@ -277,7 +282,8 @@ pub fn Store.room_for_clips(self) -> Size {
     max(@bytes_in_use_by_reserve(), @meter.forecast() else 0)
   }
 
-  max(0, @ring.unpinned - max(@reserved_chunks, config.chunks_to_hold(bytes, @ring.chunk_size)))
+  reserved = max(@reserved_chunks, config.chunks_to_hold(bytes, @ring.chunk_size))
+  max(0, @ring.unpinned - reserved - @set_aside())
 }
 
 fn Store.bytes_in_use_by_reserve(self) -> Size {
@@ -331,13 +337,13 @@ pub fn Store.mark(edit self, from: Duration, to: Duration) -> Clip fails Unavail
   if needed > room { fail NoRoom { needed, room } }
 
   @ring.pin_all(chunks)
-  @clips_marked += 1
-  clip = Clip { number: @clips_marked, span: Span { start: places[0].header.time, end: to } }
+  @last_number += 1
+  clip = Clip { number: @last_number, span: Span { start: places[0].header.time, end: to } }
   @saved[clip] = Saved { places, chunks }
   clip
 }
 
-// Lets recording have a clip's chunks, apart from those that other clips share.
+// Lets recording have a clip's chunks, apart from those that other clips or bookings share.
 pub fn Store.release(edit self, clip: Clip) fails NotSaved {
   claim never panics
   claim fails == not (old @saved).has(clip) and not @saved.has(clip)
@@ -349,7 +355,7 @@ pub fn Store.release(edit self, clip: Clip) fails NotSaved {
   @ring.unpin_all(saved.chunks)
 }
 
-// The saved clips, in the order in which they were marked.
+// The saved clips, in order of number.
 pub fn Store.clips(self) -> List<Clip> { @saved.keys().sorted_by(clip => clip.number) }
 
 // Returns a clip's footage, in the same order as replay does.
@@ -424,16 +430,21 @@ fn Store.locate(self, from: Duration, to: Duration) -> List<Place> fails Unavail
       and plays(slices_at(result, @ring), @recording(), Span { start: key.header.time, end: to })
   }
 
+  key = @key_frame_for(from, to)
+  entries = @timeline.footage(key, to)
+  spec packets = entries.map(entry => packet_of(entry, @ring.stream))
+  prove is_footage(packets, @recording(), Span { start: key.header.time, end: to })
+  places_for(entries, @ring)
+}
+
+// Returns the key frame that some footage starts at, if all of it is live.
+fn Store.key_frame_for(self, from: Duration, to: Duration) -> Entry fails Unavailable {
   if to < from { fail :backwards }
   live = @live() else fail :no_history
   if from < live.start { fail :too_old(live.start) }
   if to > live.end { fail :not_recorded_yet(live.end) }
 
-  key = @timeline.key_frame_for(from) else panic("live history starts at a key frame")
-  entries = @timeline.footage(key, to)
-  spec packets = entries.map(entry => packet_of(entry, @ring.stream))
-  prove is_footage(packets, @recording(), Span { start: key.header.time, end: to })
-  places_for(entries, @ring)
+  @timeline.key_frame_for(from) else panic("live history starts at a key frame")
 }
 
 fn Store.places_of(self, clip: Clip) -> [Place] fails NotSaved {

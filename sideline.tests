@@ -459,6 +459,31 @@ test "a jump can be longer than any Duration" {
   ) fails :too_far_ahead(_)
 }
 
+test "a booking keeps the sound that was recorded ahead of its key frame" {
+  var store = Store.new(small(20))
+  store.record(at(:sound, -1), "too soon")
+  store.record(at(:sound, 0), "an early sound..")
+  store.record(at(:key_frame, 0), "K000")
+  booking = store.book(0s, 1s)
+
+  // It pins three chunks, and three seconds are set aside.
+  expect store.room_for_clips() == 6
+  store.film(1, 99)
+  :saved(clip) = store.status(booking) else panic("its end is live")
+  expect shown(store.slices(clip)) == "K000 an early sound.. f001 s001"
+}
+
+test "a booking whose allowance is more than can be counted is refused" {
+  ages = (1 << 60) * 1us
+  var store =
+    Store.new(Settings { ..small(9), chunk_size: 1 << 16, peak_bytes_per_second: 1 << 16 })
+  store.record(Header { kind: :key_frame, time: -ages, duration: 0s }, "K")
+  expect store.book(-ages, ages) fails NoRoom { needed: 2_305_843_009_217, room: 1 }
+
+  settings = Settings { ..small(8), chunk_size: 1, peak_bytes_per_second: each(1 << 10, 1 << 40) }
+  expect config.allowance(settings, -ages, ages) == Size.max_items()
+}
+
 test "a refusal tells the volunteer what's wrong" {
   expect "{NoRoom { needed: 2, room: 1 }}"
     == "the clip needs 2 more chunks, and the reserve leaves 1"

@@ -79,6 +79,15 @@ pub fn chunks_to_hold(bytes: Size, chunk_size: Int) -> Size {
   bytes.ceil_div(chunk_size) + 1
 }
 
+// The most chunks that can be opened before live history reaches an end, if the last picture was
+// decoded at now. The extra second is for the picture that takes it there, which may be a large
+// one. It stops at more than any store can spare.
+pub fn allowance(settings: Settings, now: Duration, end: Duration) -> Size {
+  seconds = (end.micros() + settings.max_lag.micros() - now.micros()).ceil_div(1_000_000) + 1
+  chunks = seconds.mul_div(settings.peak_bytes_per_second, settings.chunk_size, :ceiling)
+  min(chunks else Size.max_items(), Size.max_items())
+}
+
 // All but one of the chunks hold the reserve's window, at the peak rate.
 pub spec fn holds_reserve(chunks: Int, settings: Settings) -> Bool {
   settings.reserve >= 0s

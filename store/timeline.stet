@@ -242,8 +242,13 @@ pub fn Timeline.reserve_position(self, reserve: Duration, window: Duration) -> I
   key = try @key_frame_for(max(live.start, live.end - reserve))
   since = (try @last_picture).decode_time() - window
   picture = @oldest_known_picture_after(since) else key
+  min(picture.position, @first_position_for(key))
+}
+
+// Returns the first position that's needed to play from a key frame. Its sound may be ahead of it.
+pub fn Timeline.first_position_for(self, key: Entry) -> Int {
   sound = @sounds.get(@first_sound_for(key)) else key
-  min(key.position, min(picture.position, sound.position))
+  min(key.position, sound.position)
 }
 
 fn Timeline.oldest_known_picture_after(self, decode_time: Duration) -> Entry? {

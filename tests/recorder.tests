@@ -13,13 +13,8 @@ pub data Recorder {
   dropped: List<Dropped> = [],
 }
 
-pub fn Recorder.new(longest_jump: Duration? = 10s) -> Recorder {
-  settings = Settings {
-    chunk_count: 256,
-    reserve: 60s,
-    peak_bytes_per_second: 2_000_000,
-    longest_jump,
-  }
+pub fn Recorder.new(longest_jump: Duration? = 10s, chunk_count: Int = 256) -> Recorder {
+  settings = Settings { chunk_count, reserve: 60s, peak_bytes_per_second: 2_000_000, longest_jump }
 
   Recorder { store: Store.new(settings) }
 }

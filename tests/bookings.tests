@@ -1,0 +1,114 @@
+// Bookings, on a store of the size that README.md gives.
+
+import sideline { Booking, Clip, NoRoom, Span }
+import ./recorder { Recorder, tick }
+
+fn after_a_minute(chunk_count: Int = 256) -> Recorder {
+  var recorder = Recorder.new(chunk_count: chunk_count)
+  recorder.film(0s, 60s)
+  expect recorder.store.room_for_clips() == chunk_count - 124
+  recorder
+}
+
+// Films up to and including the picture at a moment, and expects that a booking is still waiting.
+fn Recorder.film_until_sound_at(edit self, from: Duration, moment: Duration, booking: Booking) {
+  @film(from, moment)
+  @film(moment, moment + tick, has_sound: false)
+  expect @store.status(booking) is :waiting
+}
+
+fn Recorder.whole_clip(self, booking: Booking) -> Clip {
+  :saved(clip) = @store.status(booking) else panic("the booking isn't saved whole")
+  expect clip.number == booking.number and clip.span == booking.span
+  clip
+}
+
+test "a booking waits with its room set aside, and is saved when its end is live" {
+  var recorder = after_a_minute()
+  booking = recorder.store.book(45s, 65s)
+  expect booking.number == 1 and booking.span == Span { start: 44s, end: 65s }
+  for number in 60s / tick..65s / tick {
+    expect recorder.store.bookings() == [booking] and recorder.store.room_for_clips() == 92
+    recorder.film(number * tick, (number + 1) * tick)
+  }
+
+  recorder.film_until_sound_at(65s, 65s, booking)
+  expect recorder.store.room_for_clips() == 92 and recorder.store.clips().is_empty()
+  recorder.offer(:sound, 65s)
+  clip = recorder.whole_clip(booking)
+  expect recorder.store.clips() == [clip] and recorder.store.bookings().is_empty()
+  expect recorder.pictures_and_sounds(clip) == (526, 526) and recorder.store.room_for_clips() == 101
+  expect recorder.store.slices(clip) == recorder.store.replay(45s, 65s)
+
+  recorder.film(65.04s, 300s)
+  expect recorder.pictures_and_sounds(clip) == (526, 526)
+  expect recorder.store.live() == Span { start: 146s, end: 299.96s }
+  recorder.store.release(clip)
+  expect recorder.store.status(booking) is :gone
+}
+
+test "with no sound, a booking is saved once max_lag has passed" {
+  var recorder = Recorder.new()
+  recorder.film(0s, 60s, has_sound: false)
+  booking = recorder.store.book(45s, 65s)
+  recorder.film(60s, 66s, has_sound: false)
+  expect recorder.store.status(booking) is :waiting
+  recorder.offer(:key_frame, 66s)
+  expect recorder.pictures_and_sounds(recorder.whole_clip(booking)) == (526, 0)
+}
+
+test "a booking is refused if it needs one chunk more than the room" {
+  var recorder = after_a_minute(163)
+  expect recorder.store.book(45s, 65s) fails NoRoom { needed: 40, room: 39 }
+  expect recorder.store.room_for_clips() == 39 and recorder.store.bookings().is_empty()
+}
+
+test "a mark can share a booking's chunks, but can't take what's set aside" {
+  var recorder = after_a_minute(164)
+  booking = recorder.store.book(45s, 65s)
+  expect recorder.store.room_for_clips() == 0
+  expect recorder.store.mark(10s, 11s) fails NoRoom { needed: 2, room: 0 }
+  marked = recorder.store.mark(50s, 55s)
+  expect marked.number == 2
+
+  recorder.film(60s, 300s)
+  clip = recorder.whole_clip(booking)
+  expect recorder.store.clips() == [clip, marked]
+  expect recorder.pictures_and_sounds(clip) == (526, 526) and recorder.store.room_for_clips() == 9
+  expect recorder.store.live() == Span { start: 210s, end: 299.96s }
+}
+
+test "a booking that ends in half time is saved by the first key frame after it" {
+  var recorder = after_a_minute()
+  booking = recorder.store.book(45s, 65s)
+  recorder.film(60s, 62s)
+  recorder.film(662s, 664s)
+  expect recorder.dropped[0].time == 662s and recorder.dropped[0].reason == :too_far_ahead(61.96s)
+  expect recorder.store.status(booking) is :waiting
+  recorder.offer(:key_frame, 664s)
+  clip = recorder.whole_clip(booking)
+  recorder.offer(:sound, 664s)
+  recorder.film(664.04s, 666s)
+  expect clip.span == Span { start: 44s, end: 65s }
+  expect recorder.pictures_and_sounds(clip) == (450, 450)
+}
+
+test "a booking is refused as a mark is, and saved at once if its end is live" {
+  var empty = Recorder.new()
+  expect empty.store.book(0s, 5s) fails :no_history
+
+  var recorder = after_a_minute()
+  edit store = recorder.store
+  expect store.book(60s, 65s) fails :not_recorded_yet(59.96s)
+  expect store.book(50s, 49s) fails :backwards
+  expect store.book(70s, 65s) fails :backwards
+  expect store.book(-1s, 65s) fails :too_old(0s)
+  expect store.book(45s, 3600s) fails NoRoom { needed: 6_782, room: 132 }
+  expect store.book(45s, (1 << 60) * 1us) fails NoRoom { needed: 2_199_023_255_466, room: 132 }
+  expect store.mark(45s, 65s) fails :not_recorded_yet(59.96s)
+
+  booking = store.book(45s, 55s)
+  clip = recorder.whole_clip(booking)
+  expect clip.number == 1 and recorder.pictures_and_sounds(clip) == (276, 276)
+  expect recorder.store.room_for_clips() == 115
+}
