@@ -12,7 +12,8 @@ Booking is Equal
 pub type BookingStatus =
   | waiting
   | saved(Clip)
-  | gone  // Its clip was released.
+  | cut_short(Clip)  // It's saved, but its clip ends earlier than was booked.
+  | gone             // Its clip was released.
 
 // What a waiting booking has of the ring, by the numbers that chunks get as they're opened. So its
 // allowance goes down as recording goes on, without being changed.
@@ -52,7 +53,9 @@ pub fn Store.bookings(self) -> List<Booking> {
 pub fn Store.status(self, booking: Booking) -> BookingStatus {
   if @waiting.has(booking) { return :waiting }
   for clip, _ in @saved {
-    if clip.number == booking.number { return :saved(clip) }
+    if clip.number == booking.number {
+      return if clip.span == booking.span { :saved(clip) } else { :cut_short(clip) }
+    }
   }
 
   :gone
@@ -69,6 +72,15 @@ fn Store.has_reached(self, moment: Duration) -> Bool {
   @live() is some(live) and moment <= live.end
 }
 
+// Cuts every booking short, if holding a packet of this size would cut into the reserve.
+fn Store.make_way_for(edit self, size: Size) {
+  if @waiting.is_empty() { return }
+  excess = @ring.chunks_to_open(size) - @set_aside()
+  if excess > 0 and excess > @room_for_clips() {
+    while not @waiting.is_empty() { _ = @save_booking(@waiting.key_at(0)) }
+  }
+}
+
 fn Store.save_finished_bookings(edit self) {
   while @finished_booking() is some(booking) { _ = @save_booking(booking) }
 }
@@ -81,12 +93,14 @@ fn Store.finished_booking(self) -> Booking? {
   none
 }
 
-// This needs no room, since the booking holds every chunk that its clip pins.
+// Saves as much of a booking as is live. That needs no room, since it holds every chunk of it.
 fn Store.save_booking(edit self, booking: Booking) -> Clip {
-  clip = Clip { number: booking.number, span: booking.span }
-  places = @locate(clip.span.start, clip.span.end) catch _ { panic("held footage stays live") }
+  live = @live() else panic("held footage stays live")
+  span = Span { ..booking.span, end: min(booking.span.end, live.end) }
+  places = @locate(span.start, span.end) catch _ { panic("held footage stays live") }
   chunks = chunks_of(places)
   @ring.pin_all(chunks)
+  clip = Clip { number: booking.number, span }
   @saved[clip] = Saved { places, chunks }
   @waiting.swap_remove(booking)
   @ring.hold_newest(chunks_to_hold_for(@waiting, @ring.opened))

@@ -152,7 +152,8 @@ pub fn Store.new(settings: Settings) -> Store fails BadSettings {
 
 // Records a packet, in place of the oldest live footage if there's no other room. After a picture
 // has been rejected, so are the frames that may depend on it, up to the next key frame. It also
-// saves each booking whose end becomes live.
+// saves each booking whose end becomes live, and first cuts them all short if they have no room for
+// the packet.
 pub fn Store.record(edit self, header: Header, bytes: [u8]) fails Rejected {
   claim @recording()
     == (old self).recording() + if succeeds { [Packet { header, bytes }] } else { [] }
@@ -193,6 +194,7 @@ pub fn Store.record(edit self, header: Header, bytes: [u8]) fails Rejected {
     fail reason
   }
 
+  @make_way_for(bytes.size)
   @timeline.add(Entry { header, position: @ring.end, size: bytes.size })
   @ring.append(bytes)
   @timeline.forget_before(@ring.start)

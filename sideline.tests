@@ -473,6 +473,23 @@ test "a booking keeps the sound that was recorded ahead of its key frame" {
   expect shown(store.slices(clip)) == "K000 an early sound.. f001 s001"
 }
 
+test "a packet may use all that's set aside and all the room, and a byte more cuts every booking" {
+  (size, waiting) = each((48, 2), (49, 0))
+  var store = Store.new(small(15))
+  store.film(0, 0)
+  _ = store.book(0s, 1s)
+  _ = store.book(0s, 2s)
+  expect store.room_for_clips() == 2
+
+  // A packet that's rejected opens no chunk.
+  expect store.record(at(:sound, 0), "x".repeat(99)) fails :out_of_order(_)
+  expect store.bookings().size == 2
+
+  store.record(at(:sound, 1), "x".repeat(size))
+  expect store.bookings().size == waiting and store.clips().size == 2 - waiting
+  for clip in store.clips() { expect shown(store.slices(clip)) == "K000 s000" }
+}
+
 test "a booking whose allowance is more than can be counted is refused" {
   ages = (1 << 60) * 1us
   var store =

@@ -112,3 +112,28 @@ test "a booking is refused as a mark is, and saved at once if its end is live" {
   expect clip.number == 1 and recorder.pictures_and_sounds(clip) == (276, 276)
   expect recorder.store.room_for_clips() == 115
 }
+
+test "a camera that exceeds its settings cuts a booking short when the room runs out" {
+  var recorder = after_a_minute(164)
+  booking = recorder.store.book(45s, 65s)
+  recorder.picture = List.filled(180_000, u8(3))
+  recorder.film(60s, 63.76s)
+  expect recorder.store.status(booking) is :waiting
+  recorder.offer(:frame, 63.76s)
+  :cut_short(clip) = recorder.store.status(booking) else panic("there was no room")
+  recorder.offer(:sound, 63.76s)
+  recorder.film(63.8s, 70s)
+  expect recorder.dropped.is_empty() and recorder.store.clips() == [clip]
+  expect clip.number == 1 and clip.span == Span { start: 44s, end: 63.72s }
+  expect recorder.pictures_and_sounds(clip) == (494, 494)
+  expect recorder.store.slices(clip) == recorder.store.replay(44s, 63.72s)
+}
+
+test "with room to spare, that booking is saved whole" {
+  var recorder = after_a_minute()
+  booking = recorder.store.book(45s, 65s)
+  recorder.picture = List.filled(180_000, u8(3))
+  recorder.film(60s, 70s)
+  expect recorder.dropped.is_empty()
+  expect recorder.pictures_and_sounds(recorder.whole_clip(booking)) == (526, 526)
+}
