@@ -13,7 +13,14 @@ pub type BookingStatus =
   | waiting
   | saved(Clip)
   | cut_short(Clip)  // It's saved, but its clip ends earlier than was booked.
-  | gone             // Its clip was released.
+  | gone             // It was cancelled, or its clip was released.
+
+// The booking has already been saved or cancelled.
+pub data NotWaiting { number: Int }
+
+NotWaiting is Shown {
+  fn text(self) -> Text { "booking {@number} isn't waiting" }
+}
 
 // What a waiting booking has of the ring, by the numbers that chunks get as they're opened. So its
 // allowance goes down as recording goes on, without being changed.
@@ -42,6 +49,18 @@ pub fn Store.book(edit self, from: Duration, to: Duration) -> Booking fails Unav
   booking = Booking { number: @last_number, span: Span { start: key.header.time, end: to } }
   @waiting[booking] = Hold { first_chunk, allowance_end: @ring.opened + allowance }
   booking
+}
+
+// Saves a waiting booking up to where live history ends, as cut short.
+pub fn Store.stop(edit self, booking: Booking) -> Clip fails NotWaiting {
+  if not @waiting.has(booking) { fail NotWaiting { number: booking.number } }
+  @save_booking(booking)
+}
+
+// Gives back a waiting booking's room, and saves nothing.
+pub fn Store.cancel(edit self, booking: Booking) fails NotWaiting {
+  if not @waiting.has(booking) { fail NotWaiting { number: booking.number } }
+  remove_booking(edit @waiting, edit @ring, booking)
 }
 
 // The waiting bookings, in order of number.
@@ -102,13 +121,14 @@ fn Store.save_booking(edit self, booking: Booking) -> Clip {
   @ring.pin_all(chunks)
   clip = Clip { number: booking.number, span }
   @saved[clip] = Saved { places, chunks }
-  @waiting.swap_remove(booking)
-  @ring.hold_newest(chunks_to_hold_for(@waiting, @ring.opened))
+  remove_booking(edit @waiting, edit @ring, booking)
   clip
 }
 
-fn chunks_to_hold_for(waiting: Map<Booking, Hold>, opened: Int) -> Size {
-  var most: Size = 0
-  for _, hold in waiting { most = max(most, opened - hold.first_chunk) }
-  most
+// The ring goes on holding what the other bookings need.
+fn remove_booking(edit waiting: Map<Booking, Hold>, edit ring: Ring, booking: Booking) {
+  waiting.swap_remove(booking)
+  var held: Size = 0
+  for _, hold in waiting { held = max(held, ring.opened - hold.first_chunk) }
+  ring.hold_newest(held)
 }

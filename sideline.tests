@@ -490,6 +490,16 @@ test "a packet may use all that's set aside and all the room, and a byte more cu
   for clip in store.clips() { expect shown(store.slices(clip)) == "K000 s000" }
 }
 
+test "a waiting booking's footage stays live, while older footage is overwritten" {
+  var store = Store.new(small(20))
+  store.film(0, 40)
+  booking = store.book(39s, 48s)
+  expect store.room_for_clips() == 0
+  store.film(41, 47)
+  expect store.bookings() == [booking] and store.live() == Span { start: 30s, end: 47s }
+  expect store.replay(39s, 47s).size == 18
+}
+
 test "a booking whose allowance is more than can be counted is refused" {
   ages = (1 << 60) * 1us
   var store =
@@ -506,6 +516,7 @@ test "a refusal tells the volunteer what's wrong" {
     == "the clip needs 2 more chunks, and the reserve leaves 1"
   expect "{Unavailable.too_old(90s)}" == "live history only goes back to 90s"
   expect "{NotSaved { number: 3 }}" == "clip 3 isn't in the store"
+  expect "{NotWaiting { number: 3 }}" == "booking 3 isn't waiting"
   expect "{Rejected.late_sound}" == "the sound is max_lag or more behind the pictures"
   expect "{Rejected.too_far_ahead(9.96s)}" == "the packet is more than longest_jump ahead of 9.96s"
   expect "{BadSettings.not_positive("max_lag")}" == "max_lag has to be more than zero"

@@ -1,6 +1,6 @@
 // Bookings, on a store of the size that README.md gives.
 
-import sideline { Booking, Clip, NoRoom, Span }
+import sideline { Booking, Clip, NoRoom, NotWaiting, Span }
 import ./recorder { Recorder, tick }
 
 fn after_a_minute(chunk_count: Int = 256) -> Recorder {
@@ -136,4 +136,44 @@ test "with room to spare, that booking is saved whole" {
   recorder.film(60s, 70s)
   expect recorder.dropped.is_empty()
   expect recorder.pictures_and_sounds(recorder.whole_clip(booking)) == (526, 526)
+}
+
+test "bookings share what's set aside, and cancelling one gives back what it added" {
+  var recorder = after_a_minute()
+  first = recorder.store.book(45s, 65s)
+  expect recorder.store.room_for_clips() == 92
+  second = recorder.store.book(50s, 63s)
+  expect recorder.store.room_for_clips() == 92
+  third = recorder.store.book(55s, 70s)
+  expect recorder.store.room_for_clips() == 83
+  expect recorder.store.bookings() == [first, second, third]
+
+  recorder.store.cancel(third)
+  expect recorder.store.status(third) is :gone and recorder.store.room_for_clips() == 92
+  expect recorder.store.cancel(third) fails NotWaiting { number: 3 }
+  expect recorder.store.stop(third) fails NotWaiting { number: 3 }
+
+  recorder.film_until_sound_at(60s, 63s, second)
+  recorder.offer(:sound, 63s)
+  expect recorder.pictures_and_sounds(recorder.whole_clip(second)) == (326, 326)
+  expect recorder.store.bookings() == [first] and recorder.store.room_for_clips() == 92
+
+  recorder.film(63.04s, 65.04s)
+  expect recorder.store.clips().map(clip => clip.number) == [1, 2]
+  expect recorder.store.room_for_clips() == 101
+  expect recorder.store.mark(50s, 51s).number == 4
+}
+
+test "stopping a booking saves what's live" {
+  var recorder = after_a_minute()
+  booking = recorder.store.book(45s, 65s)
+  recorder.film(60s, 62s)
+  clip = recorder.store.stop(booking)
+  expect clip.number == 1 and clip.span == Span { start: 44s, end: 61.96s }
+  expect recorder.pictures_and_sounds(clip) == (450, 450) and recorder.store.room_for_clips() == 105
+
+  expect recorder.store.stop(booking) fails NotWaiting { number: 1 }
+  expect recorder.store.cancel(booking) fails NotWaiting { number: 1 }
+  expect recorder.store.status(booking) == :cut_short(clip) and recorder.store.clips() == [clip]
+  expect recorder.pictures_and_sounds(clip) == (450, 450) and recorder.store.room_for_clips() == 105
 }
