@@ -1,13 +1,16 @@
 // Compares the store with a plain version, which keeps every packet for ever and searches them all.
 
 import random
-import sideline { Clip, Header, Kind, NoRoom, Settings, Slice, Span, Store, Unavailable }
+import sideline {
+  Booking, Header, Kind, NoRoom, NotWaiting, Settings, Slice, Span, Store, Unavailable,
+}
 
 data Packet { header: Header, bytes: List<u8> }
 
 // Chunks are numbered in the order that they're filled, and never reused.
 type Recorded { packet: Packet, position: Int, chunks: List<Int> }
-type Kept { clip: Clip, recorded: List<Recorded> }
+type Kept { number: Int, span: Span, recorded: List<Recorded>, is_cut_short: Bool = false }
+type Waiting { number: Int, span: Span, first_chunk: Int, allowance: Int }
 
 type Model {
   settings: Settings,
@@ -15,6 +18,9 @@ type Model {
   size: Int = 0,
   oldest_live_chunk: Int = 0,
   kept: List<Kept> = [],
+  waiting: List<Waiting> = [],
+  bookings: List<Booking> = [],  // Every one that the store has accepted.
+  last_number: Int = 0,
   key_frames_since_loss: List<Duration> = [],
   offered: List<Duration> = [],
 }
@@ -34,8 +40,27 @@ fn Model.key_frames(self) -> List<Duration> {
     .map(header => header.time)
 }
 
+fn Model.chunks_from(self, first: Int) -> List<Int> {
+  List.filled_by(@size.ceil_div(@settings.chunk_size) - first, i => first + i)
+}
+
 fn Model.pinned(self) -> Set<Int> {
-  Set.of(@kept.flat_map(kept => kept.recorded.flat_map(each => each.chunks)))
+  saved = @kept.flat_map(kept => kept.recorded.flat_map(each => each.chunks))
+  Set.of(saved + @waiting.flat_map(waiting => @chunks_from(waiting.first_chunk)))
+}
+
+fn Model.set_aside(self) -> Int { @waiting.map(waiting => waiting.allowance).max() else 0 }
+
+fn Model.has_reached(self, moment: Duration) -> Bool {
+  @live() is some(live) and moment <= live.end
+}
+
+fn Model.save_booking(edit self, index: Size, is_cut_short: Bool) {
+  Waiting { number, span, .. } = @waiting.remove(index)
+  end = if is_cut_short { @live()?.end else panic("a booking is live") } else { span.end }
+  recorded = @footage(span.start, end)
+  @kept.push(Kept { number, span: Span { ..span, end }, recorded, is_cut_short })
+  @kept.sort_by(kept => kept.number)
 }
 
 fn Model.is_in_order(self, header: Header) -> Bool {
@@ -63,8 +88,7 @@ fn Model.record(edit self, packet: Packet) -> Outcome {
   Settings { chunk_size, chunk_count, .. } = @settings
   jumped_from = @jumped_from(header.time)
   @offered.push(header.time)
-  pinned = @pinned()
-  if bytes.size > (chunk_count - pinned.size - 1) * chunk_size or not @is_in_order(header) {
+  if bytes.size > (chunk_count - @pinned().size - 1) * chunk_size or not @is_in_order(header) {
     if header.kind != :sound { @key_frames_since_loss.clear() }
     return :otherwise_rejected
   }
@@ -82,15 +106,26 @@ fn Model.record(edit self, packet: Packet) -> Outcome {
     return :too_far_ahead(greatest)
   }
 
+  filled = (@size + bytes.size).ceil_div(chunk_size)
+  started = filled - @size.ceil_div(chunk_size)
+  if not @waiting.is_empty() and started > @set_aside() + @room_for_clips() {
+    while not @waiting.is_empty() { @save_booking(0, is_cut_short: true) }
+  }
+
+  for edit waiting in @waiting { waiting.allowance = max(0, waiting.allowance - started) }
   if header.kind == :key_frame { @key_frames_since_loss.push(header.time) }
   chunks = List.filled_by(bytes.size, i => (@size + i) / chunk_size)
   @recorded.push(Recorded { packet, position: @size, chunks })
   @size += bytes.size
 
   // Live history is as long as it can be, given the pinned chunks that are older than it.
-  filled = @size.ceil_div(chunk_size)
+  pinned = @pinned()
   while filled - @oldest_live_chunk + pinned.count(n => n < @oldest_live_chunk) > chunk_count {
     @oldest_live_chunk += 1
+  }
+
+  while @waiting.find_where(waiting => @has_reached(waiting.span.end)) is some(index) {
+    @save_booking(index, is_cut_short: false)
   }
 
   :accepted
@@ -205,7 +240,7 @@ fn Model.room_for_clips(self) -> Int {
   promised = window.round_up(1s).seconds() * @settings.peak_bytes_per_second
   measured = max(forecast, if is_short { live_size } else { @bytes_in_use_by_reserve(window) })
   reserved = max(promised, measured).ceil_div(chunk_size) + 1
-  max(0, chunk_count - reserved - @pinned().size)
+  max(0, max(0, chunk_count - reserved - @pinned().size) - @set_aside())
 }
 
 fn packets_in(slices: [Slice]) -> List<Packet> {
@@ -214,10 +249,31 @@ fn packets_in(slices: [Slice]) -> List<Packet> {
   packets
 }
 
-fn expect_clip(store: Store, kept: Kept) {
-  slices = store.slices(kept.clip)
-  expect packets_in(slices) == kept.recorded.map(each => each.packet)
-  for index in -1..=slices.size { expect store.slice(kept.clip, index) == slices.get(index) }
+fn expect_clips(store: Store, model: Model) {
+  clips = store.clips()
+  expect clips.map(clip => (clip.number, clip.span))
+    == model.kept.map(kept => (kept.number, kept.span))
+  for position, clip in clips {
+    slices = store.slices(clip)
+    expect packets_in(slices) == model.kept[position].recorded.map(each => each.packet)
+    for index in -1..=slices.size { expect store.slice(clip, index) == slices.get(index) }
+  }
+}
+
+fn expect_bookings(store: Store, model: Model) {
+  expect store.bookings().map(booking => (booking.number, booking.span))
+    == model.waiting.map(waiting => (waiting.number, waiting.span))
+  for booking in model.bookings {
+    status = store.status(booking)
+    if model.kept.find_where(kept => kept.number == booking.number) is some(index) {
+      clip = store.clips()[index]
+      expect status == if model.kept[index].is_cut_short { :cut_short(clip) } else { :saved(clip) }
+    } else if model.waiting.any(waiting => waiting.number == booking.number) {
+      expect status is :waiting and store.replay(booking.span.start, booking.span.start) succeeds
+    } else {
+      expect status is :gone
+    }
+  }
 }
 
 // This camera is a bad one: it bursts, pauses, drops out and repeats itself.
@@ -262,16 +318,101 @@ fn mark_in_both(edit store: Store, edit model: Model, from: Duration, to: Durati
   }
 
   clip = store.mark(from, to)
-  expect clip.span == span
-  model.kept.push(Kept { clip, recorded })
+  model.last_number += 1
+  expect clip.number == model.last_number and clip.span == span
+  model.kept.push(Kept { number: clip.number, span, recorded })
+}
+
+fn release_in_both(edit store: Store, edit model: Model, index: Size) {
+  store.release(store.clips()[index])
+  model.kept.remove(index)
+}
+
+// What a booking would have if it were accepted, and how many chunks that would need.
+fn Model.quote(self, span: Span) -> (Waiting, Int) {
+  Settings { chunk_size, max_lag, peak_bytes_per_second, .. } = @settings
+  first = @recorded.first_where(each => {
+    Header { kind, time, duration, .. } = each.packet.header
+    (kind == :key_frame and time == span.start) or (kind == :sound and time + duration > span.start)
+  }) else panic("a booking starts at a key frame")
+
+  now = decoded(@last(false) else panic("history has a picture"))
+  seconds = (span.end + max_lag - now).round_up(1s).seconds() + 1
+  allowance = (seconds * peak_bytes_per_second).ceil_div(chunk_size)
+  waiting = Waiting { number: @last_number + 1, span, first_chunk: first.chunks[0], allowance }
+  chunks = if @has_reached(span.end) {
+    @footage(span.start, span.end).flat_map(each => each.chunks)
+  } else {
+    @chunks_from(waiting.first_chunk)
+  }
+
+  added = if @has_reached(span.end) { 0 } else { max(0, allowance - @set_aside()) }
+  (waiting, Set.of(chunks).difference(@pinned()).size + added)
+}
+
+fn book_in_both(edit store: Store, edit model: Model, from: Duration, to: Duration) {
+  span = model.span_for(from, min(from, to)) else {
+    expect store.book(from, to) fails Unavailable(_)
+    return
+  }
+
+  (waiting, needed) = model.quote(Span { ..span, end: to })
+  room = model.room_for_clips()
+  if needed > room {
+    expect store.book(from, to) fails NoRoom(refusal) and refusal == NoRoom { needed, room }
+    return
+  }
+
+  booking = store.book(from, to)
+  expect booking.number == waiting.number and booking.span == waiting.span
+  model.last_number += 1
+  model.bookings.push(booking)
+  model.waiting.push(waiting)
+  if model.has_reached(to) {
+    model.save_booking(model.waiting.size - 1, is_cut_short: false)
+  }
+}
+
+fn stop_or_cancel_in_both(edit store: Store, edit model: Model, booking: Booking, is_stop: Bool) {
+  index = model.waiting.find_where(waiting => waiting.number == booking.number) else {
+    expect store.stop(booking) fails NotWaiting(_)
+    expect store.cancel(booking) fails NotWaiting(_)
+    return
+  }
+
+  if is_stop {
+    clip = store.stop(booking)
+    expect store.status(booking) == :cut_short(clip)
+    model.save_booking(index, is_cut_short: true)
+  } else {
+    store.cancel(booking)
+    model.waiting.remove(index)
+  }
+}
+
+fn try_bookings(edit store: Store, edit model: Model, edit rng: random.Rng) {
+  if rng.below(5) > 0 {
+    from = (store.live()?.end else 0s) + (1 - rng.below(10)) * 0.5s
+    book_in_both(edit store, edit model, from, from + (rng.below(30) - 1) * 0.5s)
+  } else if rng.choice(model.bookings.last_items(3)) is some(booking) {
+    stop_or_cancel_in_both(edit store, edit model, booking, is_stop: rng.below(2) == 0)
+  }
 }
 
 test "the store agrees with a plain list of packets" (seed: u32) {
   set_time_limit(120s)
-  has_bad_stamps = each(false, true)
+  expect_agreement(seed, has_bad_stamps: each(false, true), has_bookings: false)
+}
+
+test "it still agrees when clips are booked" (seed: u32) {
+  set_time_limit(120s)
+  expect_agreement(seed, has_bad_stamps: seed % 2 == 0, has_bookings: true)
+}
+
+fn expect_agreement(seed: u32, has_bad_stamps: Bool, has_bookings: Bool) {
   var rng = random.new(seed)
   settings = Settings {
-    chunk_count: 12 + rng.below(12),
+    chunk_count: 12 + rng.below(if has_bookings { 36 } else { 12 }),
     chunk_size: 2 + rng.below(6),
     reserve: [0s, 2s, 2s, 2s, 4.5s, 7s, 10s][rng.below(7)],
     peak_bytes_per_second: 1,
@@ -281,7 +422,7 @@ test "the store agrees with a plain list of packets" (seed: u32) {
 
   var store = Store.new(settings), model = Model { settings }
   for _ in 0..120 {
-    action = rng.below(20)
+    action = rng.below(if has_bookings { 25 } else { 20 })
     if action < 15 {
       var packet = next_packet(edit rng, model)
       if has_bad_stamps and rng.below(10) == 0 { packet.header.time += (rng.below(40) - 10) * 1s }
@@ -289,19 +430,21 @@ test "the store agrees with a plain list of packets" (seed: u32) {
     } else if action < 19 {
       to = (store.live()?.end else 0s) + (1 - rng.below(20)) * 0.5s
       mark_in_both(edit store, edit model, to + (1 - rng.below(10)) * 0.5s, to)
+    } else if action > 20 {
+      try_bookings(edit store, edit model, edit rng)
     } else if not model.kept.is_empty() {
-      store.release(model.kept.remove(rng.below(model.kept.size)).clip)
+      release_in_both(edit store, edit model, rng.below(model.kept.size))
     }
 
     expect store.live() == model.live()
     expect store.room_for_clips() == model.room_for_clips()
-    expect store.clips() == model.kept.map(kept => kept.clip)
-    for kept in model.kept { expect_clip(store, kept) }
+    expect_clips(store, model)
+    expect_bookings(store, model)
   }
 
   // No packet that was recorded after a clip was marked should have been in it.
   for kept in model.kept {
-    now = model.footage(kept.clip.span.start, kept.clip.span.end)
+    now = model.footage(kept.span.start, kept.span.end)
     expect now.map(each => each.packet) == kept.recorded.map(each => each.packet)
   }
 }
@@ -424,7 +567,10 @@ fn expect_reserve_is_kept(seed: u32, trial: Trial) {
       mark_in_both(edit store, edit model, moment, moment)
     }
 
-    if rng.below(30) == 0 and not model.kept.is_empty() { store.release(model.kept.remove(0).clip) }
+    if rng.below(30) == 0 and not model.kept.is_empty() {
+      release_in_both(edit store, edit model, 0)
+    }
+
     if now >= first_mark or (trial.promised_rate == 24 and trial.key_frame_seconds == 2) {
       expect store.room_for_clips() == room - model.pinned().size
     }
@@ -489,8 +635,62 @@ test "after a surge, a release gives back all that the reserve can spare" (seed:
   }
 
   while not model.kept.is_empty() {
-    store.release(model.kept.remove(rng.below(model.kept.size)).clip)
+    release_in_both(edit store, edit model, rng.below(model.kept.size))
     expect store.room_for_clips() == max(0, room - model.pinned().size)
+  }
+}
+
+// This doesn't use the model, or the allowance. The volunteer books and marks all that they can.
+test "a camera that keeps to its settings loses neither a booking nor its reserve" (seed: u32) {
+  set_time_limit(120s)
+  var rng = random.new(seed)
+  var settings = Settings {
+    chunk_count: 1000,
+    chunk_size: 1 + rng.below(30),
+    reserve: rng.below(5) * 1s,
+    peak_bytes_per_second: 24,
+  }
+
+  settings.chunk_count = settings.reserved_chunks() + (150 + rng.below(300)) / settings.chunk_size
+  var store = Store.new(settings), waiting = List<Booking>()
+  var camera = HardCamera.new(edit rng, Trial {
+    has_b_frames: each(false, true),
+    has_pauses: each(false, true),
+  })
+
+  for now in 0..120 {
+    for packet in camera.film(edit rng, now) {
+      store.record(packet.header, packet.bytes)
+      live = store.live() else {
+        expect now < 4 and waiting.is_empty()
+        continue
+      }
+
+      expect store.live_history() >= min(settings.reserve, live.end)
+      for booking in waiting { expect_on_course(store, booking, live.end) }
+      waiting.retain(booking => booking.span.end > live.end)
+    }
+
+    live = store.live() else continue
+    if rng.below(8) == 0 {
+      for clip in store.clips() { store.release(clip) }
+    }
+
+    from = max(live.start, live.end - rng.below(12) * tick)
+    waiting.push(store.book(from, live.end + (1 + rng.below(16)) * tick)) catch NoRoom(_) {}
+    for _ in 0..3 {
+      moment = live.start + live.length() * rng.below(101) / 100
+      _ = store.mark(moment, moment) catch NoRoom(_) { continue }
+    }
+  }
+}
+
+fn expect_on_course(store: Store, booking: Booking, live_end: Duration) {
+  footage = store.replay(booking.span.start, min(booking.span.end, live_end))
+  if booking.span.end > live_end {
+    expect store.status(booking) is :waiting
+  } else {
+    expect store.status(booking) is :saved(clip) and store.slices(clip) == footage
   }
 }
 
