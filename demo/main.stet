@@ -1,11 +1,13 @@
-// A sevens match on a small store, with a made-up camera. The volunteer marks each try, and lets
-// the oldest clip go when there's no room for a new one.
+// A sevens match on a small store, with a made-up camera. The volunteer books the first try with
+// its celebration, marks the others, and lets the oldest clip go when there's no room for a new
+// one.
 
-import sideline { Clip, Header, Kind, NoRoom, Settings, Store }
+import sideline { Booking, Clip, Header, Kind, NoRoom, Settings, Store }
 
 const match_seconds = 14 * 60
 const frames_per_second = 25
-const try_seconds: List<Int> = [95, 101, 260, 415, 590, 777]
+const first_try_second = 95
+const later_try_seconds: List<Int> = [101, 260, 415, 590, 777]
 
 // Records a second of pictures and sound. A real program gets these packets from its encoder.
 fn film(edit store: Store, second: Int) {
@@ -40,6 +42,32 @@ fn mark_try(edit store: Store) {
   }
 }
 
+// Books the last 15 seconds, and the next 8.
+fn book_try(edit store: Store) -> Booking? {
+  live = try store.live()
+  booking = store.book(max(live.start, live.end - 15s), live.end + 8s) catch refusal {
+    Console.print("Refused: {refusal}.")
+    return none
+  }
+
+  Console.print(
+    "Try! Booked clip {booking.number}, to {match_clock(booking.span.end)}. {status(store)}"
+  )
+  booking
+}
+
+// Recording saves a booking by itself, so this only has to tell the volunteer.
+fn announce_if_over(store: Store, booking: Booking) -> Bool {
+  match store.status(booking) {
+    :waiting => return false
+    :saved(clip) => Console.print("The celebration is over. Saved {describe(clip)}.")
+    :cut_short(clip) => Console.print("The celebration was cut short. Saved {describe(clip)}.")
+    :gone => Console.print("Booking {booking.number} is gone.")
+  }
+
+  true
+}
+
 // A real program gives each packet to its decoder, or writes it to a file.
 fn play(store: Store, clip: Clip) {
   var pictures = 0, sounds = 0
@@ -72,9 +100,12 @@ fn main() {
     longest_jump: 10s,
   })
 
+  var booked: Booking? = none
   for second in 0..match_seconds {
     film(edit store, second)
-    if try_seconds.has(second) { mark_try(edit store) }
+    if second == first_try_second { booked = book_try(edit store) }
+    if booked is some(booking) and announce_if_over(store, booking) { booked = none }
+    if later_try_seconds.has(second) { mark_try(edit store) }
   }
 
   Console.print("Full time. {status(store)}")

@@ -8,6 +8,8 @@ test "the last four tries can be played at full time" {
   expect printed.count("Try!") == 6
     and printed.count("Refused") == 2
     and printed.count("Played") == 4
+  expect printed.contains("Booked clip 1, to 1:43.")
+  expect printed.count("The celebration is over. Saved clip 1, 1:20 to 1:43.") == 1
   expect printed.contains("Full time. Live history is 59 s")
   expect printed.contains("Played clip 3, 4:04 to 4:20: 425 pictures and 425 sounds.")
 }
