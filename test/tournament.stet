@@ -1,7 +1,7 @@
 // Records a whole day's tournament at its real size, checks every clip's bytes before it's
 // released, and prints how long the store took.
 
-import sideline { Clip, Header, Kind, NoRoom, Settings, Store }
+import sideline { Booking, Clip, Header, Kind, NoRoom, Settings, Store }
 
 const hours = 8
 const tick = 20ms  // There are 50 pictures and 50 sounds in a second, at about 12 Mbit/s.
@@ -10,6 +10,7 @@ const ticks_per_try = 4_567
 const ticks_per_bad_stamp = 10_000
 const sound_lag_ticks = 10
 const reserve = 2m
+const crowd = 2_000
 
 // Each packet is a different window on the same noise, so that it can be checked without a copy.
 fn payload(noise: [u8], header: Header) -> [u8] {
@@ -76,6 +77,38 @@ fn mark_try(edit store: Store, noise: [u8], edit totals: Totals) {
   }
 }
 
+// Books the longest clip that there's room for, which is all of the final, and then a crowd of
+// short ones that all wait at once. Each has to be saved whole.
+fn film_final(edit store: Store, noise: [u8], kick_off: Int) {
+  for clip in store.clips() { store.release(clip) }
+  from = store.live()?.end else panic("there's no live history")
+  var to = from + 1h, bookings = List<Booking>()
+  while bookings.is_empty() {
+    bookings.push(store.book(from, to)) catch NoRoom(_) { to -= 1s }
+  }
+
+  for number in 0..crowd {
+    bookings.push(store.book(from, from + (1 + number % 500) * tick))
+  }
+
+  start = Clock.monotonic()
+  for now in kick_off..kick_off + (to - from) / tick {
+    for header in [picture_at(now), sound_at(now - sound_lag_ticks)] {
+      store.record(header, payload(noise, header))
+    }
+
+    if store.live_history() < reserve { panic("live history fell below the reserve") }
+  }
+
+  Console.print(
+    "Recorded a final of {to - from}, with {bookings.size} bookings, in {Clock.monotonic() - start}"
+  )
+  for booking in bookings {
+    :saved(clip) = store.status(booking) else panic("a booking wasn't saved whole")
+    if booking.number % 100 == bookings[0].number % 100 { verify(store, clip, noise) }
+  }
+}
+
 fn main() {
   noise = Random.bytes(1 << 20)
   var store = Store.new(Settings {
@@ -108,4 +141,5 @@ fn main() {
   Console.print("Recorded {2 * ticks} packets, {size / 1_000_000} MB, in {recording}")
   Console.print("Marked {totals.marks} clips, in {totals.marking / totals.marks} each")
   Console.print("Ended with {store.clips().size} clips and {store.live_history()} of live history")
+  film_final(edit store, noise, ticks)
 }
