@@ -24,11 +24,31 @@ NotWaiting is Shown {
 
 // What a waiting booking has of the ring, by the numbers that chunks get as they're opened. So its
 // allowance goes down as recording goes on, without being changed.
-type Hold { first_chunk: Int, allowance_end: Int }
+type Hold { first_chunk: Size, allowance_end: Size }
 
 // Books a clip whose end may not be live yet. It's saved by the call of record that brings live
 // history to that end, or at once if it's there already. A refusal changes nothing.
 pub fn Store.book(edit self, from: Duration, to: Duration) -> Booking fails Unavailable | NoRoom {
+  claim (fails Unavailable(_)) == not (from <= to and (old self).is_live(from, from))
+  claim if succeeds {
+    result.span.end == to and is_nearest_start(result.span.start, from, @recording())
+  }
+
+  claim if succeeds { result.number == old @last_number + 1 }
+  claim if succeeds {
+    if @has_reached(to) { @is_saved_whole(result) } else { @is_waiting(result) }
+  }
+
+  claim if succeeds {
+    (old @ring.unpinned - @ring.unpinned) + (@set_aside() - (old self).set_aside())
+      <= (old self).room_for_clips()
+  }
+
+  claim if fails { identical(self, old self) }
+  claim @recording() == (old self).recording()
+  claim every clip: Clip { @has_kept(clip, old self) }
+  claim every booking, _ in old @waiting { @is_waiting(booking) }
+
   if to < from { fail :backwards }
   key = @key_frame_for(from, from)
   if @has_reached(to) {
@@ -36,10 +56,9 @@ pub fn Store.book(edit self, from: Duration, to: Duration) -> Booking fails Unav
     return Booking { number: clip.number, span: clip.span }
   }
 
-  last_picture = @timeline.last_picture else panic("live history has a picture")
-  allowance = config.allowance(@settings, last_picture.decode_time(), to)
-  first_chunk = @timeline.first_position_for(key) / @ring.chunk_size
-  held = max(@ring.held, @ring.opened - first_chunk)
+  hold = @hold_for(key, to)
+  held = max(@ring.held, @ring.opened - hold.first_chunk)
+  allowance = hold.allowance_end - @ring.opened
   needed = @ring.unpinned_among_newest(held) + max(0, allowance - @set_aside())
   room = @room_for_clips()
   if needed > room { fail NoRoom { needed, room } }
@@ -47,18 +66,44 @@ pub fn Store.book(edit self, from: Duration, to: Duration) -> Booking fails Unav
   @ring.hold_newest(held)
   @last_number += 1
   booking = Booking { number: @last_number, span: Span { start: key.header.time, end: to } }
-  @waiting[booking] = Hold { first_chunk, allowance_end: @ring.opened + allowance }
+  @waiting[booking] = hold
   booking
+}
+
+// What a booking from a key frame to an end would have of the ring.
+fn Store.hold_for(self, key: Entry, end: Duration) -> Hold {
+  proved require @timeline.has_key_frame(key)
+  claim result.first_chunk < @ring.opened
+  claim @timeline.plays_from(key.header.time, result.first_chunk * @ring.chunk_size)
+  claim if result.allowance_end - @ring.opened < Size.max_items() {
+    any picture in @timeline.added { allows_for(result, picture, end, @settings) }
+  }
+
+  last_picture = @timeline.last_picture else panic("live history has a picture")
+  Hold {
+    first_chunk: @timeline.first_position_for(key) / @ring.chunk_size,
+    allowance_end: @ring.opened + config.allowance(@settings, last_picture.decode_time(), end),
+  }
 }
 
 // Saves a waiting booking up to where live history ends, as cut short.
 pub fn Store.stop(edit self, booking: Booking) -> Clip fails NotWaiting {
+  claim fails == not (old self).is_waiting(booking) and @leaves_all_but(booking, old self)
+  claim if succeeds {
+    result == (old self).clip_so_far(booking) and @saved.has(result)
+  }
+
+  claim if fails { identical(self, old self) }
+
   if not @waiting.has(booking) { fail NotWaiting { number: booking.number } }
   @save_booking(booking)
 }
 
 // Gives back a waiting booking's room, and saves nothing.
 pub fn Store.cancel(edit self, booking: Booking) fails NotWaiting {
+  claim fails == not (old self).is_waiting(booking) and @leaves_all_but(booking, old self)
+  claim if succeeds { @status(booking) is :gone } else { identical(self, old self) }
+
   if not @waiting.has(booking) { fail NotWaiting { number: booking.number } }
   remove_booking(edit @waiting, edit @ring, booking)
 }
@@ -70,6 +115,15 @@ pub fn Store.bookings(self) -> List<Booking> {
 
 // Says what has become of a booking.
 pub fn Store.status(self, booking: Booking) -> BookingStatus {
+  claim (result is :waiting) == @is_waiting(booking)
+  claim (result is :saved(_)) == @is_saved_whole(booking)
+  claim match result {
+    :waiting => true
+    :saved(clip) => @saved.has(clip) and clip.number == booking.number and clip.span == booking.span
+    :cut_short(clip) => @saved.has(clip) and clip.number == booking.number
+    :gone => every clip, _ in @saved { clip.number != booking.number }
+  }
+
   if @waiting.has(booking) { return :waiting }
   for clip, _ in @saved {
     if clip.number == booking.number {
@@ -80,8 +134,26 @@ pub fn Store.status(self, booking: Booking) -> BookingStatus {
   :gone
 }
 
+// Rule 11. All of a waiting booking's footage so far can be replayed.
+pub proof fn waiting_footage_is_live(store: Store, booking: Booking) {
+  require store.is_waiting(booking)
+  claim store.live() is some(live) and store.is_live(booking.span.start, live.end)
+
+  hold = store.waiting.get(booking) else return
+  key = store.timeline.added.first_where(each => {
+    each.header.kind is :key_frame and each.header.time == booking.span.start
+  }) else return
+
+  prove hold.first_chunk * store.ring.chunk_size >= store.ring.start
+  keeps_key_frame(store.timeline, key)
+}
+
 // Waiting bookings share their future, so this is the largest allowance that's left.
 fn Store.set_aside(self) -> Size {
+  claim never panics
+  claim every _, hold in @waiting { hold.allowance_end - @ring.opened <= result }
+  claim result == 0 or any _, hold in @waiting { hold.allowance_end - @ring.opened == result }
+
   var largest: Size = 0
   for _, hold in @waiting { largest = max(largest, hold.allowance_end - @ring.opened) }
   largest
@@ -93,18 +165,51 @@ fn Store.has_reached(self, moment: Duration) -> Bool {
 
 // Cuts every booking short, if holding a packet of this size would cut into the reserve.
 fn Store.make_way_for(edit self, size: Size) {
+  claim @can_hold(size)
+  claim if (old @ring).chunks_to_open(size) <= (old self).set_aside() { identical(self, old self) }
+  claim every booking, _ in old @waiting {
+    @is_waiting(booking) or @saved.has((old self).clip_so_far(booking))
+  }
+
+  claim every clip: Clip { @has_kept(clip, old self) }
+  claim @ring.stream == old @ring.stream and @ring.unpinned >= old @ring.unpinned
+
   if @waiting.is_empty() { return }
   excess = @ring.chunks_to_open(size) - @set_aside()
   if excess > 0 and excess > @room_for_clips() {
-    while not @waiting.is_empty() { _ = @save_booking(@waiting.key_at(0)) }
+    while not @waiting.is_empty() {
+      invariant every clip: Clip { @has_kept(clip, old self) }
+      invariant @ring.unpinned >= old @ring.unpinned
+      invariant every booking, _ in old @waiting {
+        @is_waiting(booking) or @saved.has((old self).clip_so_far(booking))
+      }
+
+      _ = @save_booking(@waiting.key_at(0))
+    }
   }
 }
 
 fn Store.save_finished_bookings(edit self) {
-  while @finished_booking() is some(booking) { _ = @save_booking(booking) }
+  claim @has_saved_all_it_can()
+  claim every booking, _ in old @waiting { @is_waiting(booking) or @is_saved_whole(booking) }
+  claim every clip: Clip { @has_kept(clip, old self) }
+  claim @ring.stream == old @ring.stream and @ring.unpinned >= old @ring.unpinned
+
+  while @finished_booking() is some(booking) {
+    invariant every clip: Clip { @has_kept(clip, old self) }
+    invariant @ring.unpinned >= old @ring.unpinned
+    invariant every each, _ in old @waiting { @is_waiting(each) or @is_saved_whole(each) }
+
+    _ = @save_booking(booking)
+  }
 }
 
 fn Store.finished_booking(self) -> Booking? {
+  claim match result {
+    some(booking) => @waiting.has(booking) and @has_reached(booking.span.end)
+    none => every booking, _ in @waiting { not @has_reached(booking.span.end) }
+  }
+
   for booking, _ in @waiting {
     if @has_reached(booking.span.end) { return booking }
   }
@@ -114,12 +219,25 @@ fn Store.finished_booking(self) -> Booking? {
 
 // Saves as much of a booking as is live. That needs no room, since it holds every chunk of it.
 fn Store.save_booking(edit self, booking: Booking) -> Clip {
+  proved require @waiting.has(booking)
+  claim result == (old self).clip_so_far(booking) and @saved.has(result)
+  claim every other: Booking {
+    @is_waiting(other) == (other != booking and (old self).is_waiting(other))
+  }
+
+  claim every clip: Clip { @has_kept(clip, old self) }
+  claim @ring.stream == old @ring.stream and @ring.unpinned >= old @ring.unpinned
+
   live = @live() else panic("held footage stays live")
   span = Span { ..booking.span, end: min(booking.span.end, live.end) }
   places = @locate(span.start, span.end) catch _ { panic("held footage stays live") }
   chunks = chunks_of(places)
+  proof starts_at_held_key_frame(self, booking, places[0].header.time)
+  prove every chunk in chunks { @ring.is_held(chunk) }
   @ring.pin_all(chunks)
+  prove @ring.unpinned == old @ring.unpinned
   clip = Clip { number: booking.number, span }
+  prove not (old @saved).has(clip)
   @saved[clip] = Saved { places, chunks }
   remove_booking(edit @waiting, edit @ring, booking)
   clip
@@ -127,8 +245,73 @@ fn Store.save_booking(edit self, booking: Booking) -> Clip {
 
 // The ring goes on holding what the other bookings need.
 fn remove_booking(edit waiting: Map<Booking, Hold>, edit ring: Ring, booking: Booking) {
+  proved require holds_just(waiting, ring)
+  claim holds_just(waiting, ring) and not waiting.has(booking)
+  claim every other, hold in waiting { (old waiting).get(other) == hold }
+  claim every other, _ in old waiting { other == booking or waiting.has(other) }
+  claim ring.unpinned >= old ring.unpinned
+  claim every chunk: Int {
+    ring.pins(chunk) == (old ring).pins(chunk)
+      and ring.contents(chunk) == (old ring).contents(chunk)
+  }
+
   waiting.swap_remove(booking)
   var held: Size = 0
   for _, hold in waiting { held = max(held, ring.opened - hold.first_chunk) }
   ring.hold_newest(held)
+}
+
+// The claims above are written in terms of these.
+
+pub spec fn Store.camera_has_kept_to_peak(self) -> Bool {
+  has_kept_to_peak(@settings, @recording())
+}
+
+pub spec fn Store.is_waiting(self, booking: Booking) -> Bool { @waiting.has(booking) }
+
+pub spec fn Store.is_saved_whole(self, booking: Booking) -> Bool {
+  @saved.has(Clip { number: booking.number, span: booking.span })
+}
+
+// The clip that has as much of a booking as is live.
+pub spec fn Store.clip_so_far(self, booking: Booking) -> Clip {
+  end = if @live() is some(live) and live.end < booking.span.end {
+    live.end
+  } else {
+    booking.span.end
+  }
+
+  Clip { number: booking.number, span: Span { start: booking.span.start, end } }
+}
+
+pub spec fn Store.has_saved_all_it_can(self) -> Bool {
+  every booking, _ in @waiting { not @has_reached(booking.span.end) }
+}
+
+// This booking isn't waiting, and the other bookings, the clips and the recording are as they were.
+pub spec fn Store.leaves_all_but(self, booking: Booking, before: Store) -> Bool {
+  (every other: Booking {
+    @is_waiting(other) == (other != booking and before.is_waiting(other))
+  })
+    and (every clip: Clip { @has_kept(clip, before) })
+    and @recording() == before.recording()
+}
+
+// The allowance has room for the peak rate, from a picture until an end is sure to be live.
+spec fn allows_for(hold: Hold, picture: Entry, end: Duration, settings: Settings) -> Bool {
+  seconds = config.seconds_to_wait(settings, footage.decoded_at(picture.header), end)
+  picture.header.kind is not :sound
+    and picture.position + seconds * settings.peak_bytes_per_second
+      <= hold.allowance_end * settings.chunk_size
+}
+
+// The ring holds the chunks from the earliest booking's first one onward, and no others.
+spec fn holds_just(waiting: Map<Booking, Hold>, ring: Ring) -> Bool {
+  (every _, hold in waiting { 0 < ring.opened - hold.first_chunk <= ring.held })
+    and (ring.held == 0 or any _, hold in waiting { ring.opened - hold.first_chunk == ring.held })
+}
+
+// If the ring holds the chunks that a packet of this size opens, the reserve still has its own.
+spec fn Store.can_hold(self, size: Size) -> Bool {
+  @waiting.is_empty() or @ring.chunks_to_open(size) <= @ring.unpinned - @reserved_chunks
 }

@@ -5,9 +5,9 @@
 
 pub module
 
-part bookings, proofs/reserve
+part bookings, proofs/waiting, proofs/reserve
 
-import ./store/camera { has_key_frame, keeps_to, size_of }
+import ./store/camera { has_kept_to_peak, has_key_frame, keeps_peak, keeps_to, size_of }
 import ./store/footage {
   is_footage, is_nearest_start, is_run_from, packets_come_in_order, packets_in, plays,
   run_is_recorded, still_plays, unfinished,
@@ -15,7 +15,7 @@ import ./store/footage {
 import ./store/meter { Meter }
 import ./store/packet
 import ./store/places {
-  Place, can_read, chunks_of, is_within, packet_of, places_for, reads_the_same, slices_at,
+  Place, are_held, can_read, chunks_of, is_within, packet_of, places_for, reads_the_same, slices_at,
 }
 import ./store/ring { Ring }
 import ./store/settings as config
@@ -92,15 +92,45 @@ pub unique type Store {
   waiting: Map<Booking, Hold> = Map(),
   last_number: Int = 0,
 }
-  // Clips never have the chunks that the reserve needs.
-  claim @ring.unpinned >= @reserved_chunks
+  // Clips and bookings never have the chunks that the reserve needs, even with what's set aside.
+  claim @ring.unpinned >= @reserved_chunks >= 1
+  claim every _, hold in @waiting {
+    @ring.unpinned - (hold.allowance_end - @ring.opened) >= @reserved_chunks
+  }
 
-  // A chunk is pinned for just as long as some clip has it.
+  // A chunk has a pin for each clip that has it.
   claim every chunk: Size {
     @ring.pins(chunk) == @saved.values().count(saved => saved.chunks.has(chunk))
   }
 
-  claim every clip, _ in @saved { clip.number <= @last_number }
+  // The ring holds just the chunks that waiting bookings need, with all their footage so far.
+  claim holds_just(@waiting, @ring)
+  claim every booking, hold in @waiting {
+    @timeline.plays_from(booking.span.start, hold.first_chunk * @ring.chunk_size)
+      and @timeline.has_settled(booking.span.start)
+      and booking.span.start <= booking.span.end
+  }
+
+  claim every booking, hold in @waiting {
+    any picture in @timeline.added { allows_for(hold, picture, booking.span.end, @settings) }
+  }
+
+  // No booking is left waiting once its end is live.
+  claim every pub method {
+    if (old self).has_saved_all_it_can() { @has_saved_all_it_can() }
+  }
+
+  // No number is used twice.
+  claim every clip, _ in @saved {
+    clip.number <= @last_number
+      and (every other, _ in @saved { other == clip or other.number != clip.number })
+      and every booking, _ in @waiting { booking.number != clip.number }
+  }
+
+  claim every booking, _ in @waiting {
+    booking.number <= @last_number
+      and every other, _ in @waiting { other == booking or other.number != booking.number }
+  }
 
   // The index is of the ring's stream, and is up to date.
   claim @timeline.start == @ring.start and @timeline.key_frames_have_sound()
@@ -122,8 +152,12 @@ pub unique type Store {
   claim @timeline.longest_jump == @settings.longest_jump
   claim if @settings.longest_jump is some(jump) { jump > 0s }
   claim every method { @settings == old @settings }
-  claim every method except [record] { @awaits_key_frame() == (old self).awaits_key_frame() }
-  claim every method except [record] { @last_offered_time() == (old self).last_offered_time() }
+  claim every method except [record, append] {
+    @awaits_key_frame() == (old self).awaits_key_frame()
+  }
+  claim every method except [record, append] {
+    @last_offered_time() == (old self).last_offered_time()
+  }
 
   // Each clip has all the footage of its span, and there's no more of that to come.
   claim every clip, saved in @saved {
@@ -136,6 +170,7 @@ pub unique type Store {
 
 pub fn Store.new(settings: Settings) -> Store fails BadSettings {
   claim if succeeds { result.settings == settings and result.recording().size == 0 }
+  claim if succeeds { result.has_saved_all_it_can() }
   claim if succeeds {
     result.awaits_key_frame() and result.last_offered_time() is none
   }
@@ -158,6 +193,16 @@ pub fn Store.record(edit self, header: Header, bytes: [u8]) fails Rejected {
   claim @recording()
     == (old self).recording() + if succeeds { [Packet { header, bytes }] } else { [] }
   claim every clip: Clip { @has_kept(clip, old self) }
+
+  // A waiting booking is never lost, and is only cut short if the camera has exceeded its peak.
+  claim every booking, _ in old @waiting {
+    @is_waiting(booking) or @is_saved_whole(booking) or @saved.has((old self).clip_so_far(booking))
+  }
+
+  claim if @camera_has_kept_to_peak() {
+    (old self).camera_has_kept_to_peak()
+      and every booking, _ in old @waiting { @is_waiting(booking) or @is_saved_whole(booking) }
+  }
 
   // Whatever a key frame is rejected for, no frame gets in until another key frame has.
   claim if header.kind is :key_frame {
@@ -194,7 +239,19 @@ pub fn Store.record(edit self, header: Header, bytes: [u8]) fails Rejected {
     fail reason
   }
 
+  proof next_packet_is_allowed_for(self, Packet { header, bytes })
   @make_way_for(bytes.size)
+  @append(header, bytes)
+  @save_finished_bookings()
+}
+
+fn Store.append(edit self, header: Header, bytes: [u8]) {
+  proved require bytes.size > 0 and @timeline.rejection(header) is none and @can_hold(bytes.size)
+  claim @recording() == (old self).recording() + [Packet { header, bytes }]
+  claim every clip: Clip { @has_kept(clip, old self) }
+  claim @last_offered_time() == header.time
+  claim @awaits_key_frame() == ((old self).awaits_key_frame() and header.kind is not :key_frame)
+
   @timeline.add(Entry { header, position: @ring.end, size: bytes.size })
   @ring.append(bytes)
   @timeline.forget_before(@ring.start)
@@ -216,8 +273,6 @@ pub fn Store.record(edit self, header: Header, bytes: [u8]) fails Rejected {
     reads_the_same(saved.places, @ring, old @ring)
     still_plays(slices_at(saved.places, @ring), (old self).recording(), clip.span, recorded)
   }
-
-  @save_finished_bookings()
 }
 
 fn Store.rejection(self, header: Header, size: Size) -> Rejected? {
@@ -276,6 +331,8 @@ pub proof fn reserve_is_kept(store: Store, clock: [Int]) {
 // what it's really using or is going to, if that's more. It also leaves what's set aside for
 // waiting bookings.
 pub fn Store.room_for_clips(self) -> Size {
+  claim result == 0 or result <= @ring.unpinned - @reserved_chunks - @set_aside()
+
   bytes = if @timeline.has_lost_history and @live_history() < @settings.reserve {
     // The reserve needs all that's live, and only the meter can say how much more.
     forecast = @meter.forecast() else return 0
@@ -427,6 +484,11 @@ fn Store.locate(self, from: Duration, to: Duration) -> List<Place> fails Unavail
   claim if succeeds { can_read(result, @ring) and @timeline.has_settled(to) }
   claim if succeeds {
     result.first() is some(key)
+      and if @timeline.plays_from(key.header.time, @ring.held_start()) { are_held(result, @ring) }
+  }
+
+  claim if succeeds {
+    result.first() is some(key)
       and key.header.kind is :key_frame
       and is_nearest_start(key.header.time, from, @recording())
       and plays(slices_at(result, @ring), @recording(), Span { start: key.header.time, end: to })
@@ -441,6 +503,10 @@ fn Store.locate(self, from: Duration, to: Duration) -> List<Place> fails Unavail
 
 // Returns the key frame that some footage starts at, if all of it is live.
 fn Store.key_frame_for(self, from: Duration, to: Duration) -> Entry fails Unavailable {
+  claim if succeeds {
+    result.header.time <= from and @timeline.has_settled(result.header.time)
+  }
+
   if to < from { fail :backwards }
   live = @live() else fail :no_history
   if from < live.start { fail :too_old(live.start) }

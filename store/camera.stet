@@ -15,6 +15,17 @@ pub spec fn keeps_to(settings: Settings, recording: [Packet], clock: [Int]) -> B
     and keeps_key_frames(recording, clock, settings.key_frame_interval.micros())
 }
 
+// A booking needs only this much of that, so it allows for pauses and for missing key frames.
+pub spec fn has_kept_to_peak(settings: Settings, recording: [Packet]) -> Bool {
+  opaque
+
+  any clock: [Int] { keeps_peak(settings, recording, clock) }
+}
+
+pub spec fn keeps_peak(settings: Settings, recording: [Packet], clock: [Int]) -> Bool {
+  is_clock_of(recording, clock) and keeps_rate(recording, clock, settings.peak_bytes_per_second)
+}
+
 // Sound doesn't move the clock, except before the first picture.
 spec fn is_clock_of(recording: [Packet], clock: [Int]) -> Bool {
   clock.size == recording.size
@@ -82,6 +93,20 @@ pub proof fn last_seconds_fit(
     next = first + count
     last_seconds_fit(recording, clock, peak, next, seconds - 1)
     prove size_of(recording[first..(next - 1) + 1]) <= peak
+  }
+}
+
+// The rate holds of all but the last packet, and of that packet alone.
+pub proof fn kept_peak_before(settings: Settings, recording: [Packet], last: Packet, clock: [Int]) {
+  require keeps_peak(settings, recording + [last], clock)
+  claim keeps_peak(settings, recording, clock[..recording.size])
+  claim has_kept_to_peak(settings, recording) and last.bytes.size <= settings.peak_bytes_per_second
+
+  prove (recording + [last])[recording.size..recording.size + 1] == [last]
+  prove every end in 0..recording.size {
+    every first in 0..=end {
+      (recording + [last])[first..end + 1] == recording[first..end + 1]
+    }
   }
 }
 

@@ -15,6 +15,7 @@ pub fn places_for(entries: [Entry], ring: Ring) -> List<Place> {
 
   claim can_read(result, ring) and is_whole(slices_at(result, ring))
   claim packets_in(slices_at(result, ring)) == entries.map(entry => packet_of(entry, ring.stream))
+  claim if every entry in entries { entry.position >= ring.held_start() } { are_held(result, ring) }
   claim if entries.size > 0 { result.size > 0 and result[0].header == entries[0].header }
 
   var places = List<Place>()
@@ -22,6 +23,10 @@ pub fn places_for(entries: [Entry], ring: Ring) -> List<Place> {
     invariant can_read(places, ring) and is_whole(slices_at(places, ring))
     invariant packets_in(slices_at(places, ring))
       == entries[..index].map(each => packet_of(each, ring.stream))
+    invariant if every each in entries { each.position >= ring.held_start() } {
+      are_held(places, ring)
+    }
+
     invariant if index > 0 {
       places.size > 0 and places[0].header == entries[0].header
     } else {
@@ -39,6 +44,7 @@ fn add_places(edit places: List<Place>, ring: Ring, entry: Entry) {
   proved require is_within(entry, ring.stream) and is_whole(slices_at(places, ring))
   claim places.size > old places.size and places[old places.size].header == entry.header
   claim places[..old places.size] == old places
+  claim if entry.position >= ring.held_start() { are_held(places[old places.size..], ring) }
   claim can_read(places[old places.size..], ring) and is_whole(slices_at(places, ring))
   claim packets_in(slices_at(places, ring))
     == packets_in(slices_at(old places, ring)) + [packet_of(entry, ring.stream)]
@@ -48,6 +54,7 @@ fn add_places(edit places: List<Place>, ring: Ring, entry: Entry) {
   while position < end {
     invariant every place in places[old places.size..] { place.header == entry.header }
     invariant entry.position <= position <= end
+    invariant if entry.position >= ring.held_start() { are_held(places[old places.size..], ring) }
     invariant can_read(places[old places.size..], ring) and keeps_headers(slices_at(places, ring))
     invariant marks_starts(slices_at(places, ring))
     invariant if position == entry.position {
@@ -112,6 +119,10 @@ pub spec fn is_within(entry: Entry, stream: [u8]) -> Bool {
 
 pub spec fn can_read(places: [Place], ring: Ring) -> Bool {
   every place in places { ring.bytes_of(place.piece) is some(bytes) and bytes.size > 0 }
+}
+
+pub spec fn are_held(places: [Place], ring: Ring) -> Bool {
+  every place in places { ring.is_held(place.piece.chunk) }
 }
 
 pub spec fn slices_at(places: [Place], ring: Ring) -> [Slice] {

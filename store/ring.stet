@@ -25,7 +25,7 @@ pub type Ring {
   spare: List<Size>,            // The chunks that are neither live nor pinned.
   pub readonly unpinned: Size,  // How many chunks have no pin, and aren't held.
   pub readonly held: Size = 0,  // How many of the newest chunks are held.
-  pub readonly opened: Int = 0,
+  pub readonly opened: Size = 0,
   pub readonly start: Int = 0,
   pub readonly end: Int = 0,
   pub readonly stream: ProofOnly<List<u8>> = proof_only([]),  // Every byte that was ever appended.
@@ -65,7 +65,7 @@ pub type Ring {
 pub fn Ring.new(chunk_size: ChunkSize, chunk_count: Size) -> Ring {
   require chunk_count >= 1
   claim result.unpinned == chunk_count and result.chunk_size == chunk_size
-  claim result.start == 0 and result.end == 0
+  claim result.start == 0 and result.end == 0 and result.held == 0
   claim every chunk: Int { result.pins(chunk) == 0 }
 
   var live = Deque<Size>()
@@ -87,29 +87,35 @@ pub fn Ring.largest_append(self) -> Int { (@unpinned - 1) * @chunk_size }
 
 // How many chunks would be opened to append so many bytes.
 pub fn Ring.chunks_to_open(self, size: Size) -> Size {
-  room = @live.size * @chunk_size - (@end - @start)
-  max(0, size - room).ceil_div(@chunk_size)
+  claim never panics
+  claim @end + size <= (@opened + result) * @chunk_size
+  claim result == 0 or (@opened + result - 1) * @chunk_size < @end + size
+
+  max(0, size - @room_in_newest()).ceil_div(@chunk_size)
+}
+
+fn Ring.room_in_newest(self) -> Size {
+  used = (@end - @start) - (@live.size - 1) * @chunk_size
+  @chunk_size - used
 }
 
 // Adds bytes to the stream, in place of the oldest ones if there's no other room.
 pub fn Ring.append(edit self, bytes: [u8]) {
+  proved require @held == 0 or @chunks_to_open(bytes.size) <= @unpinned
   claim @stream == old @stream + bytes
-  claim @keeps_pinned_bytes(old self) and @keeps_all_it_can(old self)
+  claim @opened == old @opened + (old self).chunks_to_open(bytes.size)
+  claim @keeps_pinned_bytes(old self) and @keeps_all_it_can(old self) and @keeps_holding(old self)
 
   var done: Size = 0
   while done < bytes.size {
     invariant done <= bytes.size and @stream == old @stream + bytes[..done]
+    invariant @opened == old @opened
+      or (@opened > old @opened and (@opened - 1) * @chunk_size < @end)
     invariant @keeps_pinned_bytes(old self) and @keeps_all_it_can(old self)
+    invariant @keeps_holding(old self)
 
-    used = (@end - @start) - (@live.size - 1) * @chunk_size
-    room = if used == @chunk_size {
-      @open_chunk()
-      @chunk_size
-    } else {
-      @chunk_size - used
-    }
-
-    size = min(room, bytes.size - done)
+    if @room_in_newest() == 0 { @open_chunk() }
+    size = min(@room_in_newest(), bytes.size - done)
     @chunks[@live[@live.size - 1]].bytes.extend(bytes[done..done + size])
     @stream = proof_only(@stream + bytes[done..done + size])
     @end += size
@@ -118,13 +124,16 @@ pub fn Ring.append(edit self, bytes: [u8]) {
 }
 
 fn Ring.open_chunk(edit self) {
+  proved require @held == 0 or @unpinned > 0
   proved require @end - @start == @live.size * @chunk_size
   claim @end - @start == (@live.size - 1) * @chunk_size and @stream == old @stream
-  claim @keeps_pinned_bytes(old self) and @keeps_all_it_can(old self)
+  claim @opened == old @opened + 1
+  claim @keeps_pinned_bytes(old self) and @keeps_all_it_can(old self) and @keeps_holding(old self)
 
   while @spare.is_empty() {
     invariant @end - @start == @live.size * @chunk_size and @stream == old @stream
     invariant @keeps_pinned_bytes(old self) and @keeps_all_it_can(old self)
+    invariant @keeps_holding(old self)
 
     @give_up_oldest_chunk()
   }
@@ -142,11 +151,12 @@ fn Ring.open_chunk(edit self) {
 }
 
 fn Ring.give_up_oldest_chunk(edit self) {
-  require @held < @live.size
+  proved require @held == 0 or @unpinned > 0
   proved require @end - @start == @live.size * @chunk_size and @spare.is_empty()
   claim @end - @start == @live.size * @chunk_size and @stream == old @stream
-  claim @keeps_pinned_bytes(old self) and @keeps_all_it_can(old self)
+  claim @keeps_pinned_bytes(old self) and @keeps_all_it_can(old self) and @keeps_holding(old self)
 
+  prove @unpinned + @held <= @live.size + @spare.size
   chunk = @live.pop_front() else panic("the caller leaves a chunk unpinned")
   @start += @chunk_size
   @chunks[chunk].is_live = false
@@ -165,7 +175,8 @@ pub fn Ring.pin(edit self, chunk: Size) {
   require @chunks[chunk].is_live
   claim every other: Int { @pins(other) == (old self).pins(other) + Int(other == chunk) }
   claim every other: Int { @contents(other) == (old self).contents(other) }
-  claim @unpinned == old @unpinned - Int((old self).pins(chunk) == 0)
+  claim every other: Int { @is_held(other) == (old self).is_held(other) }
+  claim @unpinned == old @unpinned - Int((old self).is_unpinned(chunk))
 
   if not @is_pinned(chunk) { @unpinned -= 1 }
   @chunks[chunk].pins += 1
@@ -175,10 +186,10 @@ pub fn Ring.unpin(edit self, chunk: Size) {
   require @chunks[chunk].pins > 0
   claim every other: Int { @pins(other) == (old self).pins(other) - Int(other == chunk) }
   claim every other: Int { @contents(other) == (old self).contents(other) }
-  claim @unpinned == old @unpinned + Int(@pins(chunk) == 0)
+  claim @unpinned == old @unpinned + Int(@is_unpinned(chunk))
 
   @chunks[chunk].pins -= 1
-  if @is_pinned(chunk) { return }
+  if @chunks[chunk].is_pinned() { return }
   @unpinned += 1
   if not @chunks[chunk].is_live { @spare.push(chunk) }
 }
@@ -193,7 +204,7 @@ pub fn Ring.pin_all(edit self, chunks: [Size]) {
   }
 
   claim every chunk: Int { @contents(chunk) == (old self).contents(chunk) }
-  claim @unpinned == old @unpinned - chunks.count(chunk => (old self).pins(chunk) == 0)
+  claim @unpinned == old @unpinned - chunks.count(chunk => (old self).is_unpinned(chunk))
 
   for chunk in chunks { @pin(chunk) }
 }
@@ -220,8 +231,22 @@ pub fn Ring.unpin_all(edit self, chunks: [Size]) {
 // Holds this many of the newest chunks, in place of those that were held.
 pub fn Ring.hold_newest(edit self, count: Size) {
   require count <= @live.size
+  claim @held == count
+  claim every chunk: Int {
+    @pins(chunk) == (old self).pins(chunk) and @contents(chunk) == (old self).contents(chunk)
+  }
+
+  claim if count <= old @held {
+    @unpinned >= old @unpinned
+  } else {
+    @unpinned == old @unpinned - (old self).unpinned_among_newest(count)
+  }
 
   while @held < count {
+    invariant @held >= old @held and (@held == old @held or @held <= count)
+    invariant @unpinned
+      == old @unpinned - (old self).newest(@held).count(chunk => (old self).is_unpinned(chunk))
+
     @held += 1
     chunk = @live[@live.size - @held]
     @chunks[chunk].is_held = true
@@ -239,9 +264,12 @@ pub fn Ring.hold_newest(edit self, count: Size) {
 // How many more chunks would be pinned if this many of the newest were held.
 pub fn Ring.unpinned_among_newest(self, count: Size) -> Size {
   require count <= @live.size
+  claim result == @newest(count).count(chunk => @is_unpinned(chunk))
 
   var unpinned: Size = 0
   for age in 0..count {
+    invariant unpinned == @newest(age).count(chunk => @is_unpinned(chunk))
+
     if not @is_pinned(@live[@live.size - 1 - age]) { unpinned += 1 }
   }
 
@@ -253,6 +281,7 @@ pub fn Ring.unpinned_among_newest(self, count: Size) -> Size {
 pub fn Ring.first_piece(self, from: Int, to: Int) -> Piece {
   require @start <= from < to <= @end
   claim result.start < result.end and result.end - result.start <= to - from
+  claim if from >= @held_start() { @is_held(result.chunk) }
   claim @bytes_of(result) == @stream[from..from + (result.end - result.start)]
 
   offset = from - @start
@@ -265,6 +294,15 @@ pub fn Ring.read(self, piece: Piece) -> [u8] { @chunks[piece.chunk].bytes[piece.
 // The claims above are written in terms of these.
 
 pub spec fn Ring.pins(self, chunk: Int) -> Int { @chunks.get(chunk)?.pins else 0 }
+
+pub spec fn Ring.is_held(self, chunk: Int) -> Bool { @chunks.get(chunk)?.is_held else false }
+
+pub spec fn Ring.is_unpinned(self, chunk: Int) -> Bool { @pins(chunk) == 0 and not @is_held(chunk) }
+
+spec fn Ring.newest(self, count: Int) -> [Size] { @live.items().last_items(max(0, count)) }
+
+// The position at which the held chunks start.
+pub spec fn Ring.held_start(self) -> Int { (@opened - @held) * @chunk_size }
 
 pub spec fn Ring.contents(self, chunk: Int) -> [u8] {
   if 0 <= chunk < @chunks.size { @chunks[chunk].bytes } else { [] }
@@ -286,17 +324,21 @@ pub spec fn Ring.keeps_all_it_can(self, before: Ring) -> Bool {
     and (@start == before.start or @end - @start >= (@unpinned - 1) * @chunk_size)
 }
 
+// If any chunks were held, so is each that has been opened since, and no other has changed.
+pub spec fn Ring.keeps_holding(self, before: Ring) -> Bool {
+  added = if before.held > 0 { @opened - before.opened } else { 0 }
+  added >= 0 and @held == before.held + added and @unpinned == before.unpinned - added
+}
+
 // No pin has changed, and each pinned chunk still begins with all the bytes that it had.
 pub spec fn Ring.keeps_pinned_bytes(self, before: Ring) -> Bool {
-  @unpinned == before.unpinned
-    and @chunks.size == before.chunks.size
-    and every i, chunk in before.chunks {
-      @chunks[i].pins == chunk.pins
-        and if chunk.pins > 0 {
-          chunk.bytes.size <= @chunks[i].bytes.size
-            and @chunks[i].bytes[..chunk.bytes.size] == chunk.bytes
-        }
-    }
+  @chunks.size == before.chunks.size and every i, chunk in before.chunks {
+    @chunks[i].pins == chunk.pins
+      and if chunk.pins > 0 {
+        chunk.bytes.size <= @chunks[i].bytes.size
+          and @chunks[i].bytes[..chunk.bytes.size] == chunk.bytes
+      }
+  }
 }
 
 // If the piece could be read before, it reads the same now.

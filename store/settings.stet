@@ -45,7 +45,7 @@ BadSettings is Shown {
 // Checks the settings, and returns how many chunks have to stay unpinned to hold the reserve. The
 // rest of chunk_count is the room for clips.
 pub fn Settings.reserved_chunks(self) -> Size fails BadSettings {
-  claim if succeeds { holds_reserve(result, self) }
+  claim if succeeds { holds_reserve(result, self) and result >= 1 }
 
   if @chunk_count <= 0 { fail :not_positive("chunk_count") }
   if @chunk_size <= 0 { fail :not_positive("chunk_size") }
@@ -83,6 +83,11 @@ pub fn chunks_to_hold(bytes: Size, chunk_size: Int) -> Size {
 // decoded at now. The extra second is for the picture that takes it there, which may be a large
 // one. It stops at more than any store can spare.
 pub fn allowance(settings: Settings, now: Duration, end: Duration) -> Size {
+  claim if settings.chunk_size >= 1 and result < Size.max_items() {
+    result * settings.chunk_size
+      >= seconds_to_wait(settings, now, end) * settings.peak_bytes_per_second
+  }
+
   seconds = (end.micros() + settings.max_lag.micros() - now.micros()).ceil_div(1_000_000) + 1
   chunks = seconds.mul_div(settings.peak_bytes_per_second, settings.chunk_size, :ceiling)
   min(chunks else Size.max_items(), Size.max_items())
@@ -100,4 +105,8 @@ pub spec fn holds_reserve(chunks: Int, settings: Settings) -> Bool {
 pub spec fn window_seconds(settings: Settings) -> Int {
   Settings { reserve, key_frame_interval, max_lag, .. } = settings
   (reserve.micros() + key_frame_interval.micros() + 2 * max_lag.micros()).ceil_div(1_000_000)
+}
+
+pub spec fn seconds_to_wait(settings: Settings, now: Duration, end: Duration) -> Int {
+  (end.micros() + settings.max_lag.micros() - now.micros()).ceil_div(1_000_000) + 1
 }

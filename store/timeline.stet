@@ -247,6 +247,10 @@ pub fn Timeline.reserve_position(self, reserve: Duration, window: Duration) -> I
 
 // Returns the first position that's needed to play from a key frame. Its sound may be ahead of it.
 pub fn Timeline.first_position_for(self, key: Entry) -> Int {
+  claim if @key_frames.has(key) and @key_frames_have_sound() {
+    result >= @start and @plays_from(key.header.time, result)
+  }
+
   sound = @sounds.get(@first_sound_for(key)) else key
   min(key.position, sound.position)
 }
@@ -291,6 +295,11 @@ pub fn Timeline.footage(self, key: Entry, to: Duration) -> List<Entry> {
   }
 
   claim in_playing_order(result[1..])
+  claim every position: Int {
+    if @plays_from(key.header.time, position) {
+      every entry in result { entry.position >= position }
+    }
+  }
 
   prove @added.has(key) and key.position >= @start and key.header.kind is :key_frame
   prove every entry in @added {
@@ -375,8 +384,22 @@ pub spec fn Timeline.key_frames_have_sound(self) -> Bool {
   every key in @key_frames { not is_heard_from(@last_lost_sound, key) }
 }
 
+pub spec fn Timeline.has_key_frame(self, key: Entry) -> Bool { @key_frames.has(key) }
+
 pub spec fn Timeline.reaches_back_to(self, moment: Duration) -> Bool {
   @key_frames.first() is some(key) and key.header.time <= moment
+}
+
+// There's a key frame with this time, and neither it nor its sound is before the position.
+pub spec fn Timeline.plays_from(self, time: Duration, position: Int) -> Bool {
+  opaque
+
+  (any key in @added {
+    key.header.kind is :key_frame and key.header.time == time and key.position >= position
+  })
+    and every sound in @added {
+      if sound.header.kind is :sound and time < ends_at(sound.header) { sound.position >= position }
+    }
 }
 
 // No packet for this moment or an earlier one can be added any more.
