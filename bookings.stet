@@ -178,8 +178,6 @@ fn Store.make_way_for(edit self, size: Size) {
   excess = @ring.chunks_to_open(size) - @set_aside()
   if excess > 0 and excess > @room_for_clips() {
     while not @waiting.is_empty() {
-      invariant every clip: Clip { @has_kept(clip, old self) }
-      invariant @ring.unpinned >= old @ring.unpinned
       invariant every booking, _ in old @waiting {
         @is_waiting(booking) or @saved.has((old self).clip_so_far(booking))
       }
@@ -196,8 +194,6 @@ fn Store.save_finished_bookings(edit self) {
   claim @ring.stream == old @ring.stream and @ring.unpinned >= old @ring.unpinned
 
   while @finished_booking() is some(booking) {
-    invariant every clip: Clip { @has_kept(clip, old self) }
-    invariant @ring.unpinned >= old @ring.unpinned
     invariant every each, _ in old @waiting { @is_waiting(each) or @is_saved_whole(each) }
 
     _ = @save_booking(booking)
@@ -240,6 +236,12 @@ fn Store.save_booking(edit self, booking: Booking) -> Clip {
   prove not (old @saved).has(clip)
   @saved[clip] = Saved { places, chunks }
   remove_booking(edit @waiting, edit @ring, booking)
+
+  // Changing pins and holds moves no bytes.
+  prove every _, saved in @saved {
+    slices_at(saved.places, @ring) == slices_at(saved.places, old @ring)
+  }
+
   clip
 }
 

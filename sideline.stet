@@ -155,6 +155,7 @@ pub unique type Store {
   claim every method except [record, append] {
     @awaits_key_frame() == (old self).awaits_key_frame()
   }
+
   claim every method except [record, append] {
     @last_offered_time() == (old self).last_offered_time()
   }

@@ -12,11 +12,6 @@ proof fn starts_at_held_key_frame(store: Store, booking: Booking, nearest: Durat
   hold = store.waiting.get(booking) else return
   prove store.timeline.plays_from(booking.span.start, hold.first_chunk * store.ring.chunk_size)
   prove store.ring.held_start() <= hold.first_chunk * store.ring.chunk_size
-  index = store.timeline.added.find_where(each => {
-    each.header.kind is :key_frame and each.header.time == booking.span.start
-  }) else return
-
-  prove store.recording()[index].header == store.timeline.added[index].header
 }
 
 // A booking that still waits has an allowance for the next packet, if that keeps to the rate too.

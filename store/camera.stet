@@ -101,13 +101,6 @@ pub proof fn kept_peak_before(settings: Settings, recording: [Packet], last: Pac
   require keeps_peak(settings, recording + [last], clock)
   claim keeps_peak(settings, recording, clock[..recording.size])
   claim has_kept_to_peak(settings, recording) and last.bytes.size <= settings.peak_bytes_per_second
-
-  prove (recording + [last])[recording.size..recording.size + 1] == [last]
-  prove every end in 0..recording.size {
-    every first in 0..=end {
-      (recording + [last])[first..end + 1] == recording[first..end + 1]
-    }
-  }
 }
 
 // The clock ends at the last picture.

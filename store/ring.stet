@@ -108,6 +108,7 @@ pub fn Ring.append(edit self, bytes: [u8]) {
 
   var done: Size = 0
   while done < bytes.size {
+    // The claims above hold for the bytes so far, and no chunk is opened until it's needed.
     invariant done <= bytes.size and @stream == old @stream + bytes[..done]
     invariant @opened == old @opened
       or (@opened > old @opened and (@opened - 1) * @chunk_size < @end)
@@ -156,6 +157,7 @@ fn Ring.give_up_oldest_chunk(edit self) {
   claim @end - @start == @live.size * @chunk_size and @stream == old @stream
   claim @keeps_pinned_bytes(old self) and @keeps_all_it_can(old self) and @keeps_holding(old self)
 
+  // With no spare chunks, an unpinned one has to be live. So the oldest isn't held.
   prove @unpinned + @held <= @live.size + @spare.size
   chunk = @live.pop_front() else panic("the caller leaves a chunk unpinned")
   @start += @chunk_size
