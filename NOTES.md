@@ -1,7 +1,11 @@
 # Notes
 
 ## Open questions about the spec
-There are none.
+- **Should a booking's allowance allow for a rejected picture?** A bad stamp costs the frames up to
+  the next key frame. Live history waits for that frame, while the sound goes on using the allowance.
+  With no room for clips, key frames 10 s apart and half of the bytes in sound, one bad stamp got a
+  booking to 201 s cut short at 200.04 s. With key frames 2 s apart, or a sound of 600 bytes, it was
+  whole. Covering it would set more aside, so here the allowance is as the ticket gives it.
 
 ## Rules that must always hold
 1. My clip plays: it starts at a key frame at or before the moment that I asked for, and has every
@@ -22,7 +26,8 @@ There are none.
 8. Whatever unbroken run of a clip's or a replay's slices I play, my decoder is only ever handed
    whole packets.
 9. An accepted booking that I don't stop or cancel is saved whole when its end is live, whatever
-   else is marked, booked or released, so long as the camera keeps to its settings.
+   else is marked, booked or released, so long as the camera keeps to its settings. The sound that
+   comes while pictures are rejected all counts toward one second of its peak rate.
 10. A booked clip, whole or cut short, plays exactly as a mark of its span would, and keeps every
     rule of a saved clip.
 11. While a booking waits, its footage so far stays live, so I can replay it.
@@ -53,5 +58,6 @@ There are none.
 - With the longest jump set, a sound that lasts longer than that is rejected as bad timing.
 - In measuring the camera, more than a second from one picture to the next is a pause.
 - A clip that needs no chunk beyond those already pinned is never refused for lack of room.
+- A refused booking's `needed` counts an allowance of at most 2^48 chunks, which no store can spare.
 - A clip's number is never reused, even if its booking was cancelled. Playing or releasing a released
   clip fails with `NotSaved`.
