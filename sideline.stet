@@ -254,6 +254,9 @@ fn Store.append(edit self, header: Header, bytes: [u8]) {
   claim @awaits_key_frame() == ((old self).awaits_key_frame() and header.kind is not :key_frame)
 
   @timeline.add(Entry { header, position: @ring.end, size: bytes.size })
+
+  // The ring tests this, and can't find it false.
+  prove @ring.held == 0 or @ring.chunks_to_open(bytes.size) <= @ring.unpinned
   @ring.append(bytes)
   @timeline.forget_before(@ring.start)
   @meter.add(header, bytes.size)

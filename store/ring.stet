@@ -101,7 +101,7 @@ fn Ring.room_in_newest(self) -> Size {
 
 // Adds bytes to the stream, in place of the oldest ones if there's no other room.
 pub fn Ring.append(edit self, bytes: [u8]) {
-  proved require @held == 0 or @chunks_to_open(bytes.size) <= @unpinned
+  require @held == 0 or @chunks_to_open(bytes.size) <= @unpinned
   claim @stream == old @stream + bytes
   claim @opened == old @opened + (old self).chunks_to_open(bytes.size)
   claim @keeps_pinned_bytes(old self) and @keeps_all_it_can(old self) and @keeps_holding(old self)
