@@ -403,6 +403,12 @@ pub fn Store.mark(edit self, from: Duration, to: Duration) -> Clip fails Unavail
   @last_number += 1
   clip = Clip { number: @last_number, span: Span { start: places[0].header.time, end: to } }
   @saved[clip] = Saved { places, chunks }
+
+  // Changing pins moves no bytes.
+  prove every _, each in @saved {
+    slices_at(each.places, @ring) == slices_at(each.places, old @ring)
+  }
+
   clip
 }
 
@@ -416,6 +422,11 @@ pub fn Store.release(edit self, clip: Clip) fails NotSaved {
   saved = @saved.swap_remove(clip) else fail NotSaved { number: clip.number }
   prove every chunk in saved.chunks { @ring.pins(chunk) > 0 }
   @ring.unpin_all(saved.chunks)
+
+  // Changing pins moves no bytes.
+  prove every _, each in @saved {
+    slices_at(each.places, @ring) == slices_at(each.places, old @ring)
+  }
 }
 
 // The saved clips, in order of number.

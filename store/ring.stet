@@ -121,6 +121,15 @@ pub fn Ring.append(edit self, bytes: [u8]) {
     @stream = proof_only(@stream + bytes[done..done + size])
     @end += size
     done += size
+
+    // Only the newest chunk has changed, and the others are full.
+    prove holds_part(
+      @chunks[@live[@live.size - 1]].bytes,
+      @stream,
+      @start + (@live.size - 1) * @chunk_size,
+      @chunk_size,
+    )
+    prove every i in 0..@live.size - 1 { @start + (i + 1) * @chunk_size <= @end - size }
   }
 }
 
