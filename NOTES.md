@@ -1,24 +1,20 @@
 # Notes
 
 ## Open questions about the spec
-- **Should a booking's allowance allow for a rejected picture?** A bad stamp costs the frames up to
-  the next key frame. Live history waits for that frame, while the sound goes on using the allowance.
-  With no room for clips, key frames 10 s apart and half of the bytes in sound, one bad stamp got a
-  booking to 201 s cut short at 200.04 s. With key frames 2 s apart, or a sound of 600 bytes, it was
-  whole. Covering it would set more aside, so here the allowance is as the ticket gives it.
+None.
 
 ## Rules that must always hold
 1. My clip plays: it starts at a key frame at or before the moment that I asked for, and has every
    picture from there to its end.
 2. My clip has the sound that goes with its pictures.
-3. A clip that I saved stays exactly as it was until I release it, whatever is recorded, and
-   whichever other clips are released.
+3. A clip that I saved stays exactly as it was until I release or trim it, whatever is recorded, and
+   whichever other clips are released or trimmed.
 4. Saving or booking clips never leaves me with less live history than I reserved. A clip or a
    booking that would is refused, and the refusal changes nothing. The reserve doesn't allow for a
    rejected key frame: the sound up to the next one still takes room, so history can later dip
    below the reserve by that much.
 5. Footage that's in several clips is stored once, and I get its room back when the last of them is
-   released.
+   released, or has it trimmed off.
 6. When the store says that it has so many seconds of live history, I can replay any of them.
 7. With the longest jump set, a lone packet that's stamped further ahead than that, among good ones,
    costs me only that packet and the frames up to the next key frame. Rejecting it changes neither
@@ -26,11 +22,14 @@
 8. Whatever unbroken run of a clip's or a replay's slices I play, my decoder is only ever handed
    whole packets.
 9. An accepted booking that I don't stop or cancel is saved whole when its end is live, whatever
-   else is marked, booked or released, so long as the camera keeps to its settings. The sound that
-   comes while pictures are rejected all counts toward one second of its peak rate.
+   else is marked, booked, trimmed or released, so long as the camera keeps to its settings. The
+   sound that comes while pictures are rejected all counts toward one second of its peak rate.
 10. A booked clip, whole or cut short, plays exactly as a mark of its span would, and keeps every
     rule of a saved clip.
 11. While a booking waits, its footage so far stays live, so I can replay it.
+12. A trim within a saved clip always succeeds, however old the clip and however full the store.
+13. A trim never pins a chunk that wasn't pinned before.
+14. A refused trim changes nothing.
 
 ## Other rules
 - The reserve is sized from the caller's peak rate. If the camera later exceeds its settings, saved
@@ -59,5 +58,11 @@
 - In measuring the camera, more than a second from one picture to the next is a pause.
 - A clip that needs no chunk beyond those already pinned is never refused for lack of room.
 - A refused booking's `needed` counts an allowance of at most 2^48 chunks, which no store can spare.
-- A clip's number is never reused, even if its booking was cancelled. Playing or releasing a released
-  clip fails with `NotSaved`.
+- A trim gives a new clip, from the last key frame at or before its start to its end. That has the
+  next number, even if nothing was trimmed off. The old clip is released, so its booking is gone.
+- A trimmed clip has just what a mark of its span would have had. The room for the rest comes back at
+  once, unless another clip or a waiting booking has it. What was still live stays live.
+- A trim is refused for the first of these that applies: the clip isn't saved, the end is before the
+  start, or either is outside the clip's span. The last gives that span.
+- A clip's number is never reused, even if its booking was cancelled. Playing, trimming or releasing
+  a released clip fails with `NotSaved`.
