@@ -15,7 +15,8 @@ import ./store/footage {
 import ./store/meter { Meter }
 import ./store/packet
 import ./store/places {
-  Place, are_held, can_read, chunks_of, is_within, packet_of, places_for, reads_the_same, slices_at,
+  Place, are_held, can_read, chunks_of, is_within, packet_of, places_between, places_for,
+  reads_the_same, slices_at,
 }
 import ./store/ring { Ring }
 import ./store/settings as config
@@ -31,7 +32,7 @@ pub type Rejected = packet.Rejected
 pub type Packet = footage.Packet  // Only claims use this.
 
 // Refers to a saved clip in the store that made it. Its span starts at its key frame, and its
-// number counts the marks and bookings that the store has accepted, from 1.
+// number counts the marks, bookings and trims that the store has accepted, from 1.
 pub type Clip { pub readonly number: Int, pub readonly span: Span }
 
 Clip is Equal
@@ -74,11 +75,25 @@ NoRoom is Shown {
   }
 }
 
-// The clip has been released.
+// The clip has been released, or replaced by a trim.
 pub data NotSaved { number: Int }
 
 NotSaved is Shown {
   fn text(self) -> Text { "clip {@number} isn't in the store" }
+}
+
+// Why a saved clip can't be trimmed.
+pub type BadTrim =
+  | backwards
+  | outside_clip(Span)  // This has the clip's span.
+
+BadTrim is Shown {
+  fn text(self) -> Text {
+    match self {
+      :backwards => "the clip would end before it starts"
+      :outside_clip(span) => "the clip only runs from {span.start} to {span.end}"
+    }
+  }
 }
 
 // It's unique so that gigabytes are never copied by accident.
@@ -427,6 +442,25 @@ pub fn Store.release(edit self, clip: Clip) fails NotSaved {
   prove every _, each in @saved {
     slices_at(each.places, @ring) == slices_at(each.places, old @ring)
   }
+}
+
+// Replaces a clip with a new one, from the key frame for one of its moments up to another. That
+// needs no room, and the footage needn't be live. A refusal changes nothing.
+pub fn Store.trim(edit self, clip: Clip, from: Duration, to: Duration) -> Clip
+    fails NotSaved | BadTrim {
+  whole = @places_of(clip)
+  if to < from { fail BadTrim.backwards }
+  if from < clip.span.start or to > clip.span.end { fail BadTrim.outside_clip(clip.span) }
+
+  // The new clip's pins go on first, or chunks that are no longer live would become spare.
+  places = places_between(whole, from, to)
+  chunks = chunks_of(places)
+  @ring.pin_all(chunks)
+  @last_number += 1
+  trimmed = Clip { number: @last_number, span: Span { start: places[0].header.time, end: to } }
+  @saved[trimmed] = Saved { places, chunks }
+  @release(clip)
+  trimmed
 }
 
 // The saved clips, in order of number.

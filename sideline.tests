@@ -511,12 +511,56 @@ test "a booking whose allowance is more than can be counted is refused" {
   expect config.allowance(settings, -ages, ages) == Size.max_items()
 }
 
+test "a trim keeps split packets whole, and puts its key frame ahead of that frame's sound" {
+  var store = Store.new(small(20))
+  store.film(0, 1)
+  store.record(Header { ..at(:sound, 2), duration: 1s + 1us }, "a long sound")
+  store.record(at(:frame, 2), "f002")
+  store.record(at(:key_frame, 3), "a big picture")
+  store.film(4, 5)
+  whole = store.mark(0s, 5s)
+  store.film(6, 99)
+  clip = store.trim(whole, 3s, 4s)
+  store.film(100, 199)
+  expect shown(store.slices(clip)) == "a big picture a long sound f004 s004"
+}
+
+test "a trim of reordered frames goes by when its key frame is shown" {
+  (from, to, expected) =
+    each((1s, 1s, "K0 P3 B1"), (5s, 5s, "K0 P3 B1 B2 K6 B4 B5"), (6s, 7s, "K6 P9 B7"))
+
+  var store = Store.new(small(12))
+  store.film_reordered(-1, ["K0", "P3", "B1", "B2", "K6", "B4", "B5", "P9", "B7", "B8"])
+  whole = store.mark(0s, 7s)
+  clip = store.trim(whole, from, to)
+  expect shown(store.slices(clip)) == expected
+}
+
+test "a trim doesn't give back what another clip or a waiting booking has" {
+  var store = Store.new(small(22))
+  store.film(0, 9)
+  whole = store.mark(0s, 9s)
+  other = store.mark(0s, 1s)
+  booking = store.book(9s, 10s)
+  expect store.room_for_clips() == 1
+
+  // That frees second 2, and seconds 5 to 8.
+  clip = store.trim(whole, 3s, 4s)
+  expect clip.number == 4 and store.room_for_clips() == 6 and store.bookings() == [booking]
+  store.film(10, 99)
+  expect store.clips().map(each => shown(store.slices(each)))
+    == ["K000 s000 f001 s001", "K009 s009 f010 s010", "K003 s003 f004 s004"]
+}
+
 test "a refusal tells the volunteer what's wrong" {
   expect "{NoRoom { needed: 2, room: 1 }}"
     == "the clip needs 2 more chunks, and the reserve leaves 1"
   expect "{Unavailable.too_old(90s)}" == "live history only goes back to 90s"
   expect "{NotSaved { number: 3 }}" == "clip 3 isn't in the store"
   expect "{NotWaiting { number: 3 }}" == "booking 3 isn't waiting"
+  expect "{BadTrim.backwards}" == "the clip would end before it starts"
+  expect "{BadTrim.outside_clip(Span { start: 10s, end: 35s })}"
+    == "the clip only runs from 10s to 35s"
   expect "{Rejected.late_sound}" == "the sound is max_lag or more behind the pictures"
   expect "{Rejected.too_far_ahead(9.96s)}" == "the packet is more than longest_jump ahead of 9.96s"
   expect "{BadSettings.not_positive("max_lag")}" == "max_lag has to be more than zero"

@@ -80,6 +80,25 @@ fn add_places(edit places: List<Place>, ring: Ring, entry: Entry) {
   }
 }
 
+// Returns the part of a clip that plays from the key frame for one moment up to another moment. It
+// goes by the clip's own headers, since the timeline may have forgotten them.
+pub fn places_between(places: [Place], from: Duration, to: Duration) -> List<Place> {
+  key = places.last_where(place => {
+    place.header.kind is :key_frame and place.header.time <= from
+  })?.header else panic("a clip starts at a key frame")
+
+  // The key frame has to come first, and some of its sound may be ahead of it.
+  places.filter(place => place.header == key)
+    + places.filter(place => is_played_with(place.header, key, to))
+}
+
+fn is_played_with(header: Header, key: Header, to: Duration) -> Bool {
+  if header.kind is :sound { return header.end() > key.time and header.time <= to }
+
+  // A frame that's shown before the key frame may need the one before that.
+  header.time >= key.time and key.decode_time() < header.decode_time() <= to
+}
+
 pub fn chunks_of(places: [Place]) -> List<Size> {
   claim every place in places { result.has(place.piece.chunk) }
   claim every chunk in result {

@@ -181,9 +181,9 @@ fn Ring.give_up_oldest_chunk(edit self) {
 
 pub fn Ring.is_pinned(self, chunk: Size) -> Bool { @chunks[chunk].is_pinned() }
 
-// Keeps the bytes that a live chunk has. If it's the newest, the rest of it is still filled.
+// Keeps the bytes of a live or pinned chunk. If it's the newest, the rest of it is still filled.
 pub fn Ring.pin(edit self, chunk: Size) {
-  require @chunks[chunk].is_live
+  require @chunks[chunk].is_live or @chunks[chunk].pins > 0
   claim every other: Int { @pins(other) == (old self).pins(other) + Int(other == chunk) }
   claim every other: Int { @contents(other) == (old self).contents(other) }
   claim every other: Int { @is_held(other) == (old self).is_held(other) }
