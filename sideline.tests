@@ -575,6 +575,10 @@ test "times from anywhere in a Duration's range are safe" (headers: List<Header>
     expect first.kind is :key_frame and live.start <= first.time <= live.end
     clip = store.mark(live.start, live.end) catch NoRoom(_) { continue }
     expect clip.span == live
+
+    again = store.mark(live.start, live.end)
+    trimmed = store.trim(again, live.end, live.end)
+    expect store.slices(trimmed) == store.replay(live.end, live.end)
   }
 }
 

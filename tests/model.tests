@@ -2,7 +2,7 @@
 
 import random
 import sideline {
-  Booking, Header, Kind, NoRoom, NotWaiting, Settings, Slice, Span, Store, Unavailable,
+  Booking, Header, Kind, NoRoom, NotSaved, NotWaiting, Settings, Slice, Span, Store, Unavailable,
 }
 
 data Packet { header: Header, bytes: List<u8> }
@@ -328,6 +328,44 @@ fn release_in_both(edit store: Store, edit model: Model, index: Size) {
   model.kept.remove(index)
 }
 
+// The model takes the new clip from the whole recording, and not from the old clip.
+fn trim_in_both(edit store: Store, edit model: Model, index: Size, from: Duration, to: Duration) {
+  whole = store.clips()[index]
+  if to < from {
+    expect store.trim(whole, from, to) fails :backwards
+    return
+  }
+
+  if not [from, to].all(time => whole.span.start <= time <= whole.span.end) {
+    expect store.trim(whole, from, to) fails :outside_clip(span) and span == whole.span
+    return
+  }
+
+  start = model.key_frames().last_where(time => time <= from) else panic("a clip has a key frame")
+  pinned = model.pinned()
+  model.kept.remove(index)
+  model.last_number += 1
+  model.kept.push(Kept {
+    number: model.last_number,
+    span: Span { start, end: to },
+    recorded: model.footage(start, to),
+  })
+
+  expect pinned.has_all(model.pinned())
+  clip = store.trim(whole, from, to)
+  expect store.clips().last() == clip
+  expect store.trim(whole, from, to) fails NotSaved(_)
+}
+
+fn try_trim(edit store: Store, edit model: Model, edit rng: random.Rng) {
+  if model.kept.is_empty() { return }
+  index = rng.below(model.kept.size)
+  span = model.kept[index].span
+  choices = span.length() / 1s + 4
+  from = span.start + (rng.below(choices) - 1) * 0.5s
+  trim_in_both(edit store, edit model, index, from, span.end - (rng.below(choices) - 1) * 0.5s)
+}
+
 // What a booking would have if it were accepted, and how many chunks that would need.
 fn Model.quote(self, span: Span) -> (Waiting, Int) {
   Settings { chunk_size, max_lag, peak_bytes_per_second, .. } = @settings
@@ -409,7 +447,12 @@ test "it still agrees when clips are booked" (seed: u32) {
   expect_agreement(seed, has_bad_stamps: seed % 2 == 0, has_bookings: true)
 }
 
-fn expect_agreement(seed: u32, has_bad_stamps: Bool, has_bookings: Bool) {
+test "it still agrees when clips are trimmed" (seed: u32) {
+  set_time_limit(120s)
+  expect_agreement(seed, has_bad_stamps: seed % 2 == 0, has_bookings: true, has_trims: true)
+}
+
+fn expect_agreement(seed: u32, has_bad_stamps: Bool, has_bookings: Bool, has_trims: Bool = false) {
   var rng = random.new(seed)
   settings = Settings {
     chunk_count: 12 + rng.below(if has_bookings { 36 } else { 12 }),
@@ -423,7 +466,9 @@ fn expect_agreement(seed: u32, has_bad_stamps: Bool, has_bookings: Bool) {
   var store = Store.new(settings), model = Model { settings }
   for _ in 0..120 {
     action = rng.below(if has_bookings { 25 } else { 20 })
-    if action < 15 {
+    if has_trims and rng.below(8) == 0 {
+      try_trim(edit store, edit model, edit rng)
+    } else if action < 15 {
       var packet = next_packet(edit rng, model)
       if has_bad_stamps and rng.below(10) == 0 { packet.header.time += (rng.below(40) - 10) * 1s }
       expect offer(edit store, packet) == model.record(packet)
@@ -643,6 +688,7 @@ test "after a surge, a release gives back all that the reserve can spare" (seed:
 // This doesn't use the model, or the allowance. The volunteer books and marks all that they can.
 test "a camera that keeps to its settings loses neither a booking nor its reserve" (seed: u32) {
   set_time_limit(120s)
+  has_trims = each(false, true)
   var rng = random.new(seed)
   var settings = Settings {
     chunk_count: 1000,
@@ -674,6 +720,10 @@ test "a camera that keeps to its settings loses neither a booking nor its reserv
     live = store.live() else continue
     if rng.below(8) == 0 {
       for clip in store.clips() { store.release(clip) }
+    }
+
+    if has_trims and rng.choice(store.clips()) is some(clip) {
+      _ = store.trim(clip, clip.span.end, clip.span.end)
     }
 
     from = max(live.start, live.end - rng.below(12) * tick)
