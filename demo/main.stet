@@ -1,6 +1,6 @@
 // A sevens match on a small store, with a made-up camera. The volunteer books the first try with
 // its celebration, marks the others, and lets the oldest clip go when there's no room for a new
-// one.
+// one. At full time they watch the clips, and trim each one to make room for the next match.
 
 import sideline { Booking, Clip, Header, Kind, NoRoom, Settings, Store }
 
@@ -78,6 +78,12 @@ fn play(store: Store, clip: Clip) {
   Console.print("Played {describe(clip)}: {pictures} pictures and {sounds} sounds.")
 }
 
+// Keeps the last 6 seconds of a clip. The new clip takes the old one's place.
+fn trim_try(edit store: Store, clip: Clip) {
+  trimmed = store.trim(clip, max(clip.span.start, clip.span.end - 6s), clip.span.end)
+  Console.print("Trimmed it to {describe(trimmed)}. {status(store)}")
+}
+
 fn describe(clip: Clip) -> Text {
   "clip {clip.number}, {match_clock(clip.span.start)} to {match_clock(clip.span.end)}"
 }
@@ -109,5 +115,8 @@ fn main() {
   }
 
   Console.print("Full time. {status(store)}")
-  for clip in store.clips() { play(store, clip) }
+  for clip in store.clips() {
+    play(store, clip)
+    trim_try(edit store, clip)
+  }
 }
