@@ -77,6 +77,28 @@ fn mark_try(edit store: Store, noise: [u8], edit totals: Totals) {
   }
 }
 
+// Trims both ends of a clip, and returns how long that took.
+fn trim_ends(edit store: Store, whole: Clip, noise: [u8]) -> Duration {
+  start = Clock.monotonic()
+  clip = store.trim(whole, whole.span.start + 5s, whole.span.end - 5s)
+  trimming = Clock.monotonic() - start
+  verify(store, clip, noise)
+  trimming
+}
+
+// The store is full of tries, and nearly all of them have left live history.
+fn trim_tries(edit store: Store, noise: [u8]) {
+  clips = store.clips()
+  room = store.room_for_clips()
+  var trimming = 0s
+  for clip in clips { trimming += trim_ends(edit store, clip, noise) }
+
+  // Each has lost at least 9 seconds, which fill more than 10 chunks.
+  freed = store.room_for_clips() - room
+  if freed < 10 * clips.size { panic("trimming didn't give the room back") }
+  Console.print("Trimmed {clips.size} clips by {freed} chunks, in {trimming / clips.size} each")
+}
+
 // Books the longest clip that there's room for, which is all of the final, and then a crowd of
 // short ones that all wait at once. Each has to be saved whole.
 fn film_final(edit store: Store, noise: [u8], kick_off: Int) {
@@ -141,5 +163,8 @@ fn main() {
   Console.print("Recorded {2 * ticks} packets, {size / 1_000_000} MB, in {recording}")
   Console.print("Marked {totals.marks} clips, in {totals.marking / totals.marks} each")
   Console.print("Ended with {store.clips().size} clips and {store.live_history()} of live history")
+  trim_tries(edit store, noise)
   film_final(edit store, noise, ticks)
+  final = store.clips()[0]
+  Console.print("Trimmed a final of {final.span.length()} in {trim_ends(edit store, final, noise)}")
 }
