@@ -6,11 +6,12 @@ pub type Change =
   | record(Header, List<u8>)
   | mark(Duration, Duration)
   | release(Clip)
+  | trim(Clip, Duration, Duration)
   | book(Duration, Duration)
   | stop(Booking)
   | cancel(Booking)
 
-// Whatever else is done, a clip that isn't released plays just as it did.
+// Whatever else is done, a clip that isn't released or trimmed plays just as it did.
 pub fn change_around(edit store: Store, kept: Clip, changes: [Change]) {
   claim every index: Int {
     if (old store).slice(kept, index) returns some(before) {
@@ -30,6 +31,9 @@ pub fn change_around(edit store: Store, kept: Clip, changes: [Change]) {
       :mark(from, to) => _ = store.mark(from, to) catch _ { continue }
       :release(clip) => if clip != kept {
         store.release(clip) catch _ {}
+      }
+      :trim(clip, from, to) => if clip != kept {
+        _ = store.trim(clip, from, to) catch _ { continue }
       }
       :book(from, to) => _ = store.book(from, to) catch _ { continue }
       :stop(booking) => _ = store.stop(booking) catch _ { continue }
@@ -61,6 +65,9 @@ pub fn wait_for(edit store: Store, kept: Booking, changes: [Change]) {
       :mark(from, to) => _ = store.mark(from, to) catch _ { continue }
       :release(clip) => if clip.number != kept.number {
         store.release(clip) catch _ {}
+      }
+      :trim(clip, from, to) => if clip.number != kept.number {
+        _ = store.trim(clip, from, to) catch _ { continue }
       }
       :book(from, to) => _ = store.book(from, to) catch _ { continue }
       :stop(booking) => if booking != kept {

@@ -7,16 +7,17 @@ pub module
 
 part bookings, proofs/waiting, proofs/reserve
 
+import ./proofs/trimming { has_first_key_frame }
 import ./store/camera { has_kept_to_peak, has_key_frame, keeps_peak, keeps_to, size_of }
 import ./store/footage {
-  is_footage, is_nearest_start, is_run_from, packets_come_in_order, packets_in, plays,
-  run_is_recorded, still_plays, unfinished,
+  is_footage, is_nearest_start, is_run_from, key_frames_in_order, packets_come_in_order, packets_in,
+  plays, run_is_recorded, still_plays, unfinished,
 }
 import ./store/meter { Meter }
 import ./store/packet
 import ./store/places {
   Place, are_held, can_read, chunks_of, is_within, packet_of, places_between, places_for,
-  reads_the_same, slices_at,
+  plays_when_cut, reads_the_same, slices_at,
 }
 import ./store/ring { Ring }
 import ./store/settings as config
@@ -432,6 +433,11 @@ pub fn Store.release(edit self, clip: Clip) fails NotSaved {
   claim never panics
   claim fails == not (old @saved).has(clip) and not @saved.has(clip)
   claim every other: Clip { other == clip or @has_kept(other, old self) }
+  claim every other, _ in @saved { (old @saved).has(other) }
+  claim every chunk: Size {
+    @ring.is_unpinned(chunk) or not (old @ring).is_unpinned(chunk)
+  }
+
   claim @recording() == (old self).recording()
 
   saved = @saved.swap_remove(clip) else fail NotSaved { number: clip.number }
@@ -448,20 +454,71 @@ pub fn Store.release(edit self, clip: Clip) fails NotSaved {
 // needs no room, and the footage needn't be live. A refusal changes nothing.
 pub fn Store.trim(edit self, clip: Clip, from: Duration, to: Duration) -> Clip
     fails NotSaved | BadTrim {
+  claim never panics except [out_of_numbers]
+  claim if not (old @saved).has(clip) {
+    fails NotSaved(_)
+  } else if to < from {
+    fails :backwards
+  } else if clip.span.start <= from and to <= clip.span.end {
+    succeeds
+  } else {
+    fails :outside_clip(span) and span == clip.span
+  }
+
+  claim if fails { identical(self, old self) }
+  claim if succeeds {
+    is_nearest_start(result.span.start, from, @recording()) and result.span.end == to
+  }
+
+  // The new clip takes the old one's place, and nothing else is touched.
+  claim if succeeds { result.number == old @last_number + 1 }
+  claim if succeeds {
+    every other: Clip {
+      @saved.has(other) == (other == result or (other != clip and (old @saved).has(other)))
+    }
+  }
+
+  claim if succeeds {
+    every booking: Booking { booking.number != clip.number or @status(booking) is :gone }
+  }
+
+  claim every other: Clip { other == clip or @has_kept(other, old self) }
+  claim @recording() == (old self).recording() and @live() == (old self).live()
+
+  // It never pins a chunk that wasn't pinned before.
+  claim every chunk: Size {
+    @ring.is_unpinned(chunk) or not (old @ring).is_unpinned(chunk)
+  }
+
   whole = @places_of(clip)
   if to < from { fail BadTrim.backwards }
   if from < clip.span.start or to > clip.span.end { fail BadTrim.outside_clip(clip.span) }
 
-  // The new clip's pins go on first, or chunks that are no longer live would become spare.
+  proof has_first_key_frame(slices_at(whole, @ring), @recording(), clip.span)
   places = places_between(whole, from, to)
   chunks = chunks_of(places)
-  @ring.pin_all(chunks)
-  @last_number += 1
+  prove key_frames_in_order(@recording())
+  proof plays_when_cut(places, whole, from, to, @ring, @recording(), clip.span)
+  prove every place in whole { @ring.pins(place.piece.chunk) > 0 }
+  prove every chunk in chunks { 0 < @ring.pins(chunk) <= Size.max_items() }
+
+  // The new clip's pins go on first, or chunks that are no longer live would become spare.
+  @ring.pin_again(chunks)
+  @last_number = @last_number.checked_add(1) else out_of_numbers()
   trimmed = Clip { number: @last_number, span: Span { start: places[0].header.time, end: to } }
   @saved[trimmed] = Saved { places, chunks }
+
+  // Changing pins moves no bytes.
+  prove every _, each in @saved {
+    slices_at(each.places, @ring) == slices_at(each.places, old @ring)
+  }
+
   @release(clip)
   trimmed
 }
+
+// This has a name so that trim can claim that it's the only way to panic.
+fn out_of_numbers() -> never { panic("every clip number has been used") }
 
 // The saved clips, in order of number.
 pub fn Store.clips(self) -> List<Clip> { @saved.keys().sorted_by(clip => clip.number) }

@@ -48,6 +48,19 @@ pub spec fn is_nearest_start(start: Duration, moment: Duration, recording: [Pack
   }
 }
 
+// Key frames are decoded by the time that they're shown, and in the same order.
+pub spec fn key_frames_in_order(recording: [Packet]) -> Bool {
+  every key in recording {
+    if key.header.kind is :key_frame {
+      decoded_at(key.header) <= key.header.time and every later in recording {
+        if later.header.kind is :key_frame and key.header.time < later.header.time {
+          decoded_at(key.header) < decoded_at(later.header)
+        }
+      }
+    }
+  }
+}
+
 // Joined into packets, the slices are the recording's footage of the span.
 pub spec fn plays(slices: [Slice], recording: [Packet], span: Span) -> Bool {
   opaque
@@ -124,8 +137,8 @@ pub proof fn run_is_recorded(run: [Slice]) {
   }
 }
 
-proof fn splits_between_packets(all: [Slice], from: Size, to: Size) {
-  require from <= to <= all.size and (from == 0 or all[from - 1].ends_packet)
+pub proof fn splits_between_packets(all: [Slice], from: Int, to: Int) {
+  require 0 <= from <= to <= all.size and (from == 0 or all[from - 1].ends_packet)
   claim unfinished(all[..to]) == unfinished(all[from..to])
   claim packets_in(all[..to]) == packets_in(all[..from]) + packets_in(all[from..to])
 

@@ -1,7 +1,11 @@
 // Finds where the bytes of some packets are in the ring's chunks.
 
-import ./footage { Packet, is_whole, keeps_headers, marks_starts, packets_in, unfinished }
-import ./packet { Header, Slice }
+import ../proofs/trimming { last_key_frame_is_nearest, plays_when_trimmed, slices_from }
+import ./footage {
+  Packet, goes_with, is_nearest_start, is_whole, keeps_headers, key_frames_in_order, marks_starts,
+  packets_in, plays, unfinished,
+}
+import ./packet { Header, Slice, Span }
 import ./ring { Piece, Ring }
 import ./timeline { Entry }
 
@@ -83,9 +87,16 @@ fn add_places(edit places: List<Place>, ring: Ring, entry: Entry) {
 // Returns the part of a clip that plays from the key frame for one moment up to another moment. It
 // goes by the clip's own headers, since the timeline may have forgotten them.
 pub fn places_between(places: [Place], from: Duration, to: Duration) -> List<Place> {
-  key = places.last_where(place => {
+  proved require any key in places { key.header.kind is :key_frame and key.header.time <= from }
+  claim never panics
+  claim every place in result { places.has(place) }
+  claim is_cut_from(result, places, from, to)
+
+  index = places.find_last_where(place => {
     place.header.kind is :key_frame and place.header.time <= from
-  })?.header else panic("a clip starts at a key frame")
+  }) else panic("a clip starts at a key frame")
+
+  key = places[index].header
 
   // The key frame has to come first, and some of its sound may be ahead of it.
   places.filter(place => place.header == key)
@@ -93,6 +104,8 @@ pub fn places_between(places: [Place], from: Duration, to: Duration) -> List<Pla
 }
 
 fn is_played_with(header: Header, key: Header, to: Duration) -> Bool {
+  claim result == goes_with(header, key, to)
+
   if header.kind is :sound { return header.end() > key.time and header.time <= to }
 
   // A frame that's shown before the key frame may need the one before that.
@@ -157,4 +170,53 @@ pub proof fn reads_the_same(places: [Place], ring: Ring, before: Ring) {
   require can_read(places, before)
   require every place in places { ring.has_kept(place.piece, before) }
   claim can_read(places, ring) and slices_at(places, ring) == slices_at(places, before)
+}
+
+// The part has the whole's last key frame for one moment, and what goes with that up to another.
+pub spec fn is_cut_from(part: [Place], whole: [Place], from: Duration, to: Duration) -> Bool {
+  any index, key in whole {
+    key.header.kind is :key_frame
+      and key.header.time <= from
+      and (every later in whole[index + 1..] {
+        later.header.kind is not :key_frame or later.header.time > from
+      })
+      and part.first()?.header == key.header
+      and part
+        == whole.filter(place => place.header == key.header)
+          + whole.filter(place => goes_with(place.header, key.header, to))
+  }
+}
+
+pub proof fn plays_when_cut(
+  part: [Place],
+  whole: [Place],
+  from: Duration,
+  to: Duration,
+  ring: Ring,
+  recording: [Packet],
+  span: Span,
+) {
+  require plays(slices_at(whole, ring), recording, span) and key_frames_in_order(recording)
+  require is_cut_from(part, whole, from, to) and from <= to <= span.end
+  claim part.first() is some(key)
+    and is_nearest_start(key.header.time, from, recording)
+    and plays(slices_at(part, ring), recording, Span { start: key.header.time, end: to })
+
+  index = whole.find_last_where(place => {
+    place.header.kind is :key_frame and place.header.time <= from
+  }) else return
+
+  key = whole[index].header
+  filters_agree(whole, ring, header => header == key)
+  filters_agree(whole, ring, header => goes_with(header, key, to))
+  prove slices_at(part, ring) == slices_from(slices_at(whole, ring), key, to)
+  plays_when_trimmed(slices_at(whole, ring), recording, span, key, to)
+  last_key_frame_is_nearest(slices_at(whole, ring), recording, span, index, from)
+}
+
+proof fn filters_agree(places: [Place], ring: Ring, keeps: fn(Header) -> Bool) {
+  claim slices_at(places.filter(place => keeps(place.header)), ring)
+    == slices_at(places, ring).filter(slice => keeps(slice.header))
+
+  if places.size > 0 { filters_agree(places[..places.size - 1], ring, keeps) }
 }

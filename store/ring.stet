@@ -217,7 +217,30 @@ pub fn Ring.pin_all(edit self, chunks: [Size]) {
   claim every chunk: Int { @contents(chunk) == (old self).contents(chunk) }
   claim @unpinned == old @unpinned - chunks.count(chunk => (old self).is_unpinned(chunk))
 
-  for chunk in chunks { @pin(chunk) }
+  for index, chunk in chunks {
+    invariant every later in chunks[index..] { @pins(later) == (old self).pins(later) }
+
+    @pin(chunk)
+  }
+}
+
+// Adds a pin to chunks that have one, whether or not they're live. That takes no room.
+pub fn Ring.pin_again(edit self, chunks: [Size]) {
+  proved require every i in 0..chunks.size {
+    every j in 0..i { chunks[j] != chunks[i] }
+  }
+
+  proved require every chunk in chunks { 0 < @pins(chunk) <= Size.max_items() }
+  claim never panics
+  claim every chunk: Size {
+    @pins(chunk) == (old self).pins(chunk) + Int(chunks.has(chunk))
+  }
+
+  claim every chunk: Int { @contents(chunk) == (old self).contents(chunk) }
+  claim every chunk: Size { @is_unpinned(chunk) == (old self).is_unpinned(chunk) }
+  claim @unpinned == old @unpinned
+
+  @pin_all(chunks)
 }
 
 pub fn Ring.unpin_all(edit self, chunks: [Size]) {
