@@ -71,8 +71,6 @@ pub proof fn has_first_key_frame(slices: [Slice], recording: [Packet], span: Spa
   claim any slice in slices {
     slice.header.kind is :key_frame and slice.header.time == span.start
   }
-
-  have_same_headers(slices)
 }
 
 spec fn pictures_in_order(packets: [Packet]) -> Bool {
@@ -109,11 +107,7 @@ proof fn has_header_of_its_packet(slices: [Slice], index: Int) {
   claim packets_in(slices).get(packets_in(slices[..index]).size)?.header == slices[index].header
   decreases slices.size - index
 
-  if slices[index].ends_packet {
-    footage.packets_come_in_order(slices, index + 1)
-  } else {
-    has_header_of_its_packet(slices, index + 1)
-  }
+  if not slices[index].ends_packet { has_header_of_its_packet(slices, index + 1) }
 }
 
 proof fn have_same_headers(slices: [Slice]) {
@@ -127,16 +121,6 @@ proof fn have_same_headers(slices: [Slice]) {
   claim every packet in packets_in(slices) {
     any slice in slices { slice.header == packet.header }
   }
-
-  packets_have_slices(slices)
-}
-
-proof fn packets_have_slices(slices: [Slice]) {
-  claim every packet in packets_in(slices) {
-    any slice in slices { slice.header == packet.header }
-  }
-
-  if slices.size > 0 { packets_have_slices(slices[..slices.size - 1]) }
 }
 
 // All of a packet's slices have its header, so they're kept or dropped together.
@@ -181,27 +165,8 @@ proof fn is_footage_when_trimmed(
   claim is_footage(keys + rest, recording, Span { start: key.time, end })
 
   prove pictures_in_order(packets)
-  has_picture_once(packets, key)
   prove keys.size == 1 and keys[0].header == key
-  prove packets[0].header.time <= key.time and decoded_at(packets[0].header) <= decoded_at(key)
-  filter_join(packets[..1], packets[1..], packet => goes_with(packet.header, key, end))
-  prove rest == packets[1..].filter(packet => goes_with(packet.header, key, end))
   filter_keeps_order(packets[1..], key, end)
-  prove in_playing_order(rest)
-  prove every packet in recording {
-    if goes_with(packet.header, key, end) { packets.has(packet) }
-  }
-
-  prove every packet in recording {
-    if goes_with(packet.header, key, end) { rest.has(packet) }
-  }
-}
-
-proof fn has_picture_once(packets: [Packet], picture: Header) {
-  require pictures_in_order(packets) and picture.kind is not :sound
-  claim packets.filter(packet => packet.header == picture).size <= 1
-
-  if packets.size > 0 { has_picture_once(packets[..packets.size - 1], picture) }
 }
 
 proof fn filter_keeps_order(packets: [Packet], key: Header, end: Duration) {
