@@ -483,6 +483,7 @@ pub fn Store.trim(edit self, clip: Clip, from: Duration, to: Duration) -> Clip
   }
 
   claim every other: Clip { other == clip or @has_kept(other, old self) }
+  claim identical(@waiting, old @waiting)
   claim @recording() == (old self).recording() and @live() == (old self).live()
 
   // It never pins a chunk that wasn't pinned before.
