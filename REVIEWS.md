@@ -60,3 +60,68 @@ README.md's settings, a picture of 60,000 bytes and a sound of 600 every 40 ms, 
    pictures are rejected, and a mark from 180.5 s starts at 58 s, in the first half.
 8. **The last moments of a recording can't be saved.** With sound 0.8 s behind and the last picture at
    59.96 s, a booking that's stopped ends at 59.16 s.
+
+## 2027-01-08, at 97bf972
+### What I tried
+I looked where the review above didn't, mostly at how recording recovers from a fault or a pause. The
+code hasn't changed, so its bug and its gaps still stand.
+- 18,000 random recordings with one bad stamp each, at 25 to 60 pictures a second, with sound early,
+  late or in batches, and a longest jump of 0.2 to 10 s. That showed bug 1 at 0.2 and 0.5 s.
+- Half time with B-frames, with sound that goes on, with sound whose clock has restarted, and with a
+  camera that resumes between key frames. That found bug 2, and the gaps below.
+- Misuse from another project. Keeping slices across a change to the store, recording a clip into its
+  own store while playing it, forging a clip and copying a store all fail to compile.
+- A nine-minute clip, played by `slice` while recording (27,782 slices in 0.14 s), and recorded whole
+  into a second store. Also extreme indexes and booking ends, and `stet release`, which passed.
+
+Below, unless I say otherwise, a store has README.md's settings. To film is to record, every 40 ms,
+a picture of 60,000 bytes and then a sound of 600, each lasting 40 ms, with key frames at multiples
+of 2 s. The end of a stretch of filming isn't included.
+
+### Bug 1: with a short longest jump, one bad stamp costs every later picture
+**Input.** Set `longest_jump` to 0.5 s. Stamp each sound 0.8 s before the picture that it follows,
+which `max_lag` allows. Film from 0 to 61 s, offer one frame stamped 3,661 s, and film on to 900 s.
+
+**The right answer** is to lose that frame and the 25 up to the key frame at 62 s, as happens with a
+longest jump of 10 s. Rule 7 of NOTES.md and README.md's "Bad time stamps" both promise it, for any
+longest jump. Without the bad stamp, these settings reject nothing.
+
+**What it did.** All 20,975 later pictures are rejected, each key frame as `:too_far_ahead`, while all
+the sound is accepted. Live history still ends at 60.96 s, `mark(800s, 820s)` fails, and a booking of
+50 to 70 s is still waiting. Each rejection does fit README.md's definition of too far ahead, so that
+definition and rule 7 disagree here. This isn't gap 3 above, where sound is lost from the start.
+
+In place of the bad stamp, a repeated frame or a pause from 60 to 180 s does the same. If filming
+starts between key frames, there's never any live history. The bad stamp also does it with a longest
+jump of 1 s, if the sound is 0.97 s behind, or 0.88 s behind pictures with a `decode_lead` of 0.12 s.
+
+### Bug 2: with B-frames, half time can leave an empty store with no room for a minute
+**Input.** Pictures have a `decode_lead` of 80 ms, and each sound has its picture's decode time. Film
+from 0 to 300 s, and pause. Then offer these, in which the two pictures take their decode times from
+before the pause, as they do if an encoder gives each the time of the picture two before it:
+- a sound at 419.88 s, which is rejected as the pause's first packet
+- a key frame at 420 s with a `decode_lead` of 120.08 s, and a sound at 419.92 s
+- a frame at 420.04 s with the same lead, and a sound at 419.96 s
+
+Film from 420.08 to 450 s, and call `mark(435s, 445s)`.
+
+**The right answer** is a clip. Nothing is pinned, every picture was accepted, and the camera has
+filmed at the same rate throughout, with a key frame every 2 s. Those two leads are over `max_lag`,
+but README.md says that pauses are left out in measuring a camera. With leads of 80 ms on those two,
+the room is 132, the mark is saved, and live history stays well above the reserve.
+
+**What it did.** The mark fails with `NoRoom { needed: 17, room: 0 }`. The room is still 0 at 486 s,
+and is 132 again at 487 s. It's the same with no longest jump. I had no real encoder to try.
+
+### More gaps for the owner to decide
+9. **If the sound's clock restarts, the next half time ends the pictures too.** At 60 s, let the
+   sound's times start again from 0, and add no offset. Pictures are still accepted. Pause from 420 to
+   540 s, and film to 960 s. None of those 10,500 pictures is accepted, with a longest jump of 10 s.
+10. **A microphone that's left on between matches takes the reserve.** With 161 chunks and
+    uncompressed sounds of 7,680 bytes, mark 10 to 31 s at 60 s, and film to 420 s. Record only sound
+    until 1,020 s, and then film again. Live history falls to 7.64 s, of the 60 s reserved. With
+    sounds of 600 bytes, the reserve was kept.
+11. **A camera that resumes between key frames takes some of the reserve.** Set a peak of 1,515,000, a
+    10 s key frame interval and no longest jump, and send key frames at multiples of 10 s. At 200 s,
+    mark 40 to 143 s. Pause from 400 to 520.04 s. Nothing is rejected, but live history falls to 53 s.
+    README.md's "only tested" list says that the reserve is kept after a pause, with no such limit.
