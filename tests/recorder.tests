@@ -10,6 +10,7 @@ pub data Recorder {
   store: Store,
   picture: List<u8> = List.filled(60_000, u8(1)),
   sound: List<u8> = List.filled(600, u8(2)),
+  sound_lag: Duration = 0s,
   dropped: List<Dropped> = [],
 }
 
@@ -30,7 +31,7 @@ pub fn Recorder.film(edit self, from: Duration, to: Duration, has_sound: Bool = 
   for number in from / tick..to / tick {
     time = number * tick
     @offer(if time % 2s == 0s { :key_frame } else { :frame }, time)
-    if has_sound { @offer(:sound, time) }
+    if has_sound { @offer(:sound, time - @sound_lag) }
   }
 }
 
