@@ -242,6 +242,11 @@ pub fn Store.record(edit self, header: Header, bytes: [u8]) fails Rejected {
     header.duration <= jump or fails
   }
 
+  // A good packet that follows another is never taken for a stray, however many were rejected.
+  claim if (old self).last_offered_time() is some(previous) {
+    if camera.may_send_next(@settings, previous, header.time) { not is_stray }
+  }
+
   // A stray costs no footage, and what could have come next still can, unless that depends on it.
   claim if fails { @live() == (old self).live() }
   claim succeeds == (old self).would_accept(header, bytes.size)

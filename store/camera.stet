@@ -57,6 +57,17 @@ spec fn keeps_lag(recording: [Packet], clock: [Int], max_lag: Int) -> Bool {
   }
 }
 
+// Two packets in a row can have these times, if the camera keeps to max_lag and sends a picture at
+// least once a second.
+pub spec fn may_send_next(settings: Settings, previous: Duration, next: Duration) -> Bool {
+  max_lag = settings.max_lag.micros()
+  any clock: Int, step: Int {
+    0 <= step <= second
+      and (previous.micros() - clock).abs() < max_lag
+      and (next.micros() - (clock + step)).abs() < max_lag
+  }
+}
+
 // From the first key frame to the latest picture, no moment is far from the key frame before it.
 spec fn keeps_key_frames(recording: [Packet], clock: [Int], interval: Int) -> Bool {
   now = clock.last() else return true

@@ -1,6 +1,7 @@
-// Bad time stamps and long pauses, on a store of the size that README.md gives.
+// Bad time stamps and long pauses, mostly on a store of the size that README.md gives.
 
-import sideline { Kind, Span }
+import random
+import sideline { Header, Kind, Settings, Span, Store }
 import ./recorder { Dropped, Recorder, tick }
 
 fn too_far_ahead(kind: Kind, time: Duration, greatest: Duration) -> Dropped {
@@ -114,4 +115,49 @@ test "only a sound is limited, and only if it lasts longer than a longest jump t
   recorder.film(0s, 60s)
   recorder.offer(kind, 60s, duration)
   expect recorder.dropped.is_empty() == is_accepted
+}
+
+fn store_with_shortest_jump(max_lag: Duration) -> Store {
+  settings = Settings {
+    chunk_count: 99,
+    chunk_size: 8,
+    reserve: 2s,
+    peak_bytes_per_second: 50,
+    max_lag,
+  }
+
+  for tenths in 1..100 {
+    return Store.new(Settings { ..settings, longest_jump: tenths * 100ms }) catch _ { continue }
+  }
+
+  panic("no longest jump was accepted")
+}
+
+// The camera's leads, lags and steps are often as long as they may be.
+test "with any jump that's accepted, a bad stamp costs only the frames that need it" (seed: u32) {
+  var rng = random.new(seed)
+  max_lag = [0.1s, 0.5s, 1s, 3s][rng.below(4)]
+  lags = [0s, max_lag / 2, max_lag - 1us]
+  sound_lag = lags[rng.below(3)]
+  decode_lead = lags[rng.below(3)]
+  var store = store_with_shortest_jump(max_lag), now = 0s
+  var follows_good_packet = false, has_lost_picture = false
+  for number in 0..100 {
+    now += [tick, 1s][rng.below(2)]
+    kind = if number % 7 == 0 { Kind.key_frame } else { :frame }
+    picture = Header { kind, time: now + decode_lead, duration: tick, decode_lead }
+    for header in [picture, Header { kind: :sound, time: now - sound_lag, duration: tick }] {
+      is_spoiled = follows_good_packet and rng.below(15) == 0
+      follows_good_packet = not is_spoiled
+      if is_spoiled {
+        expect store.record(Header { ..header, time: header.time + 1h }, "x") fails _
+        if header.kind != :sound { has_lost_picture = true }
+      } else if header.kind == :frame and has_lost_picture {
+        expect store.record(header, "x") fails :needs_key_frame
+      } else {
+        expect store.record(header, "x") succeeds
+        if header.kind == :key_frame { has_lost_picture = false }
+      }
+    }
+  }
 }
