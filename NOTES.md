@@ -16,9 +16,9 @@ None.
 5. Footage that's in several clips is stored once, and I get its room back when the last of them is
    released, or has it trimmed off.
 6. When the store says that it has so many seconds of live history, I can replay any of them.
-7. With the longest jump set, a lone packet that's stamped further ahead than that, among good ones,
-   costs me only that packet and the frames up to the next key frame. Rejecting it changes neither
-   live history nor any clip.
+7. With any longest jump that a store accepts, and a camera that keeps to its maximum lag and sends a
+   picture at least once a second, a lone packet that's stamped too far ahead costs me only itself
+   and the frames up to the next key frame. Rejecting it changes neither live history nor any clip.
 8. Whatever unbroken run of a clip's or a replay's slices I play, my decoder is only ever handed
    whole packets.
 9. An accepted booking that I don't stop or cancel is saved whole when its end is live, whatever

@@ -166,7 +166,7 @@ pub unique type Store {
   claim config.holds_reserve(@reserved_chunks, @settings)
   claim @ring.chunk_size == @settings.chunk_size and @timeline.max_lag == @settings.max_lag
   claim @timeline.longest_jump == @settings.longest_jump
-  claim if @settings.longest_jump is some(jump) { jump > 0s }
+  claim config.has_safe_jump(@settings)
   claim every method { @settings == old @settings }
   claim every method except [record, append] {
     @awaits_key_frame() == (old self).awaits_key_frame()

@@ -124,7 +124,25 @@ test "impossible settings are refused" {
 test "the longest jump has to be more than zero" {
   settings = Settings { ..small(10), longest_jump: each(0s, -1us) }
   expect Store.new(settings) fails :not_positive("longest_jump")
-  expect Store.new(Settings { ..settings, longest_jump: 1us }).room_for_clips() == 2
+}
+
+test "the longest jump has to be at least twice the lag, and a second more" {
+  (max_lag, shortest) = each((1s, 3s), (0.1s, 1.2s))
+  settings = Settings { ..small(10), max_lag, longest_jump: each(1us, 0.5s, shortest - 1us) }
+  expect Store.new(settings) fails :jump_too_short(given) and given == shortest
+  expect Store.new(Settings { ..settings, longest_jump: shortest }) succeeds
+}
+
+test "any other reason to refuse settings is given ahead of a short jump" {
+  settings = Settings {
+    chunk_count: 100,
+    reserve: 60s,
+    peak_bytes_per_second: 2_000_000,
+    longest_jump: 0.5s,
+  }
+
+  expect Store.new(settings) fails :too_few_chunks(124)
+  expect Store.new(Settings { ..settings, peak_bytes_per_second: 1 << 62 }) fails :too_much_memory
 }
 
 test "a store has to be large enough for its reserve" {
@@ -564,6 +582,8 @@ test "a refusal tells the volunteer what's wrong" {
   expect "{Rejected.late_sound}" == "the sound is max_lag or more behind the pictures"
   expect "{Rejected.too_far_ahead(9.96s)}" == "the packet is more than longest_jump ahead of 9.96s"
   expect "{BadSettings.not_positive("max_lag")}" == "max_lag has to be more than zero"
+  expect "{BadSettings.jump_too_short(3s)}"
+    == "longest_jump has to be at least 3s, to allow for max_lag"
 }
 
 test "times from anywhere in a Duration's range are safe" (headers: List<Header>) {

@@ -21,7 +21,7 @@ pub data Settings {
 
   // A packet is too far ahead if its time is more than this after every packet that was accepted,
   // and after the one that was offered just before it. No sound may last longer than this either.
-  // If it's left out, any jump is a pause.
+  // It has to be at least 2 * max_lag + 1s. If it's left out, any jump is a pause.
   longest_jump: Duration? = none,
 }
 
@@ -29,7 +29,8 @@ pub type BadSettings =
   | not_positive(Text)  // This has the setting's name.
   | negative_reserve
   | too_much_memory
-  | too_few_chunks(Int)  // This has the number that the reserve needs.
+  | too_few_chunks(Int)       // This has the number that the reserve needs.
+  | jump_too_short(Duration)  // This has the shortest that's allowed.
 
 BadSettings is Shown {
   fn text(self) -> Text {
@@ -38,6 +39,8 @@ BadSettings is Shown {
       :negative_reserve => "reserve can't be negative"
       :too_much_memory => "the store or its reserve is more bytes than can be addressed"
       :too_few_chunks(needed) => "chunk_count has to be at least {needed}, to hold the reserve"
+      :jump_too_short(shortest) =>
+        "longest_jump has to be at least {shortest}, to allow for max_lag"
     }
   }
 }
@@ -46,6 +49,7 @@ BadSettings is Shown {
 // rest of chunk_count is the room for clips.
 pub fn Settings.reserved_chunks(self) -> Size fails BadSettings {
   claim if succeeds { holds_reserve(result, self) and result >= 1 }
+  claim if succeeds { has_safe_jump(self) }
 
   if @chunk_count <= 0 { fail :not_positive("chunk_count") }
   if @chunk_size <= 0 { fail :not_positive("chunk_size") }
@@ -60,6 +64,14 @@ pub fn Settings.reserved_chunks(self) -> Size fails BadSettings {
   if seconds > Size.max_items() / @peak_bytes_per_second { fail :too_much_memory }
   needed = chunks_to_hold(seconds * @peak_bytes_per_second, @chunk_size)
   if needed > @chunk_count { fail :too_few_chunks(needed) }
+
+  // One good packet can be max_lag behind a picture, and the next max_lag ahead of one that's a
+  // second later. If that were a jump, every key frame after a lost picture could be rejected.
+  shortest_micros = @max_lag.micros() * 2 + 1_000_000
+  if @longest_jump is some(jump) and jump.micros() < shortest_micros {
+    fail :jump_too_short(shortest_micros * 1us)
+  }
+
   needed
 }
 
@@ -100,6 +112,11 @@ pub spec fn holds_reserve(chunks: Int, settings: Settings) -> Bool {
     and settings.max_lag > 0s
     and (chunks - 1) * settings.chunk_size
       >= window_seconds(settings) * settings.peak_bytes_per_second
+}
+
+pub spec fn has_safe_jump(settings: Settings) -> Bool {
+  jump = settings.longest_jump else return true
+  jump.micros() >= 2 * settings.max_lag.micros() + 1_000_000
 }
 
 pub spec fn window_seconds(settings: Settings) -> Int {

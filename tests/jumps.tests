@@ -40,14 +40,14 @@ test "a frame with a bad stamp costs the frames up to the next key frame" {
   expect recorder.dropped == [too_far_ahead(:frame, 3661s, 60.96s)] + waiting_frames(61.04s, 24)
 }
 
-test "it costs no more with a short longest jump, and sound that's behind" {
-  var recorder = Recorder.new(longest_jump: each(0.5s, 3s)) catch _ { return }
+test "it costs no more with the shortest jump that's allowed, and sound that's behind" {
+  expect Recorder.new(longest_jump: 0.5s) fails :jump_too_short(3s)
+  var recorder = Recorder.new(longest_jump: 3s)
   recorder.sound_lag = 0.8s
   recorder.film(0s, 61s)
   booking = recorder.store.book(50s, 70s)
   recorder.offer(:frame, 3661s)
   recorder.film(61s, 900s)
-  expect recorder.dropped.size == 26
   expect recorder.dropped == [too_far_ahead(:frame, 3661s, 60.96s)] + waiting_frames(61s, 25)
   expect recorder.store.status(booking) is :saved(clip)
     and clip.span == Span { start: 50s, end: 70s }

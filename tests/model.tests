@@ -454,13 +454,14 @@ test "it still agrees when clips are trimmed" (seed: u32) {
 
 fn expect_agreement(seed: u32, has_bad_stamps: Bool, has_bookings: Bool, has_trims: Bool = false) {
   var rng = random.new(seed)
+  max_lag = (1 + rng.below(4)) * 1s
   settings = Settings {
     chunk_count: 12 + rng.below(if has_bookings { 36 } else { 12 }),
     chunk_size: 2 + rng.below(6),
     reserve: [0s, 2s, 2s, 2s, 4.5s, 7s, 10s][rng.below(7)],
     peak_bytes_per_second: 1,
-    max_lag: (1 + rng.below(4)) * 1s,
-    longest_jump: if has_bad_stamps { (1 + rng.below(6)) * 1s } else { none },
+    max_lag,
+    longest_jump: if has_bad_stamps { max_lag * 2 + (1 + rng.below(3)) * 1s } else { none },
   }
 
   var store = Store.new(settings), model = Model { settings }
@@ -471,6 +472,7 @@ fn expect_agreement(seed: u32, has_bad_stamps: Bool, has_bookings: Bool, has_tri
     } else if action < 15 {
       var packet = next_packet(edit rng, model)
       if has_bad_stamps and rng.below(10) == 0 { packet.header.time += (rng.below(40) - 10) * 1s }
+      if has_bad_stamps and rng.below(30) == 0 { packet.header.duration *= 4 }
       expect offer(edit store, packet) == model.record(packet)
     } else if action < 19 {
       to = (store.live()?.end else 0s) + (1 - rng.below(20)) * 0.5s
@@ -753,7 +755,7 @@ test "a lone bad stamp costs only its packet, and frames up to the next key fram
     chunk_size: 8,
     reserve: 2s,
     peak_bytes_per_second: 24,
-    longest_jump: 2s,
+    longest_jump: 3s,
   })
 
   var camera =
@@ -763,7 +765,7 @@ test "a lone bad stamp costs only its packet, and frames up to the next key fram
     for packet in camera.film(edit rng, now) {
       Header { kind, time, .. } = packet.header
       if follows_good_packet and rng.below(15) == 0 {
-        header = Header { ..packet.header, time: time + [4s, 1h, 99_999h][rng.below(3)] }
+        header = Header { ..packet.header, time: time + [5s, 1h, 99_999h][rng.below(3)] }
         expect_dropped_without_trace(edit store, Packet { ..packet, header })
         follows_good_packet = false
         if kind != :sound { playable_from = none }
