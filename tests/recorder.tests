@@ -9,6 +9,8 @@ pub data Dropped { kind: Kind, time: Duration, reason: Rejected }
 pub data Recorder {
   store: Store,
   picture: List<u8> = List.filled(60_000, u8(1)),
+  key_picture: List<u8>? = none,  // If it's left out, key frames are like the others.
+  key_frame_interval: Duration = 2s,
   sound: List<u8> = List.filled(600, u8(2)),
   sound_lag: Duration = 0s,
   dropped: List<Dropped> = [],
@@ -21,7 +23,12 @@ pub fn Recorder.new(longest_jump: Duration? = 10s, chunk_count: Int = 256) -> Re
 }
 
 pub fn Recorder.offer(edit self, kind: Kind, time: Duration, duration: Duration = tick) {
-  bytes = if kind is :sound { @sound[..] } else { @picture[..] }
+  bytes = match kind {
+    :key_frame => if @key_picture is some(key) { key[..] } else { @picture[..] }
+    :frame => @picture[..]
+    :sound => @sound[..]
+  }
+
   @store.record(Header { kind, time, duration }, bytes) catch reason {
     @dropped.push(Dropped { kind, time, reason })
   }
@@ -30,7 +37,7 @@ pub fn Recorder.offer(edit self, kind: Kind, time: Duration, duration: Duration 
 pub fn Recorder.film(edit self, from: Duration, to: Duration, has_sound: Bool = true) {
   for number in from / tick..to / tick {
     time = number * tick
-    @offer(if time % 2s == 0s { :key_frame } else { :frame }, time)
+    @offer(if time % @key_frame_interval == 0s { :key_frame } else { :frame }, time)
     if has_sound { @offer(:sound, time - @sound_lag) }
   }
 }
