@@ -566,7 +566,7 @@ fn HardCamera.film(edit self, edit rng: random.Rng, now: Int) -> List<Packet> {
 fn HardCamera.packets(edit self, edit rng: random.Rng, now: Int) -> List<Packet> {
   picture = @picture(edit rng, now * tick)
   size = @sizes[now % 4]
-  if rng.below(6) == 0 { @sound_offset = [-3, 0, 2, -99][rng.below(4)] }
+  if rng.below(6) == 0 { @sound_offset = [-3, 0, 2, -999][rng.below(4)] }
   if now + @sound_offset < @next_sound {
     return [Packet { header: picture, bytes: List.filled(size, u8(1)) }]
   }
