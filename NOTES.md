@@ -1,7 +1,9 @@
 # Notes
 
 ## Open questions about the spec
-None.
+1. A camera can look steady and within its settings so far, though repeating itself would take it
+   over its peak, in a second that straddles its second key frame. Until that second is over, which
+   should win: its reserve, or the room that its settings leave? The reserve does (rules 4 and 15).
 
 ## Rules that must always hold
 1. My clip plays: it starts at a key frame at or before the moment that I asked for, and has every
@@ -30,6 +32,9 @@ None.
 12. A trim within a saved clip always succeeds, however old the clip and however full the store.
 13. A trim never pins a chunk that wasn't pinned before.
 14. A refused trim changes nothing.
+15. No clip or booking that's accepted takes a steady camera's reserve, once it has filmed two key
+    frames and a whole second. A camera is steady if it repeats the same sizes and timing from each
+    key frame to the next, whether or not it keeps to its settings.
 
 ## Other rules
 - The reserve is sized from the caller's peak rate. If the camera later exceeds its settings, saved

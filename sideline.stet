@@ -258,6 +258,12 @@ pub fn Store.record(edit self, header: Header, bytes: [u8]) fails Rejected {
 
   if @rejection(header, bytes.size) is some(reason) {
     @timeline.skip(header, reason)
+    if @timeline.unbroken_since is none {
+      @meter.note_lost_picture()
+    } else if reason is :needs_key_frame {
+      @meter.add_leading_frame(header, bytes.size)
+    }
+
     fail reason
   }
 
@@ -366,7 +372,8 @@ pub fn Store.room_for_clips(self) -> Size {
     max(@bytes_in_use_by_reserve(), @meter.forecast() else 0)
   }
 
-  reserved = max(@reserved_chunks, config.chunks_to_hold(bytes, @ring.chunk_size))
+  needed = config.chunks_to_hold(max(bytes, @meter.cycle_forecast()), @ring.chunk_size)
+  reserved = max(@reserved_chunks, needed)
   max(0, @ring.unpinned - reserved - @set_aside())
 }
 

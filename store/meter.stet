@@ -2,6 +2,7 @@
 //
 // It goes by the time that was filmed, since a pause says nothing about what will follow it.
 
+import ./cycles { Cycles }
 import ./packet { Header }
 import ./settings { Settings, reserve_window }
 
@@ -13,33 +14,45 @@ type Second {
   start: Duration,
   size: Int = 0,
   key_frame_gap: Duration = 0s,  // The most that the meter's was during this second.
+  cycle_need: Size? = none,      // The latest cycle's, when this second ended.
 }
 
 pub type Meter {
   settings: Settings,
-  last_picture: Duration? = none,    // When it's decoded.
+  cycles: Cycles,
+  first_picture: Duration? = none,  // These two are when they're decoded.
+  last_picture: Duration? = none,
   last_key_frame: Duration? = none,  // When it's shown, plus the pauses since then.
   key_frame_gap: Duration = 0s,      // What was filmed between the last two key frames.
   current: Second = Second { start: 0s },
   seconds: Deque<Second> = Deque(),  // The latest whole ones, up to the settings' window of them.
 }
 
-pub fn Meter.new(settings: Settings) -> Meter { Meter { settings } }
+pub fn Meter.new(settings: Settings) -> Meter { Meter { settings, cycles: Cycles.new(settings) } }
 
 // Counts a packet that has been recorded.
 pub fn Meter.add(edit self, header: Header, size: Size) {
   if header.kind is not :sound { @advance_to(header.decode_time()) }
   if header.kind is :key_frame { @add_key_frame(header.time) }
   @current.size += size
+  @cycles.add(header, size)
 }
 
+// Counts a frame that was rejected because it's shown before the key frame that recording started
+// from. Later cycles will have such frames.
+pub fn Meter.add_leading_frame(edit self, header: Header, size: Size) { @cycles.add(header, size) }
+
+pub fn Meter.note_lost_picture(edit self) { @cycles.interrupt() }
+
 fn Meter.advance_to(edit self, now: Duration) {
+  @first_picture = @first_picture else now
   last = replace(edit @last_picture, now) else return @restart_second(now)
   if now - last > longest_step {
     @last_key_frame = @last_key_frame.map(time => time + (now - last))
     @restart_second(now)
+    @cycles.interrupt()
   } else if now - @current.start >= 1s {
-    @seconds.push_back(@current)
+    @seconds.push_back(Second { ..@current, cycle_need: @cycles.latest_need })
     if @seconds.size > whole_window(@settings).seconds() { @seconds.pop_front() }
     @current = Second { start: now, key_frame_gap: @key_frame_gap }
   }
@@ -62,13 +75,40 @@ fn Meter.add_key_frame(edit self, time: Duration) {
 pub fn Meter.forecast(self) -> Size? {
   if @seconds.is_empty() { return none }
 
-  var size = 0, key_frame_interval = max(@settings.key_frame_interval, @current.key_frame_gap)
+  var size = 0
+  for second in @seconds { size += second.size }
+  at_same_rate(size, @seconds.size * 1s, @measured_window())
+}
+
+// The bytes that the reserve will need, if the camera repeats its cycle from one key frame to the
+// next. That's enough for a steady camera, however unevenly its bytes come.
+pub fn Meter.cycle_forecast(self) -> Size {
+  if @cycles.is_steady and @has_shown_its_rate() { return @cycles.first_need }
+
+  // Otherwise one cycle may mislead, as a short one before a change of scene does. So this goes by
+  // the quietest of them, and never assumes more than the busiest second's rate.
+  var least = @cycles.latest_need else @cycles.first_need, busiest = 0
   for second in @seconds {
-    size += second.size
+    least = min(least, second.cycle_need else least)
+    busiest = max(busiest, second.size)
+  }
+
+  min(least, at_same_rate(busiest, 1s, @measured_window()))
+}
+
+// Until then, a camera that starts with a burst of key frames may yet keep to its peak.
+fn Meter.has_shown_its_rate(self) -> Bool {
+  @current.size > @settings.peak_bytes_per_second
+    or (@first_picture is some(first) and @last_picture is some(last) and last - first >= 1s)
+}
+
+fn Meter.measured_window(self) -> Duration {
+  var key_frame_interval = max(@settings.key_frame_interval, @current.key_frame_gap)
+  for second in @seconds {
     key_frame_interval = max(key_frame_interval, second.key_frame_gap)
   }
 
-  at_same_rate(size, @seconds.size * 1s, whole_window(Settings { ..@settings, key_frame_interval }))
+  whole_window(Settings { ..@settings, key_frame_interval })
 }
 
 fn whole_window(settings: Settings) -> Duration { reserve_window(settings).round_up(1s) }

@@ -12,6 +12,10 @@ type Recorded { packet: Packet, position: Int, chunks: List<Int> }
 type Kept { number: Int, span: Span, recorded: List<Recorded>, is_cut_short: Bool = false }
 type Waiting { number: Int, span: Span, first_chunk: Int, allowance: Int }
 
+// What's sent from one key frame up to the next. Need is set when that one comes, if it could
+// repeat.
+type Cycle { packets: List<Packet>, position: Int, is_interrupted: Bool = false, need: Int? = none }
+
 type Model {
   settings: Settings,
   recorded: List<Recorded> = [],
@@ -23,6 +27,7 @@ type Model {
   last_number: Int = 0,
   key_frames_since_loss: List<Duration> = [],
   offered: List<Duration> = [],
+  cycles: List<Cycle> = [],
 }
 
 type Outcome = accepted | too_far_ahead(Duration) | otherwise_rejected
@@ -83,13 +88,18 @@ fn Model.jumped_from(self, time: Duration) -> Duration? {
   if time - greatest > jump and time - previous > jump { greatest } else { none }
 }
 
+fn Model.lose_picture(edit self) {
+  @key_frames_since_loss.clear()
+  if edit @cycles.last() is some(cycle) { cycle.is_interrupted = true }
+}
+
 fn Model.record(edit self, packet: Packet) -> Outcome {
   Packet { header, bytes } = packet
   Settings { chunk_size, chunk_count, .. } = @settings
   jumped_from = @jumped_from(header.time)
   @offered.push(header.time)
   if bytes.size > (chunk_count - @pinned().size - 1) * chunk_size or not @is_in_order(header) {
-    if header.kind != :sound { @key_frames_since_loss.clear() }
+    if header.kind != :sound { @lose_picture() }
     return :otherwise_rejected
   }
 
@@ -98,11 +108,12 @@ fn Model.record(edit self, packet: Packet) -> Outcome {
   }
 
   if header.kind == :frame and not @key_frames_since_loss.any(time => time <= header.time) {
+    if not @key_frames_since_loss.is_empty() { @add_to_cycle(packet) }
     return :otherwise_rejected
   }
 
   if jumped_from is some(greatest) {
-    if header.kind != :sound { @key_frames_since_loss.clear() }
+    if header.kind != :sound { @lose_picture() }
     return :too_far_ahead(greatest)
   }
 
@@ -114,6 +125,11 @@ fn Model.record(edit self, packet: Packet) -> Outcome {
 
   for edit waiting in @waiting { waiting.allowance = max(0, waiting.allowance - started) }
   if header.kind == :key_frame { @key_frames_since_loss.push(header.time) }
+  if header.kind != :sound and @last(false) is some(last) and decoded(header) - decoded(last) > 1s {
+    @cycles[@cycles.size - 1].is_interrupted = true
+  }
+
+  @add_to_cycle(packet)
   chunks = List.filled_by(bytes.size, i => (@size + i) / chunk_size)
   @recorded.push(Recorded { packet, position: @size, chunks })
   @size += bytes.size
@@ -215,6 +231,79 @@ fn longest_key_frame_gap(pictures: [Picture], since: Int) -> Duration {
   List.filled_by(times.size - 1, i => times[i + 1] - times[i]).max() else 0s
 }
 
+fn Model.add_to_cycle(edit self, packet: Packet) {
+  if edit @cycles.last() is some(cycle) {
+    key = cycle.packets[0].header
+    if packet.header.kind != :key_frame {
+      cycle.packets.push(packet)
+    } else if packet.header.decode_lead == key.decode_lead {
+      cycle.need = need_if_repeated(cycle.packets, packet.header.time - key.time, @settings)
+    }
+  }
+
+  if packet.header.kind == :key_frame { @cycles.push(Cycle { packets: [packet], position: @size }) }
+}
+
+// Plays a cycle over and over, and counts the bytes for as long as the reserve may need its key
+// frame.
+fn need_if_repeated(packets: [Packet], period: Duration, settings: Settings) -> Int {
+  key_time = packets[0].header.time
+  until = key_time + period + settings.reserve + settings.max_lag
+  var shift = 0s, need = 0
+  while packets.any(each => each.header.time + each.header.duration + shift > key_time) {
+    shift -= period
+  }
+
+  loop {
+    for packet in packets {
+      Header { kind, time, duration, .. } = packet.header
+      if kind != :sound and decoded(packet.header) + shift >= until { return need }
+      is_its_sound = kind == :sound and time + duration + shift > key_time
+      if need > 0 or shift >= 0s or is_its_sound { need += packet.bytes.size }
+    }
+
+    shift += period
+  }
+}
+
+fn Model.is_steady(self) -> Bool {
+  [first, second, ..] = @cycles else return false
+  period = second.packets[0].header.time - first.packets[0].header.time
+  for number, cycle in @cycles {
+    if number < @cycles.size - 1 and cycle.packets.size != first.packets.size { return false }
+    for index, packet in cycle.packets {
+      Packet { header, bytes } = first.packets.get(index) else return false
+      expected = Header { ..header, time: header.time + period * number }
+      if packet.header != expected or packet.bytes.size != bytes.size { return false }
+    }
+  }
+
+  true
+}
+
+// The bytes that the reserve will need, if the camera has been steady for long enough to tell.
+fn Model.steady_need(self) -> Int {
+  if not @is_steady() { return 0 }
+  pictures = @pictures()
+  has_filmed_a_second =
+    decoded(pictures[pictures.size - 1].header) - decoded(pictures[0].header) >= 1s
+  is_over_peak = @size - pictures[0].position > @settings.peak_bytes_per_second
+  if has_filmed_a_second or is_over_peak { @cycles[0].need else 0 } else { 0 }
+}
+
+// The least that a cycle needs, from the last one that was measured before a position.
+fn Model.least_cycle_need(self, since: Int) -> Int {
+  var needs = List<Int>()
+  for index in 1..@cycles.size - 1 {
+    if @cycles[index].need is some(need) and not @cycles[index].is_interrupted {
+      if @cycles[index + 1].position < since { needs.clear() }
+      needs.push(need)
+    }
+  }
+
+  needs.min() else @cycles[0].need else 0
+}
+
 // The bytes that the reserve will need, going by the last window of whole seconds.
 fn Model.forecast(self, window: Duration) -> Int {
   pictures = @pictures()
@@ -224,8 +313,10 @@ fn Model.forecast(self, window: Duration) -> Int {
 
   (_, since) = seconds.get(seconds.size - recent.size - 1) else (0, 0)
   overdue = max(0s, longest_key_frame_gap(pictures, since) - @settings.key_frame_interval)
-  size = recent.sum(((start, end)) => end - start)
-  (size * (window + overdue).round_up(1s).seconds()).ceil_div(recent.size)
+  wanted = (window + overdue).round_up(1s).seconds()
+  sizes = recent.map(((start, end)) => end - start)
+  by_cycles = min(@least_cycle_need(recent[0].1), (sizes.max() else 0) * wanted)
+  max((sizes.sum() * wanted).ceil_div(recent.size), by_cycles)
 }
 
 fn Model.room_for_clips(self) -> Int {
@@ -239,7 +330,7 @@ fn Model.room_for_clips(self) -> Int {
   live_size = @size - @oldest_live_chunk * chunk_size
   promised = window.round_up(1s).seconds() * @settings.peak_bytes_per_second
   measured = max(forecast, if is_short { live_size } else { @bytes_in_use_by_reserve(window) })
-  reserved = max(promised, measured).ceil_div(chunk_size) + 1
+  reserved = max(max(promised, measured), @steady_need()).ceil_div(chunk_size) + 1
   max(0, max(0, chunk_count - reserved - @pinned().size) - @set_aside())
 }
 

@@ -4,11 +4,8 @@ import random
 import sideline { Header, Kind, NoRoom, Settings, Store }
 import ./recorder { Recorder, tick }
 
-test "a clip can't take the reserve of a camera with large key frames" {
-  (peak_bytes_per_second, has_sound, now, from, too_late, to) =
-    each((150_000, true, 300s, 100s, 259s, 240s), (130_000, false, 309s, 110s, 291s, 270s))
-
-  var recorder = Recorder {
+fn with_large_key_frames(peak_bytes_per_second: Int) -> Recorder {
+  Recorder {
     store: Store.new(Settings {
       chunk_count: 256,
       chunk_size: 128 << 10,
@@ -21,15 +18,38 @@ test "a clip can't take the reserve of a camera with large key frames" {
     key_picture: List.filled(400_000, u8(3)),
     key_frame_interval: 10s,
   }
+}
 
+fn Recorder.expect_reserve_from(edit self, now: Duration, has_sound: Bool) {
+  for number in now / tick..600s / tick {
+    @film(number * tick, (number + 1) * tick, has_sound)
+    expect @store.live_history() >= 45s
+  }
+}
+
+test "a clip can't take the reserve of a camera with large key frames" {
+  (peak, has_sound, now, from, too_late, to) =
+    each((150_000, true, 300s, 100s, 259s, 240s), (130_000, false, 309s, 110s, 291s, 270s))
+
+  var recorder = with_large_key_frames(peak)
   recorder.film(0s, now, has_sound)
   expect recorder.store.mark(from, too_late) fails NoRoom(_)
   expect recorder.store.book(from, too_late) fails NoRoom(_)
   expect recorder.store.mark(from, to).number == 1
-  for number in now / tick..600s / tick {
-    recorder.film(number * tick, (number + 1) * tick, has_sound)
-    expect recorder.store.live_history() >= 45s
-  }
+  recorder.expect_reserve_from(now, has_sound)
+}
+
+// The reserve needs 56 seconds from a key frame, which take 62 chunks. The shorter pause halves a
+// cycle, so the average has six key frames in 57 seconds, which take one chunk more.
+test "nor can it once that camera has paused, or lost some frames" {
+  (is_lost, from, to, room) =
+    each((false, 280s, 290s, 194), (false, 285s, 290s, 193), (true, 299.2s, 299.2s, 194))
+
+  var recorder = with_large_key_frames(130_000)
+  recorder.film(0s, from, has_sound: false)
+  if is_lost { recorder.offer(:frame, 1h) }
+  recorder.film(to, 309.6s, has_sound: false)
+  expect recorder.store.room_for_clips() == room
 }
 
 // Clock is when the last picture was decoded.
@@ -117,18 +137,35 @@ test "whenever clips are marked or booked, a steady camera keeps its reserve" (s
   }
 }
 
+// The sound that comes with a rejected frame counts as if it came with the last picture accepted.
+fn as_recorded(film: [Sent]) -> List<Sent> {
+  var recorded = List<Sent>(), clock = 0s
+  for sent in film {
+    if sent.header.kind == :frame and sent.header.time < film[0].header.time { continue }
+    if sent.header.kind != :sound { clock = sent.clock }
+    recorded.push(Sent { ..sent, clock })
+  }
+
+  recorded
+}
+
+// Raises the peak and the lag to just what a film needs. It has nothing new after 60 packets.
+fn allow_for(edit settings: Settings, film: [Sent]) {
+  for index, sent in film.first_items(60) {
+    size = film[index..].filter(later => later.clock < sent.clock + 1s).sum(later => later.size)
+    settings.peak_bytes_per_second = max(settings.peak_bytes_per_second, size)
+    settings.max_lag = max(settings.max_lag, (sent.header.time - sent.clock).abs() + tick + 1us)
+  }
+}
+
 test "one that only just keeps to its settings has all the room that they leave" (seed: u32) {
   set_time_limit(120s)
   var rng = random.new(seed)
   film = film_steadily(edit rng)
   var settings = Settings { ..roomy_settings(edit rng), peak_bytes_per_second: 1, max_lag: 1us }
   settings.key_frame_interval = film.filter(sent => sent.header.kind == :key_frame)[1].clock
-  for index, sent in film.first_items(24) {
-    size = film[index..].filter(later => later.clock < sent.clock + 1s).sum(later => later.size)
-    settings.peak_bytes_per_second = max(settings.peak_bytes_per_second, size)
-    settings.max_lag = max(settings.max_lag, (sent.header.time - sent.clock).abs() + tick + 1us)
-  }
-
+  allow_for(edit settings, film)
+  allow_for(edit settings, as_recorded(film))
   var store = Store.new(settings)
   for sent in film {
     offer(edit store, sent)
