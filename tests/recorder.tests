@@ -13,6 +13,7 @@ pub data Recorder {
   key_frame_interval: Duration = 2s,
   sound: List<u8> = List.filled(600, u8(2)),
   sound_lag: Duration = 0s,
+  decode_lead: Duration = 0s,
   dropped: List<Dropped> = [],
 }
 
@@ -29,7 +30,8 @@ pub fn Recorder.offer(edit self, kind: Kind, time: Duration, duration: Duration 
     :sound => @sound[..]
   }
 
-  @store.record(Header { kind, time, duration }, bytes) catch reason {
+  decode_lead = if kind is :sound { 0s } else { @decode_lead }
+  @store.record(Header { kind, time, duration, decode_lead }, bytes) catch reason {
     @dropped.push(Dropped { kind, time, reason })
   }
 }
