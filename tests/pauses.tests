@@ -1,6 +1,7 @@
 // The room for clips after a pause.
 
-import sideline { Span }
+import random
+import sideline { Header, Kind, Settings, Span, Store }
 import ./recorder { Dropped, Recorder }
 
 test "half time costs no room, even if the first pictures after it are decoded before it" {
@@ -19,4 +20,45 @@ test "half time costs no room, even if the first pictures after it are decoded b
   expect recorder.store.room_for_clips() == 132
   expect recorder.store.mark(435s, 445s).span == Span { start: 434s, end: 445s }
   expect recorder.store.room_for_clips() == 115
+}
+
+// Two stores get the same packets, and only one has pauses. The camera is at its peak or over it,
+// and a chunk is a byte, so any cost shows. Its key frames may be further apart than was promised.
+test "no pause costs any room, however many pictures after it are decoded before it" (seed: u32) {
+  set_time_limit(120s)
+  var rng = random.new(seed)
+  tick = [40ms, 250ms][rng.below(2)]
+  cycle = [tick, 1s, 2s, 5s][rng.below(4)]
+  settings = Settings {
+    chunk_count: 2_000,
+    chunk_size: 1,
+    reserve: rng.below(8) * 1s,
+    peak_bytes_per_second: [1, 2 * (1s / tick)][rng.below(2)],
+    max_lag: [0.5s, 1s, 3s][rng.below(3)],
+  }
+
+  var unpaused = Store.new(settings), store = Store.new(settings)
+  var paused = 0s, decoding_paused = 0s, decoding_resumes = 0, next_key = 0s, decode_lead = 0s
+  for number in 0..20s / tick {
+    now = number * tick
+    if now >= 1s and number > decoding_resumes and rng.below(4s / tick) == 0 {
+      paused += [1s - tick + 1us, 1.5s, 2.5s, 2m][rng.below(4)]
+      decoding_resumes = number + rng.below(4)
+    }
+
+    if number == decoding_resumes { decoding_paused = paused }
+    kind = if now + decode_lead >= next_key { Kind.key_frame } else { :frame }
+    picture = Header { kind, time: now + decode_lead, duration: tick, decode_lead }
+    sound = Header { kind: :sound, time: now, duration: tick }
+    unpaused.record(picture, "p")
+    unpaused.record(sound, "s")
+    longer_lead = decode_lead + paused - decoding_paused
+    store.record(Header { ..picture, time: picture.time + paused, decode_lead: longer_lead }, "p")
+    store.record(Header { ..sound, time: now + paused }, "s")
+    expect store.room_for_clips() >= unpaused.room_for_clips()
+    if kind == :key_frame {
+      next_key += cycle
+      if cycle > tick { decode_lead = rng.below(0.5s / tick) * tick }
+    }
+  }
 }
