@@ -60,7 +60,7 @@
 - A packet is rejected if it's larger than all the unpinned chunks but one. A waiting booking's pins
   count as a clip's do, and what's only set aside doesn't.
 - With the longest jump set, a sound that lasts longer than that is rejected as bad timing.
-- In measuring the camera, more than a second from one picture to the next is a pause.
+- In measuring the camera, more than a second from one picture's decoding to the next is a pause.
 - A clip that needs no chunk beyond those already pinned is never refused for lack of room.
 - A refused booking's `needed` counts an allowance of at most 2^48 chunks, which no store can spare.
 - A trim gives a new clip, from the last key frame at or before its start to its end. That has the

@@ -17,6 +17,10 @@ type Second {
   cycle_need: Size? = none,      // The latest cycle's, when this second ended.
 }
 
+// A key frame's lead has a pause in it, if it's decoded before one and shown after it. The time
+// since the picture before it was decoded limits how long that pause can be.
+type Lead { length: Duration, longest_pause: Duration }
+
 pub type Meter {
   settings: Settings,
   cycles: Cycles,
@@ -24,6 +28,8 @@ pub type Meter {
   last_picture: Duration? = none,
   last_key_frame: Duration? = none,  // When it's shown, plus the pauses since then.
   key_frame_gap: Duration = 0s,      // What was filmed between the last two key frames.
+  key_frame_time: Duration? = none,  // When the last is shown.
+  uncounted_lead: Lead? = none,      // Its lead, while that's left out of the gap.
   current: Second = Second { start: 0s },
   seconds: Deque<Second> = Deque(),  // The latest whole ones, up to the settings' window of them.
 }
@@ -32,8 +38,9 @@ pub fn Meter.new(settings: Settings) -> Meter { Meter { settings, cycles: Cycles
 
 // Counts a packet that has been recorded.
 pub fn Meter.add(edit self, header: Header, size: Size) {
+  previous_picture = @last_picture else header.decode_time()
   if header.kind is not :sound { @advance_to(header.decode_time()) }
-  if header.kind is :key_frame { @add_key_frame(header.time) }
+  if header.kind is :key_frame { @add_key_frame(header, previous_picture) }
   @current.size += size
   @cycles.add(header, size)
 }
@@ -48,14 +55,34 @@ fn Meter.advance_to(edit self, now: Duration) {
   @first_picture = @first_picture else now
   last = replace(edit @last_picture, now) else return @restart_second(now)
   if now - last > longest_step {
-    @last_key_frame = @last_key_frame.map(time => time + (now - last))
-    @restart_second(now)
-    @cycles.interrupt()
+    @skip_pause(last, now)
   } else if now - @current.start >= 1s {
     @seconds.push_back(Second { ..@current, cycle_need: @cycles.latest_need })
     if @seconds.size > whole_window(@settings).seconds() { @seconds.pop_front() }
     @current = Second { start: now, key_frame_gap: @key_frame_gap }
   }
+
+  if @key_frame_time is some(shown) and shown <= now and @uncounted_lead.take() is some(lead) {
+    @set_gap(@key_frame_gap + lead.length)
+  }
+}
+
+fn Meter.skip_pause(edit self, start: Duration, end: Duration) {
+  // A lead that the pause interrupts only counts if it's too short to have had the pause in it.
+  if @uncounted_lead.take() is some(lead)
+      and lead.length < longest_step
+      and lead.longest_pause < end - start {
+    @set_gap(@key_frame_gap + lead.length)
+  }
+
+  // The last key frame belongs after the pause if it's shown nearer to its end than to its start,
+  // and later than an ordinary lead would put it.
+  shown = @key_frame_time else start
+  is_shown_after = shown - start >= max(end - shown, @settings.max_lag)
+  paused_since = if is_shown_after { max(0s, end - shown) } else { end - start }
+  @last_key_frame = @last_key_frame.map(time => time + paused_since)
+  @restart_second(end)
+  @cycles.interrupt()
 }
 
 // A second that was cut short would make the camera seem quieter than it is.
@@ -63,10 +90,18 @@ fn Meter.restart_second(edit self, now: Duration) {
   @current = Second { ..@current, start: now, size: 0 }
 }
 
-fn Meter.add_key_frame(edit self, time: Duration) {
-  last = replace(edit @last_key_frame, time) else return
-  @key_frame_gap = time - last
-  @current.key_frame_gap = max(@current.key_frame_gap, @key_frame_gap)
+fn Meter.add_key_frame(edit self, header: Header, previous_picture: Duration) {
+  @key_frame_time = header.time
+  last = replace(edit @last_key_frame, header.time) else return
+  lead = Lead { length: header.decode_lead, longest_pause: header.time - previous_picture }
+  may_have_pause = lead.longest_pause > longest_step
+  @uncounted_lead = if may_have_pause { lead } else { none }
+  @set_gap((if may_have_pause { header.decode_time() } else { header.time }) - last)
+}
+
+fn Meter.set_gap(edit self, gap: Duration) {
+  @key_frame_gap = gap
+  @current.key_frame_gap = max(@current.key_frame_gap, gap)
 }
 
 // The bytes that the reserve will need, if the camera keeps to its recent average rate and its

@@ -223,12 +223,59 @@ fn whole_seconds(pictures: [Picture]) -> List<(Int, Int)> {
   [(first.position, pictures[next].position)] + later
 }
 
+// How much had been filmed when a key frame was shown. Its lead is left out if a pause may be in
+// it.
+fn filmed_until(pictures: [Picture], key: Picture) -> Duration {
+  (if may_hide_pause(pictures, key) { decoded(key.header) } else { key.header.time }) - key.paused
+}
+
+// This goes by the pictures up to the next key frame.
+fn may_hide_pause(pictures: [Picture], key: Picture) -> Bool {
+  at = pictures.partition_point(each => each.position < key.position)
+  reach = key.header.time - decoded(pictures[at - 1].header)
+  if reach <= 1s { return false }
+
+  for index in at + 1..pictures.size {
+    header = pictures[index].header
+    step = decoded(header) - decoded(pictures[index - 1].header)
+    if step > 1s { return key.header.decode_lead >= 1s or reach >= step }
+    if decoded(header) >= key.header.time { return false }
+    if header.kind == :key_frame { break }
+  }
+
+  true
+}
+
+// A key frame's time, less the pauses that it's shown after.
+fn time_without_pauses(
+  pictures: [Picture],
+  key: Picture,
+  next_key: Picture,
+  max_lag: Duration,
+) -> Duration {
+  shown = key.header.time
+  later = pictures.filter(each => key.position <= each.position <= next_key.position)
+  var paused = key.paused
+  for index in 1..later.size {
+    (start, end) = (decoded(later[index - 1].header), decoded(later[index].header))
+    if end - start > 1s and shown - start >= end - shown and shown - start >= max_lag {
+      paused += min(shown, end) - start
+    }
+  }
+
+  shown - paused
+}
+
 // The longest gap between key frames, from the last one that ended before a position.
-fn longest_key_frame_gap(pictures: [Picture], since: Int) -> Duration {
+fn longest_key_frame_gap(pictures: [Picture], since: Int, max_lag: Duration) -> Duration {
   keys = pictures.filter(each => each.header.kind == :key_frame)
-  first = max(0, keys.count(key => key.position < since) - 2)
-  times = keys[first..].map(key => key.header.time - key.paused)
-  List.filled_by(times.size - 1, i => times[i + 1] - times[i]).max() else 0s
+  var longest = 0s
+  for index in max(1, keys.count(key => key.position < since) - 1)..keys.size {
+    start = time_without_pauses(pictures, keys[index - 1], keys[index], max_lag)
+    longest = max(longest, filmed_until(pictures, keys[index]) - start)
+  }
+
+  longest
 }
 
 fn Model.add_to_cycle(edit self, packet: Packet) {
@@ -312,7 +359,8 @@ fn Model.forecast(self, window: Duration) -> Int {
   if recent.is_empty() { return 0 }
 
   (_, since) = seconds.get(seconds.size - recent.size - 1) else (0, 0)
-  overdue = max(0s, longest_key_frame_gap(pictures, since) - @settings.key_frame_interval)
+  gap = longest_key_frame_gap(pictures, since, @settings.max_lag)
+  overdue = max(0s, gap - @settings.key_frame_interval)
   wanted = (window + overdue).round_up(1s).seconds()
   sizes = recent.map(((start, end)) => end - start)
   by_cycles = min(@least_cycle_need(recent[0].1), (sizes.max() else 0) * wanted)

@@ -22,6 +22,18 @@ test "half time costs no room, even if the first pictures after it are decoded b
   expect recorder.store.room_for_clips() == 115
 }
 
+test "nor does a pause of just over a second, which fits in a lead of less than one" {
+  var recorder = Recorder.new()
+  recorder.picture = List.filled(79_400, u8(1))
+  recorder.film(0s, 10s)
+  recorder.decode_lead = 0.97s
+  recorder.offer(:key_frame, 10.97s)
+  expect recorder.store.room_for_clips() == 132
+  recorder.decode_lead = 0s
+  recorder.offer(:frame, 11.01s)
+  expect recorder.store.room_for_clips() == 132 and recorder.dropped.is_empty()
+}
+
 // Two stores get the same packets, and only one has pauses. The camera is at its peak or over it,
 // and a chunk is a byte, so any cost shows. Its key frames may be further apart than was promised.
 test "no pause costs any room, however many pictures after it are decoded before it" (seed: u32) {
