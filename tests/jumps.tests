@@ -2,18 +2,10 @@
 
 import random
 import sideline { Header, Kind, Settings, Span, Store }
-import ./recorder { Dropped, Recorder, tick }
+import ./recorder { Dropped, Recorder, tick, waiting_frames }
 
 fn too_far_ahead(kind: Kind, time: Duration, greatest: Duration) -> Dropped {
   Dropped { kind, time, reason: :too_far_ahead(greatest) }
-}
-
-fn waiting_frames(first: Duration, count: Size) -> List<Dropped> {
-  List.filled_by(count, i => Dropped {
-    kind: :frame,
-    time: first + i * tick,
-    reason: :needs_key_frame,
-  })
 }
 
 test "a packet that's stamped an hour ahead is dropped, and recording carries on" {

@@ -6,6 +6,14 @@ pub const tick = 40ms
 
 pub data Dropped { kind: Kind, time: Duration, reason: Rejected }
 
+pub fn waiting_frames(first: Duration, count: Size) -> List<Dropped> {
+  List.filled_by(count, i => Dropped {
+    kind: :frame,
+    time: first + i * tick,
+    reason: :needs_key_frame,
+  })
+}
+
 pub data Recorder {
   store: Store,
   picture: List<u8> = List.filled(60_000, u8(1)),

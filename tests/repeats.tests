@@ -1,0 +1,45 @@
+// Pictures that are delivered twice.
+
+import sideline { Header, Kind }
+import ./recorder { Dropped, Recorder, tick, waiting_frames }
+
+fn out_of_order(kind: Kind, time: Duration) -> Dropped {
+  Dropped { kind, time, reason: :out_of_order(Header { kind, time, duration: tick }) }
+}
+
+test "a repeat is rejected, and costs no other picture" {
+  var recorder = Recorder.new()
+  recorder.film(0s, 60.04s)
+  recorder.offer(:key_frame, 60s)
+  recorder.film(60.04s, 61.04s)
+  recorder.offer(:frame, 61s)
+  recorder.offer(:frame, 61s)
+  recorder.film(61.04s, 70s)
+  clip = recorder.store.mark(60s, 64s)
+  expect recorder.pictures_and_sounds(clip) == (101, 101)
+  expect recorder.dropped
+    == [out_of_order(:key_frame, 60s), out_of_order(:frame, 61s), out_of_order(:frame, 61s)]
+}
+
+test "a picture whose last byte differs isn't a repeat" {
+  var recorder = Recorder.new()
+  recorder.film(0s, 60.04s)
+  recorder.picture[59_999] = 9
+  recorder.offer(:key_frame, 60s)
+  recorder.film(60.04s, 70s)
+  expect recorder.dropped == [out_of_order(:key_frame, 60s)] + waiting_frames(60.04s, 49)
+  clip = recorder.store.mark(60s, 64s)
+  expect recorder.pictures_and_sounds(clip) == (52, 101)
+}
+
+test "frames that were waiting for a key frame still are after a repeat" {
+  var recorder = Recorder.new()
+  recorder.film(0s, 60.04s)
+  recorder.offer(:frame, 3660s)
+  recorder.offer(:key_frame, 60s)
+  recorder.film(60.04s, 70s)
+  stray = Dropped { kind: :frame, time: 3660s, reason: :too_far_ahead(60s) }
+  expect recorder.dropped == [stray, out_of_order(:key_frame, 60s)] + waiting_frames(60.04s, 49)
+  clip = recorder.store.mark(60s, 64s)
+  expect recorder.pictures_and_sounds(clip) == (52, 101)
+}
