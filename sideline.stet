@@ -221,11 +221,26 @@ pub fn Store.record(edit self, header: Header, bytes: [u8]) fails Rejected {
       and every booking, _ in old @waiting { @is_waiting(booking) or @is_saved_whole(booking) }
   }
 
-  // Whatever a key frame is rejected for, no frame gets in until another key frame has.
+  // A repeat is rejected, and changes nothing about what can follow, but for the test of a jump.
+  spec is_repeat = (old self).is_live_repeat(Packet { header, bytes })
+
+  claim if is_repeat { fails and @awaits_key_frame() == (old self).awaits_key_frame() }
+  claim every next: Header, size: Size {
+    if is_repeat and not @is_too_far_ahead(next.time) {
+      @would_accept(next, size) == (old self).would_accept(next, size)
+    }
+  }
+
+  // Whatever any other key frame is rejected for, no frame gets in until another key frame has.
   claim if header.kind is :key_frame {
-    @awaits_key_frame() == fails
+    is_repeat or @awaits_key_frame() == fails
   } else if (old self).awaits_key_frame() {
     @awaits_key_frame() and (fails or header.kind is :sound)
+  }
+
+  // The same goes for any other frame, unless it's empty or couldn't have been shown.
+  claim if header.kind is :frame and fails and not is_repeat {
+    @awaits_key_frame() or (fails :empty) or (fails :needs_key_frame)
   }
 
   // A packet that's too far ahead never gets in, and no other is rejected for that.
@@ -669,6 +684,15 @@ pub spec fn Store.is_live(self, from: Duration, to: Duration) -> Bool {
 }
 
 pub spec fn Store.awaits_key_frame(self) -> Bool { @timeline.unbroken_since is none }
+
+// The packet is the same as the last picture that was accepted, none of which has been overwritten.
+pub spec fn Store.is_live_repeat(self, offered: Packet) -> Bool {
+  any entry in @timeline.added {
+    entry.header == @timeline.last_picture
+      and entry.position >= @ring.start
+      and packet_of(entry, @ring.stream) == offered
+  }
+}
 
 pub spec fn Store.would_accept(self, header: Header, size: Size) -> Bool {
   @rejection(header, size) is none

@@ -38,6 +38,10 @@ fn Model.last(self, is_sound: Bool) -> Header? {
   @recorded.last_where(each => (each.packet.header.kind == :sound) == is_sound)?.packet.header
 }
 
+fn Model.last_picture(self) -> Recorded? {
+  @recorded.last_where(each => each.packet.header.kind != :sound)
+}
+
 fn Model.key_frames(self) -> List<Duration> {
   @recorded
     .map(each => each.packet.header)
@@ -98,6 +102,12 @@ fn Model.record(edit self, packet: Packet) -> Outcome {
   Settings { chunk_size, chunk_count, .. } = @settings
   jumped_from = @jumped_from(header.time)
   @offered.push(header.time)
+  if @last_picture() is some(last)
+      and last.packet == packet
+      and last.chunks[0] >= @oldest_live_chunk {
+    return :otherwise_rejected
+  }
+
   if bytes.size > (chunk_count - @pinned().size - 1) * chunk_size or not @is_in_order(header) {
     if header.kind != :sound { @lose_picture() }
     return :otherwise_rejected
@@ -417,6 +427,10 @@ fn expect_bookings(store: Store, model: Model) {
 
 // This camera is a bad one: it bursts, pauses, drops out and repeats itself.
 fn next_packet(edit rng: random.Rng, model: Model) -> Packet {
+  if rng.below(10) == 0 and model.last_picture() is some(last) {
+    return repeat_or_near_miss(edit rng, last.packet)
+  }
+
   kind = [Kind.key_frame, :key_frame, :frame, :frame, :frame, :sound, :sound, :sound][rng.below(8)]
   now = model.last(false).map(last => decoded(last)) else 0s
   previous = if kind == :sound { max(model.last(true)?.time else 0s, now - 5s) } else { now }
@@ -428,6 +442,18 @@ fn next_packet(edit rng: random.Rng, model: Model) -> Packet {
     header: Header { kind, time: previous + step + decode_lead, duration, decode_lead },
     bytes: List.filled_by(size, _ => u8(rng.below(256))),
   }
+}
+
+fn repeat_or_near_miss(edit rng: random.Rng, take packet: Packet) -> Packet {
+  match rng.below(10) {
+    0 => packet.bytes[rng.below(packet.bytes.size)] ^= 1
+    1 => packet.bytes.push(0)
+    2 => packet.bytes.truncate(max(1, packet.bytes.size - 1))
+    3 => packet.header.duration += 1us
+    else => {}
+  }
+
+  packet
 }
 
 fn offer(edit store: Store, packet: Packet) -> Outcome {
