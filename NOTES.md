@@ -4,6 +4,9 @@
 1. A camera can look steady and within its settings so far, though repeating itself would take it
    over its peak, in a second that straddles its second key frame. Until that second is over, which
    should win: its reserve, or the room that its settings leave? The reserve does (rules 4 and 15).
+2. Should a repeat count as the packet that was offered just before, in judging a jump? It does, since
+   what's too far ahead was to stay as it is. So if nothing has been accepted for longer than the
+   longest jump, as after half time, the packet straight after a repeat is rejected, despite rule 16.
 
 ## Rules that must always hold
 1. My clip plays: it starts at a key frame at or before the moment that I asked for, and has every
@@ -35,6 +38,7 @@
 15. No clip or booking that's accepted takes a steady camera's reserve, once it has filmed two key
     frames and a whole second. A camera is steady if it repeats the same sizes and timing from each
     key frame to the next, whether or not it keeps to its settings.
+16. A repeated picture costs me no footage, and never lets in a frame that depends on a lost one.
 
 ## Other rules
 - The reserve is sized from the caller's peak rate. If the camera later exceeds its settings, saved
@@ -54,7 +58,7 @@
 - With B-frames, a clip may end with a few pictures that are shown after its span, and have no sound.
   It leaves out the frames that are shown before its key frame, or decoded before it.
 - Frames are rejected before the first key frame, and from a rejected picture to the next key frame.
-  A clip across such a gap still plays.
+  A clip across such a gap still plays. A repeat only starts one if its first copy isn't all live.
 - An empty packet is rejected, and only counts as a rejected picture if it's a key frame. That's so
   even if it's also too far ahead.
 - A packet is rejected if it's larger than all the unpinned chunks but one. A waiting booking's pins

@@ -203,9 +203,9 @@ pub fn Store.new(settings: Settings) -> Store fails BadSettings {
 }
 
 // Records a packet, in place of the oldest live footage if there's no other room. After a picture
-// has been rejected, so are the frames that may depend on it, up to the next key frame. It also
-// saves each booking whose end becomes live, and first cuts them all short if they have no room for
-// the packet.
+// has been rejected, so are the frames that may depend on it, up to the next key frame, unless it
+// only repeats the last one that was accepted. It also saves each booking whose end becomes live,
+// and first cuts them all short if they have no room for the packet.
 pub fn Store.record(edit self, header: Header, bytes: [u8]) fails Rejected {
   claim @recording()
     == (old self).recording() + if succeeds { [Packet { header, bytes }] } else { [] }
@@ -224,7 +224,10 @@ pub fn Store.record(edit self, header: Header, bytes: [u8]) fails Rejected {
   // A repeat is rejected, and changes nothing about what can follow, but for the test of a jump.
   spec is_repeat = (old self).is_live_repeat(Packet { header, bytes })
 
-  claim if is_repeat { fails and @awaits_key_frame() == (old self).awaits_key_frame() }
+  claim if is_repeat {
+    fails and @awaits_key_frame() == (old self).awaits_key_frame()
+  }
+
   claim every next: Header, size: Size {
     if is_repeat and not @is_too_far_ahead(next.time) {
       @would_accept(next, size) == (old self).would_accept(next, size)
@@ -272,7 +275,7 @@ pub fn Store.record(edit self, header: Header, bytes: [u8]) fails Rejected {
   }
 
   if @rejection(header, bytes.size) is some(reason) {
-    @timeline.skip(header, reason)
+    @timeline.skip(header, reason, @repeats_last_picture(header, bytes))
     if @timeline.unbroken_since is none {
       @meter.note_lost_picture()
     } else if reason is :needs_key_frame {
@@ -329,6 +332,14 @@ fn Store.rejection(self, header: Header, size: Size) -> Rejected? {
 
   limit = @ring.largest_append()
   if size > limit { :too_large(limit) } else { @timeline.rejection(header) }
+}
+
+// Once any of that picture has been overwritten, there's nothing to compare with.
+fn Store.repeats_last_picture(self, header: Header, bytes: [u8]) -> Bool {
+  claim result == @is_live_repeat(Packet { header, bytes })
+
+  last = @timeline.last_live_picture() else return false
+  last.header == header and last.size == bytes.size and @ring.has_at(last.position, bytes)
 }
 
 // The moments that can be replayed: from the oldest key frame that still has its sound, to the

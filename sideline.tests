@@ -97,6 +97,24 @@ test "an empty key frame is a lost one" {
   expect shown(store.replay(4s, 7s)) == "K000 s000 f001 s001 f002 s002 K006 s006 f007 s007"
 }
 
+test "a repeat costs no frames, even if clips have made it too large" {
+  var store = Store.new(small(24))
+  store.film(0, 0)
+  booking = store.book(0s, 3s)
+  store.record(at(:frame, 1), "x".repeat(96))
+  expect store.status(booking) is :waiting
+  expect store.record(at(:frame, 1), "x".repeat(96)) fails :too_large(80)
+  expect store.record(at(:frame, 2), "f002") succeeds
+}
+
+test "a repeat of a picture that has been overwritten counts as a lost one" {
+  var store = Store.new(small(10))
+  store.film(0, 0)
+  for second in 1..=10 { store.record(at(:sound, second), "8 bytes!") }
+  expect store.record(at(:key_frame, 0), "K000") fails :out_of_order(_)
+  expect store.record(at(:frame, 1), "f001") fails :needs_key_frame
+}
+
 data Stop {}
 
 test "each_packet stops at its closure's first failure" {

@@ -325,6 +325,23 @@ pub fn Ring.first_piece(self, from: Int, to: Int) -> Piece {
 
 pub fn Ring.read(self, piece: Piece) -> [u8] { @chunks[piece.chunk].bytes[piece.start..piece.end] }
 
+// Says whether the live bytes from a position on begin with these.
+pub fn Ring.has_at(self, position: Int, bytes: [u8]) -> Bool {
+  require @start <= position <= @end - bytes.size
+  claim result == (@stream[position..position + bytes.size] == bytes)
+
+  var done: Size = 0
+  while done < bytes.size {
+    invariant done <= bytes.size and @stream[position..position + done] == bytes[..done]
+
+    part = @read(@first_piece(position + done, position + bytes.size))
+    if part != bytes[done..done + part.size] { return false }
+    done += part.size
+  }
+
+  true
+}
+
 // The claims above are written in terms of these.
 
 pub spec fn Ring.pins(self, chunk: Int) -> Int { @chunks.get(chunk)?.pins else 0 }

@@ -158,8 +158,9 @@ pub fn Timeline.add(edit self, entry: Entry) {
   @last_picture = entry.header
 }
 
-// Notes that a packet was rejected. Nothing needs a frame that's empty or couldn't have been shown.
-pub fn Timeline.skip(edit self, header: Header, reason: Rejected) {
+// Notes that a packet was rejected. Nothing needs a frame that's empty or couldn't have been shown,
+// or a second copy of a picture.
+pub fn Timeline.skip(edit self, header: Header, reason: Rejected, is_repeat: Bool) {
   @last_offered_time = header.time
   is_needed_later = match header.kind {
     :key_frame => true
@@ -167,7 +168,7 @@ pub fn Timeline.skip(edit self, header: Header, reason: Rejected) {
     :sound => false
   }
 
-  if is_needed_later { @unbroken_since = none }
+  if is_needed_later and not is_repeat { @unbroken_since = none }
 }
 
 // Forgets the packets that begin before a position, and the key frames that can't be played without
@@ -215,6 +216,19 @@ pub fn Timeline.live(self) -> Span? {
   sound_end = if @last_sound is some(last) { max(last.time, silence_end) } else { silence_end }
   end = min(pictures_end, sound_end)
   if start <= end { Span { start, end } } else { none }
+}
+
+// Returns the last picture that was added, unless it has been forgotten.
+pub fn Timeline.last_live_picture(self) -> Entry? {
+  claim if result is some(last) {
+    @added.has(last) and last.header == @last_picture and last.position >= @start
+  }
+
+  claim every entry in @added {
+    if entry.header == @last_picture and entry.position >= @start { result == entry }
+  }
+
+  @pictures.last()
 }
 
 // Returns the latest key frame at or before a moment.
