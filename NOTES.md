@@ -17,7 +17,8 @@
 4. Saving or booking clips never leaves me with less live history than I reserved. A clip or a
    booking that would is refused, and the refusal changes nothing. The reserve doesn't allow for a
    rejected key frame: the sound up to the next one still takes room, so history can later dip
-   below the reserve by that much.
+   below the reserve by that much. Nor does it allow for a camera that resumes from a pause between
+   key frames, and so films for longer than its interval without one.
 5. Footage that's in several clips is stored once, and I get its room back when the last of them is
    released, or has it trimmed off.
 6. When the store says that it has so many seconds of live history, I can replay any of them.
@@ -65,6 +66,7 @@
   count as a clip's do, and what's only set aside doesn't.
 - With the longest jump set, a sound that lasts longer than that is rejected as bad timing.
 - In measuring the camera, more than a second from one picture's decoding to the next is a pause.
+  It has filmed a whole second once a picture is decoded that long after the first that was accepted.
 - A clip that needs no chunk beyond those already pinned is never refused for lack of room.
 - A refused booking's `needed` counts an allowance of at most 2^48 chunks, which no store can spare.
 - A trim gives a new clip, from the last key frame at or before its start to its end. That has the

@@ -74,3 +74,30 @@ test "no pause costs any room, however many pictures after it are decoded before
     }
   }
 }
+
+test "resuming with a key frame keeps the reserve, and resuming just after one does not" {
+  (kind, least) = each((Kind.key_frame, 62.68s), (Kind.frame, 53s))
+  var recorder = Recorder {
+    store: Store.new(Settings {
+      chunk_count: 256,
+      reserve: 60s,
+      peak_bytes_per_second: 1_515_000,
+      key_frame_interval: 10s,
+    }),
+    key_frame_interval: 10s,
+  }
+
+  recorder.film(0s, 200s)
+  _ = recorder.store.mark(40s, 143s)
+  recorder.film(200s, 400s)
+  recorder.offer(kind, 520.04s)
+  recorder.offer(:sound, 520.04s)
+  var history = recorder.store.live_history()
+  for number in 520.08s / 40ms..700s / 40ms {
+    recorder.film(number * 40ms, (number + 1) * 40ms, has_sound: false)
+    history = min(history, recorder.store.live_history())
+    recorder.offer(:sound, number * 40ms)
+  }
+
+  expect history == least and recorder.dropped.is_empty()
+}
