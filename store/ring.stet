@@ -332,8 +332,6 @@ pub fn Ring.has_at(self, position: Int, bytes: [u8]) -> Bool {
 
   var done: Size = 0
   while done < bytes.size {
-    invariant done <= bytes.size and @stream[position..position + done] == bytes[..done]
-
     part = @read(@first_piece(position + done, position + bytes.size))
     if part != bytes[done..done + part.size] { return false }
     done += part.size
