@@ -134,7 +134,7 @@ pub fn Store.status(self, booking: Booking) -> BookingStatus {
   :gone
 }
 
-// Rule 11. All of a waiting booking's footage so far can be replayed.
+// All of a waiting booking's footage so far can be replayed.
 pub proof fn waiting_footage_is_live(store: Store, booking: Booking) {
   require store.is_waiting(booking)
   claim store.live() is some(live) and store.is_live(booking.span.start, live.end)

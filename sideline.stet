@@ -365,7 +365,7 @@ pub fn Store.live_history(self) -> Duration {
   @live()?.length() else 0s
 }
 
-// Rule 4, in seconds. While the camera keeps to its settings, whatever clips are saved, live
+// The reserve is kept. While the camera keeps to its settings, whatever clips are saved, live
 // history is as long as the reserve, or else it still goes back to the first key frame. There's
 // none only while that frame waits for its sound.
 pub proof fn reserve_is_kept(store: Store, clock: [Int]) {
