@@ -2,11 +2,7 @@
 
 import random
 import sideline { Header, Kind, Settings, Span, Store }
-import ./recorder { Dropped, Recorder, tick, waiting_frames }
-
-fn too_far_ahead(kind: Kind, time: Duration, greatest: Duration) -> Dropped {
-  Dropped { kind, time, reason: :too_far_ahead(greatest) }
-}
+import ./recorder { Dropped, Recorder, tick, too_far_ahead, waiting_frames }
 
 test "a packet that's stamped an hour ahead is dropped, and recording carries on" {
   kind = each(Kind.frame, Kind.sound)
@@ -55,6 +51,18 @@ test "half time costs its first packet, and the frames that depend on it" {
   clip = recorder.store.mark(613s, 615s)
   expect clip.span.start == 612s
   expect recorder.pictures_and_sounds(clip) == (76, if has_sound { 76 } else { 0 })
+}
+
+test "half time costs no frames if a sound or an extra key frame is sent first" {
+  kind = each(Kind.sound, Kind.key_frame)
+  var recorder = Recorder.new()
+  recorder.film(0s, 60s)
+  recorder.offer(kind, 179.96s)
+  recorder.film(180s, 190s)
+  expect recorder.dropped == [too_far_ahead(kind, 179.96s, 59.96s)]
+  clip = recorder.store.mark(180.5s, 185s)
+  expect clip.span == Span { start: 180s, end: 185s }
+  expect recorder.pictures_and_sounds(clip) == (126, 126)
 }
 
 test "half time costs nothing if the longest jump is left out" {
@@ -107,6 +115,39 @@ test "only a sound is limited, and only if it lasts longer than a longest jump t
   recorder.film(0s, 60s)
   recorder.offer(kind, 60s, duration)
   expect recorder.dropped.is_empty() == is_accepted
+}
+
+test "a sound whose bad stamp is believed leaves no live history once it's overwritten" {
+  var recorder = Recorder.new()
+  recorder.offer(:sound, 3600s)
+  expect recorder.dropped.is_empty()
+  recorder.film(0s, 60s)
+  expect recorder.store.live() == Span { start: 0s, end: 59.96s }
+
+  recorder.film(60s, 300s)
+  expect recorder.dropped.size == 7_500
+  expect recorder.dropped.all(each => each.kind is :sound and each.reason is :out_of_order(_))
+  expect recorder.store.live() is none
+  expect recorder.store.mark(280s, 290s) fails :no_history
+}
+
+test "if the sound's clock restarts, the next long pause ends the pictures" {
+  var recorder = Recorder.new()
+  recorder.film(0s, 60s)
+  recorder.sound_lag = 60s
+  recorder.film(60s, 100s)
+  expect recorder.dropped.size == 1_000
+  expect recorder.dropped.all(each => each.kind is :sound and each.reason is :out_of_order(_))
+
+  recorder.dropped.clear()
+  recorder.film(220s, 240s)
+  key_frames = List.filled_by(10, i => 220s + i * 2s)
+  expect recorder.dropped == key_frames.flat_map(time => {
+    greatest = if time == 220s { 99.96s } else { time - 60s - tick }
+    [too_far_ahead(:key_frame, time, greatest)] + waiting_frames(time + tick, 49)
+  })
+
+  expect recorder.store.live() == Span { start: 0s, end: 99.96s }
 }
 
 fn store_with_shortest_jump(max_lag: Duration) -> Store {

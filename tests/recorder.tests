@@ -6,6 +6,10 @@ pub const tick = 40ms
 
 pub data Dropped { kind: Kind, time: Duration, reason: Rejected }
 
+pub fn too_far_ahead(kind: Kind, time: Duration, greatest: Duration) -> Dropped {
+  Dropped { kind, time, reason: :too_far_ahead(greatest) }
+}
+
 pub fn waiting_frames(first: Duration, count: Size) -> List<Dropped> {
   List.filled_by(count, i => Dropped {
     kind: :frame,

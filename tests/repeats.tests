@@ -1,7 +1,7 @@
 // Pictures that are delivered twice.
 
-import sideline { Header, Kind }
-import ./recorder { Dropped, Recorder, tick, waiting_frames }
+import sideline { Header, Kind, Span }
+import ./recorder { Dropped, Recorder, tick, too_far_ahead, waiting_frames }
 
 fn out_of_order(kind: Kind, time: Duration) -> Dropped {
   Dropped { kind, time, reason: :out_of_order(Header { kind, time, duration: tick }) }
@@ -42,4 +42,22 @@ test "frames that were waiting for a key frame still are after a repeat" {
   expect recorder.dropped == [stray, out_of_order(:key_frame, 60s)] + waiting_frames(60.04s, 49)
   clip = recorder.store.mark(60s, 64s)
   expect recorder.pictures_and_sounds(clip) == (52, 101)
+}
+
+test "a repeat counts as the packet that was offered just before, in judging a jump" {
+  var recorder = Recorder.new()
+  recorder.film(0s, 60s)
+  recorder.offer(:sound, 179.96s)
+  recorder.offer(:frame, 59.96s)
+  recorder.film(180s, 190s)
+  expect recorder.dropped
+    == [
+      too_far_ahead(:sound, 179.96s, 59.96s),
+      out_of_order(:frame, 59.96s),
+      too_far_ahead(:key_frame, 180s, 59.96s),
+    ] + waiting_frames(180.04s, 49)
+
+  clip = recorder.store.mark(180.5s, 185s)
+  expect clip.span == Span { start: 58s, end: 185s }
+  expect recorder.pictures_and_sounds(clip) == (126, 176)
 }

@@ -52,6 +52,21 @@ test "nor can it once that camera has paused, or lost some frames" {
   expect recorder.store.room_for_clips() == room
 }
 
+// Repeated, the frames at 1.08s and 0.04s would fall in one second, and take it over the peak.
+test "the reserve wins for a camera that looks steady, though it has kept to its settings so far" {
+  var recorder = Recorder.new()
+  for number in 0..30 {
+    time = number * tick
+    recorder.picture =
+      List.filled(if time == 0.04s or time == 1.08s { 1_900_000 } else { 1_000 }, u8(1))
+    recorder.film(time, time + tick, has_sound: false)
+  }
+
+  expect recorder.store.room_for_clips() == 132
+  recorder.offer(:key_frame, 1.2s)
+  expect recorder.store.room_for_clips() == 66 and recorder.dropped.is_empty()
+}
+
 // Clock is when the last picture was decoded.
 data Sent { header: Header, size: Size, clock: Duration }
 

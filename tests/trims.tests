@@ -96,6 +96,29 @@ test "trimming a booked clip ends its booking, and what was live can still be re
   expect recorder.store.replay(44s, 50s) succeeds
 }
 
+test "a booking is saved whole after one that overlaps it is stopped and trimmed" {
+  var recorder = Recorder.new()
+  recorder.film(0s, 60s)
+  first = recorder.store.book(45s, 65s)
+  second = recorder.store.book(50s, 70s)
+  expect recorder.store.room_for_clips() == 83
+
+  recorder.film(60s, 62s)
+  stopped = recorder.store.stop(first)
+  trimmed = recorder.store.trim(stopped, 47s, 52s)
+  expect trimmed.number == 3 and trimmed.span == Span { start: 46s, end: 52s }
+  expect recorder.store.status(second) is :waiting and recorder.store.room_for_clips() == 86
+
+  recorder.film(62s, 300s)
+  :saved(whole) = recorder.store.status(second) else panic("its end is live")
+  expect recorder.store.status(first) is :gone and recorder.store.clips() == [whole, trimmed]
+  expect whole.number == 2 and whole.span == Span { start: 50s, end: 70s }
+  expect recorder.pictures_and_sounds(whole) == (501, 501)
+  expect recorder.pictures_and_sounds(trimmed) == (151, 151)
+  expect recorder.store.room_for_clips() == 96
+  expect recorder.store.live() == Span { start: 150s, end: 299.96s }
+}
+
 test "a trim from inside a pause starts at the key frame before it" {
   var recorder = Recorder.new()
   recorder.film(0s, 60s)
