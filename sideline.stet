@@ -404,7 +404,7 @@ pub fn Store.room_for_clips(self) -> Size {
 }
 
 fn Store.bytes_in_use_by_reserve(self) -> Size {
-  window = config.reserve_window(@settings)
+  window = config.reserve_window(@settings).length
   start = @timeline.reserve_position(@settings.reserve, window) else return 0
   @ring.end - start
 }

@@ -4,7 +4,7 @@
 
 import ./cycles { Cycles }
 import ./packet { Header }
-import ./settings { Settings, reserve_window }
+import ./settings { Settings, Window, reserve_window }
 
 // A longer time than this from one picture to the next is a pause.
 const longest_step = 1s
@@ -58,7 +58,7 @@ fn Meter.advance_to(edit self, now: Duration) {
     @skip_pause(last, now)
   } else if now - @current.start >= 1s {
     @seconds.push_back(Second { ..@current, cycle_need: @cycles.latest_need })
-    if @seconds.size > whole_window(@settings).seconds() { @seconds.pop_front() }
+    if @seconds.size > reserve_window(@settings).whole_seconds { @seconds.pop_front() }
     @current = Second { start: now, key_frame_gap: @key_frame_gap }
   }
 
@@ -112,7 +112,7 @@ pub fn Meter.forecast(self) -> Size? {
 
   var size = 0
   for second in @seconds { size += second.size }
-  at_same_rate(size, @seconds.size * 1s, @measured_window())
+  at_same_rate(size, @seconds.size, @measured_window())
 }
 
 // The bytes that the reserve will need, if the camera repeats its cycle from one key frame to the
@@ -128,7 +128,7 @@ pub fn Meter.cycle_forecast(self) -> Size {
     busiest = max(busiest, second.size)
   }
 
-  min(least, at_same_rate(busiest, 1s, @measured_window()))
+  min(least, at_same_rate(busiest, 1, @measured_window()))
 }
 
 // Until then, a camera that starts with a burst of key frames may yet keep to its peak.
@@ -137,19 +137,17 @@ fn Meter.has_shown_its_rate(self) -> Bool {
     or (@first_picture is some(first) and @last_picture is some(last) and last - first >= 1s)
 }
 
-fn Meter.measured_window(self) -> Duration {
+fn Meter.measured_window(self) -> Window {
   var key_frame_interval = max(@settings.key_frame_interval, @current.key_frame_gap)
   for second in @seconds {
     key_frame_interval = max(key_frame_interval, second.key_frame_gap)
   }
 
-  whole_window(Settings { ..@settings, key_frame_interval })
+  reserve_window(Settings { ..@settings, key_frame_interval })
 }
 
-fn whole_window(settings: Settings) -> Duration { reserve_window(settings).round_up(1s) }
-
-// Scales the bytes of one length of time to another. It stops at more than any store can spare.
-fn at_same_rate(size: Int, measured: Duration, wanted: Duration) -> Size {
-  scaled = size.mul_div(wanted.micros(), measured.micros(), :ceiling) else return Size.max_items()
+// Scales the bytes of some seconds to a window. It stops at more than any store can spare.
+fn at_same_rate(size: Int, seconds: Int, window: Window) -> Size {
+  scaled = size.mul_div(window.whole_seconds, seconds, :ceiling) else return Size.max_items()
   min(scaled, Size.max_items())
 }

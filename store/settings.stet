@@ -60,7 +60,7 @@ pub fn Settings.reserved_chunks(self) -> Size fails BadSettings {
   if @longest_jump is some(jump) and jump <= 0s { fail :not_positive("longest_jump") }
   if @chunk_count > Size.max_items() / @chunk_size { fail :too_much_memory }
 
-  seconds = window_micros(self).ceil_div(1_000_000)
+  seconds = reserve_window(self).whole_seconds
   if seconds > Size.max_items() / @peak_bytes_per_second { fail :too_much_memory }
   needed = chunks_to_hold(seconds * @peak_bytes_per_second, @chunk_size)
   if needed > @chunk_count { fail :too_few_chunks(needed) }
@@ -75,13 +75,16 @@ pub fn Settings.reserved_chunks(self) -> Size fails BadSettings {
   needed
 }
 
+// Rates are by the second, so room is worked out from the length rounded up to whole seconds.
+pub data Window { length: Duration, whole_seconds: Int }
+
 // How much of the recording has to be kept for the reserve to be playable. History can't start
 // until a key frame, whose sound may have come early, and it ends where sound may still be coming.
-pub fn reserve_window(settings: Settings) -> Duration { window_micros(settings) * 1us }
-
-// A sum of Durations would stop at the end of their range, and reserve too little.
-fn window_micros(settings: Settings) -> Int {
-  settings.reserve.micros() + settings.key_frame_interval.micros() + settings.max_lag.micros() * 2
+pub fn reserve_window(settings: Settings) -> Window {
+  // A sum of Durations would stop at the end of their range, and reserve too little.
+  micros =
+    settings.reserve.micros() + settings.key_frame_interval.micros() + settings.max_lag.micros() * 2
+  Window { length: micros * 1us, whole_seconds: micros.ceil_div(1_000_000) }
 }
 
 // The extra chunk is the newest, which may have only just been started.
