@@ -3,44 +3,33 @@
 // It goes by the time that was filmed, since a pause says nothing about what will follow it.
 
 import ./cycles { Cycles }
-import ./packet { Header }
+import ./meter/gaps { Gaps, is_pause }
+import ./packet { Header, Span }
 import ./settings { Settings, Window, reserve_window }
-
-// A longer time than this from one picture to the next is a pause.
-const longest_step = 1s
 
 // What's recorded while the pictures go forward a second, which peak_bytes_per_second limits.
 type Second {
   start: Duration,
   size: Int = 0,
-  key_frame_gap: Duration = 0s,  // The most that the meter's was during this second.
-  cycle_need: Size? = none,      // The latest cycle's, when this second ended.
+  cycle_need: Size? = none,  // The latest cycle's, when this second ended.
 }
-
-// A key frame's lead has a pause in it, if it's decoded before one and shown after it. The time
-// since the picture before it was decoded limits how long that pause can be.
-type Lead { length: Duration, longest_pause: Duration }
 
 pub type Meter {
   settings: Settings,
+  gaps: Gaps,
   cycles: Cycles,
-  first_picture: Duration? = none,  // These two are when they're decoded.
-  last_picture: Duration? = none,
-  last_key_frame: Duration? = none,  // When it's shown, plus the pauses since then.
-  key_frame_gap: Duration = 0s,      // What was filmed between the last two key frames.
-  key_frame_time: Duration? = none,  // When the last is shown.
-  uncounted_lead: Lead? = none,      // Its lead, while that's left out of the gap.
+  pictures: Span? = none,  // From the first one's decoding to the last one's.
   current: Second = Second { start: 0s },
   seconds: Deque<Second> = Deque(),  // The latest whole ones, up to the settings' window of them.
 }
 
-pub fn Meter.new(settings: Settings) -> Meter { Meter { settings, cycles: Cycles.new(settings) } }
+pub fn Meter.new(settings: Settings) -> Meter {
+  Meter { settings, gaps: Gaps.new(settings), cycles: Cycles.new(settings) }
+}
 
 // Counts a packet that has been recorded.
 pub fn Meter.add(edit self, header: Header, size: Size) {
-  previous_picture = @last_picture else header.decode_time()
-  if header.kind is not :sound { @advance_to(header.decode_time()) }
-  if header.kind is :key_frame { @add_key_frame(header, previous_picture) }
+  if header.kind is not :sound { @advance_to(header) }
   @current.size += size
   @cycles.add(header, size)
 }
@@ -51,57 +40,34 @@ pub fn Meter.add_leading_frame(edit self, header: Header, size: Size) { @cycles.
 
 pub fn Meter.note_lost_picture(edit self) { @cycles.interrupt() }
 
-fn Meter.advance_to(edit self, now: Duration) {
-  @first_picture = @first_picture else now
-  last = replace(edit @last_picture, now) else return @restart_second(now)
-  if now - last > longest_step {
-    @skip_pause(last, now)
+fn Meter.advance_to(edit self, picture: Header) {
+  now = picture.decode_time()
+  if @pictures is none { @restart_second(now) }
+  so_far = @pictures else Span { start: now, end: now }
+  @pictures = Span { ..so_far, end: now }
+
+  step = Span { start: so_far.end, end: now }
+  if is_pause(step) {
+    @restart_second(now)
+    @cycles.interrupt()
   } else if now - @current.start >= 1s {
-    @seconds.push_back(Second { ..@current, cycle_need: @cycles.latest_need })
-    if @seconds.size > reserve_window(@settings).whole_seconds { @seconds.pop_front() }
-    @current = Second { start: now, key_frame_gap: @key_frame_gap }
+    @end_second(now)
   }
 
-  if @key_frame_time is some(shown) and shown <= now and @uncounted_lead.take() is some(lead) {
-    @set_gap(@key_frame_gap + lead.length)
-  }
+  @gaps.advance(step)
+  if picture.kind is :key_frame { @gaps.add_key_frame(picture, step) }
 }
 
-fn Meter.skip_pause(edit self, start: Duration, end: Duration) {
-  // A lead that the pause interrupts only counts if it's too short to have had the pause in it.
-  if @uncounted_lead.take() is some(lead)
-      and lead.length < longest_step
-      and lead.longest_pause < end - start {
-    @set_gap(@key_frame_gap + lead.length)
-  }
-
-  // The last key frame belongs after the pause if it's shown nearer to its end than to its start,
-  // and later than an ordinary lead would put it.
-  shown = @key_frame_time else start
-  is_shown_after = shown - start >= max(end - shown, @settings.max_lag)
-  paused_since = if is_shown_after { max(0s, end - shown) } else { end - start }
-  @last_key_frame = @last_key_frame.map(time => time + paused_since)
-  @restart_second(end)
-  @cycles.interrupt()
+fn Meter.end_second(edit self, now: Duration) {
+  @seconds.push_back(Second { ..@current, cycle_need: @cycles.latest_need })
+  if @seconds.size > reserve_window(@settings).whole_seconds { @seconds.pop_front() }
+  @current = Second { start: now }
+  @gaps.end_second()
 }
 
 // A second that was cut short would make the camera seem quieter than it is.
 fn Meter.restart_second(edit self, now: Duration) {
   @current = Second { ..@current, start: now, size: 0 }
-}
-
-fn Meter.add_key_frame(edit self, header: Header, previous_picture: Duration) {
-  @key_frame_time = header.time
-  last = replace(edit @last_key_frame, header.time) else return
-  lead = Lead { length: header.decode_lead, longest_pause: header.time - previous_picture }
-  may_have_pause = lead.longest_pause > longest_step
-  @uncounted_lead = if may_have_pause { lead } else { none }
-  @set_gap((if may_have_pause { header.decode_time() } else { header.time }) - last)
-}
-
-fn Meter.set_gap(edit self, gap: Duration) {
-  @key_frame_gap = gap
-  @current.key_frame_gap = max(@current.key_frame_gap, gap)
 }
 
 // The bytes that the reserve will need, if the camera keeps to its recent average rate and its
@@ -134,15 +100,12 @@ pub fn Meter.cycle_forecast(self) -> Size {
 // Until then, a camera that starts with a burst of key frames may yet keep to its peak.
 fn Meter.has_shown_its_rate(self) -> Bool {
   @current.size > @settings.peak_bytes_per_second
-    or (@first_picture is some(first) and @last_picture is some(last) and last - first >= 1s)
+    or (@pictures is some(span) and span.length() >= 1s)
 }
 
+// The reserve's window, allowing for key frames that are further apart than the settings say.
 fn Meter.measured_window(self) -> Window {
-  var key_frame_interval = max(@settings.key_frame_interval, @current.key_frame_gap)
-  for second in @seconds {
-    key_frame_interval = max(key_frame_interval, second.key_frame_gap)
-  }
-
+  key_frame_interval = max(@settings.key_frame_interval, @gaps.longest())
   reserve_window(Settings { ..@settings, key_frame_interval })
 }
 
