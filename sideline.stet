@@ -392,10 +392,10 @@ pub fn Store.room_for_clips(self) -> Size {
 
   bytes = if @timeline.has_lost_history and @live_history() < @settings.reserve {
     // The reserve needs all that's live, and only the meter can say how much more.
-    forecast = @meter.forecast() else return 0
+    forecast = @meter.average_forecast() else return 0
     max(@ring.end - @ring.start, forecast)
   } else {
-    max(@bytes_in_use_by_reserve(), @meter.forecast() else 0)
+    max(@bytes_in_use_by_reserve(), @meter.average_forecast() else 0)
   }
 
   needed = config.chunks_to_hold(max(bytes, @meter.cycle_forecast()), @ring.chunk_size)

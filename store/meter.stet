@@ -1,36 +1,36 @@
-// Measures what the camera really sends, so that the reserve doesn't depend on the settings alone.
+// Forecasts the reserve from what the camera really sends, and not from the settings alone.
 //
-// It goes by the time that was filmed, since a pause says nothing about what will follow it.
+// It divides the recording into whole seconds and pauses, and tells three measures about them. They
+// go by the time that was filmed, since a pause says nothing about what will follow it.
 
-import ./cycles { Cycles }
+import ./meter/cycles { Cycles }
 import ./meter/gaps { Gaps, is_pause }
+import ./meter/rate { Rate }
 import ./packet { Header, Span }
 import ./settings { Settings, Window, reserve_window }
 
-// What's recorded while the pictures go forward a second, which peak_bytes_per_second limits.
-type Second {
-  start: Duration,
-  size: Int = 0,
-  cycle_need: Size? = none,  // The latest cycle's, when this second ended.
-}
-
 pub type Meter {
   settings: Settings,
+  rate: Rate,
   gaps: Gaps,
   cycles: Cycles,
   pictures: Span? = none,  // From the first one's decoding to the last one's.
-  current: Second = Second { start: 0s },
-  seconds: Deque<Second> = Deque(),  // The latest whole ones, up to the settings' window of them.
+  second_start: Duration = 0s,
 }
 
 pub fn Meter.new(settings: Settings) -> Meter {
-  Meter { settings, gaps: Gaps.new(settings), cycles: Cycles.new(settings) }
+  Meter {
+    settings,
+    rate: Rate.new(settings),
+    gaps: Gaps.new(settings),
+    cycles: Cycles.new(settings),
+  }
 }
 
 // Counts a packet that has been recorded.
 pub fn Meter.add(edit self, header: Header, size: Size) {
   if header.kind is not :sound { @advance_to(header) }
-  @current.size += size
+  @rate.add(size)
   @cycles.add(header, size)
 }
 
@@ -50,7 +50,7 @@ fn Meter.advance_to(edit self, picture: Header) {
   if is_pause(step) {
     @restart_second(now)
     @cycles.interrupt()
-  } else if now - @current.start >= 1s {
+  } else if now - @second_start >= 1s {
     @end_second(now)
   }
 
@@ -58,28 +58,22 @@ fn Meter.advance_to(edit self, picture: Header) {
   if picture.kind is :key_frame { @gaps.add_key_frame(picture, step) }
 }
 
-fn Meter.end_second(edit self, now: Duration) {
-  @seconds.push_back(Second { ..@current, cycle_need: @cycles.latest_need })
-  if @seconds.size > reserve_window(@settings).whole_seconds { @seconds.pop_front() }
-  @current = Second { start: now }
-  @gaps.end_second()
+fn Meter.restart_second(edit self, now: Duration) {
+  @rate.discard_second()
+  @second_start = now
 }
 
-// A second that was cut short would make the camera seem quieter than it is.
-fn Meter.restart_second(edit self, now: Duration) {
-  @current = Second { ..@current, start: now, size: 0 }
+fn Meter.end_second(edit self, now: Duration) {
+  @rate.end_second()
+  @gaps.end_second()
+  @cycles.end_second()
+  @second_start = now
 }
 
 // The bytes that the reserve will need, if the camera keeps to its recent average rate and its
 // longest recent gap between key frames. If it keeps to its settings, they reserve at least that.
 // There's no forecast until a whole second has been filmed.
-pub fn Meter.forecast(self) -> Size? {
-  if @seconds.is_empty() { return none }
-
-  var size = 0
-  for second in @seconds { size += second.size }
-  at_same_rate(size, @seconds.size, @measured_window())
-}
+pub fn Meter.average_forecast(self) -> Size? { @rate.at_average(@measured_window()) }
 
 // The bytes that the reserve will need, if the camera repeats its cycle from one key frame to the
 // next. That's enough for a steady camera, however unevenly its bytes come.
@@ -88,18 +82,12 @@ pub fn Meter.cycle_forecast(self) -> Size {
 
   // Otherwise one cycle may mislead, as a short one before a change of scene does. So this goes by
   // the quietest of them, and never assumes more than the busiest second's rate.
-  var least = @cycles.latest_need else @cycles.first_need, busiest = 0
-  for second in @seconds {
-    least = min(least, second.cycle_need else least)
-    busiest = max(busiest, second.size)
-  }
-
-  min(least, at_same_rate(busiest, 1, @measured_window()))
+  min(@cycles.least_need(), @rate.at_busiest(@measured_window()))
 }
 
 // Until then, a camera that starts with a burst of key frames may yet keep to its peak.
 fn Meter.has_shown_its_rate(self) -> Bool {
-  @current.size > @settings.peak_bytes_per_second
+  @rate.bytes_this_second > @settings.peak_bytes_per_second
     or (@pictures is some(span) and span.length() >= 1s)
 }
 
@@ -107,10 +95,4 @@ fn Meter.has_shown_its_rate(self) -> Bool {
 fn Meter.measured_window(self) -> Window {
   key_frame_interval = max(@settings.key_frame_interval, @gaps.longest())
   reserve_window(Settings { ..@settings, key_frame_interval })
-}
-
-// Scales the bytes of some seconds to a window. It stops at more than any store can spare.
-fn at_same_rate(size: Int, seconds: Int, window: Window) -> Size {
-  scaled = size.mul_div(window.whole_seconds, seconds, :ceiling) else return Size.max_items()
-  min(scaled, Size.max_items())
 }
