@@ -5,7 +5,7 @@
 
 pub module
 
-part bookings, proofs/waiting, proofs/reserve
+part bookings, calls/room, proofs/waiting, proofs/reserve
 
 import ./proofs/trimming { has_first_key_frame }
 import ./store/camera { has_kept_to_peak, has_key_frame, keeps_peak, keeps_to, size_of }
@@ -382,31 +382,6 @@ pub proof fn reserve_is_kept(store: Store, clock: [Int]) {
   } by {
     history_is_long_enough(store, clock, packet)
   }
-}
-
-// How many more chunks clips may pin. It leaves what the settings say that the reserve needs, or
-// what it's really using or is going to, if that's more. It also leaves what's set aside for
-// waiting bookings.
-pub fn Store.room_for_clips(self) -> Size {
-  claim result == 0 or result <= @ring.unpinned - @reserved_chunks - @set_aside()
-
-  bytes = if @timeline.has_lost_history and @live_history() < @settings.reserve {
-    // The reserve needs all that's live, and only the meter can say how much more.
-    forecast = @meter.average_forecast() else return 0
-    max(@ring.end - @ring.start, forecast)
-  } else {
-    max(@bytes_in_use_by_reserve(), @meter.average_forecast() else 0)
-  }
-
-  needed = config.chunks_to_hold(max(bytes, @meter.cycle_forecast()), @ring.chunk_size)
-  reserved = max(@reserved_chunks, needed)
-  max(0, @ring.unpinned - reserved - @set_aside())
-}
-
-fn Store.bytes_in_use_by_reserve(self) -> Size {
-  window = config.reserve_window(@settings).length
-  start = @timeline.reserve_position(@settings.reserve, window) else return 0
-  @ring.end - start
 }
 
 // Returns the live footage from the key frame for one moment up to another moment, and pins
