@@ -275,13 +275,16 @@ pub fn Store.record(edit self, header: Header, bytes: [u8]) fails Rejected {
   }
 
   if @rejection(header, bytes.size) is some(reason) {
-    @timeline.skip(header, reason, @repeats_last_picture(header, bytes))
-    if @timeline.unbroken_since is none {
-      @meter.note_lost_picture()
-    } else if reason is :needs_key_frame {
-      @meter.add_leading_frame(header, bytes.size)
+    match @cost_of_rejecting(header, bytes, reason) {
+      :nothing => {}
+      :leading_frame => @meter.add_leading_frame(header, bytes.size)
+      :lost_picture => {
+        @timeline.wait_for_key_frame()
+        @meter.note_lost_picture()
+      }
     }
 
+    @timeline.note_offer(header.time)
     fail reason
   }
 
@@ -332,6 +335,23 @@ fn Store.rejection(self, header: Header, size: Size) -> Rejected? {
 
   limit = @ring.largest_append()
   if size > limit { :too_large(limit) } else { @timeline.rejection(header) }
+}
+
+// What a rejected packet costs, apart from itself.
+type Cost =
+  | nothing
+  | leading_frame  // No frame needs it, but the camera would seem quieter if it weren't counted.
+  | lost_picture   // The frames up to the next key frame may need it, so they're lost too.
+
+fn Store.cost_of_rejecting(self, header: Header, bytes: [u8], reason: Rejected) -> Cost {
+  match (header.kind, reason) {
+    (:sound, _) | (:frame, :empty) => :nothing
+
+    // Either frames are waiting already, or this one is shown before the key frame that ended that.
+    (:frame, :needs_key_frame) if @timeline.unbroken_since is none => :nothing
+    (:frame, :needs_key_frame) => :leading_frame
+    else => if @repeats_last_picture(header, bytes) { :nothing } else { :lost_picture }
+  }
 }
 
 // Once any of that picture has been overwritten, there's nothing to compare with.

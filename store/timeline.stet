@@ -23,7 +23,7 @@ pub type Timeline {
 
   // A jump is measured from these. With B-frames, the greatest time needn't be a last packet's.
   pub readonly greatest_time: Duration? = none,
-  pub readonly last_offered_time: Duration? = none,  // That packet was either added or skipped.
+  pub readonly last_offered_time: Duration? = none,  // That packet was either added or rejected.
 
   // Every entry that was ever added, and the position before which they've been forgotten.
   pub readonly added: ProofOnly<List<Entry>> = proof_only([]),
@@ -158,18 +158,11 @@ pub fn Timeline.add(edit self, entry: Entry) {
   @last_picture = entry.header
 }
 
-// Notes that a packet was rejected. Nothing needs a frame that's empty or couldn't have been shown,
-// or a second copy of a picture.
-pub fn Timeline.skip(edit self, header: Header, reason: Rejected, is_repeat: Bool) {
-  @last_offered_time = header.time
-  is_needed_later = match header.kind {
-    :key_frame => true
-    :frame => reason is not :empty and reason is not :needs_key_frame
-    :sound => false
-  }
+// Notes a packet that was offered and rejected, since the next jump is measured from it too.
+pub fn Timeline.note_offer(edit self, time: Duration) { @last_offered_time = time }
 
-  if is_needed_later and not is_repeat { @unbroken_since = none }
-}
+// Rejects frames from now until a key frame is added.
+pub fn Timeline.wait_for_key_frame(edit self) { @unbroken_since = none }
 
 // Forgets the packets that begin before a position, and the key frames that can't be played without
 // them. A picture that has lost its key frame stays, since it shows how busy the camera is.
