@@ -15,13 +15,6 @@ pub type BookingStatus =
   | cut_short(Clip)  // It's saved, but its clip ends earlier than was booked.
   | gone             // It was cancelled, or its clip was released.
 
-// The booking has already been saved or cancelled.
-pub data NotWaiting { number: Int }
-
-NotWaiting is Shown {
-  fn text(self) -> Text { "booking {@number} isn't waiting" }
-}
-
 // What a waiting booking has of the ring, by the numbers that chunks get as they're opened. So its
 // allowance goes down as recording goes on, without being changed.
 type Hold { first_chunk: Size, allowance_end: Size }
@@ -261,59 +254,4 @@ fn remove_booking(edit waiting: Map<Booking, Hold>, edit ring: Ring, booking: Bo
   var held: Size = 0
   for _, hold in waiting { held = max(held, ring.opened - hold.first_chunk) }
   ring.hold_newest(held)
-}
-
-// The claims above are written in terms of these.
-
-pub spec fn Store.camera_has_kept_to_peak(self) -> Bool {
-  has_kept_to_peak(@settings, @recording())
-}
-
-pub spec fn Store.is_waiting(self, booking: Booking) -> Bool { @waiting.has(booking) }
-
-pub spec fn Store.is_saved_whole(self, booking: Booking) -> Bool {
-  @saved.has(Clip { number: booking.number, span: booking.span })
-}
-
-// The clip that has as much of a booking as is live.
-pub spec fn Store.clip_so_far(self, booking: Booking) -> Clip {
-  end = if @live() is some(live) and live.end < booking.span.end {
-    live.end
-  } else {
-    booking.span.end
-  }
-
-  Clip { number: booking.number, span: Span { start: booking.span.start, end } }
-}
-
-pub spec fn Store.has_saved_all_it_can(self) -> Bool {
-  every booking, _ in @waiting { not @has_reached(booking.span.end) }
-}
-
-// This booking isn't waiting, and the other bookings, the clips and the recording are as they were.
-pub spec fn Store.leaves_all_but(self, booking: Booking, before: Store) -> Bool {
-  (every other: Booking {
-    @is_waiting(other) == (other != booking and before.is_waiting(other))
-  })
-    and (every clip: Clip { @has_kept(clip, before) })
-    and @recording() == before.recording()
-}
-
-// The allowance has room for the peak rate, from a picture until an end is sure to be live.
-spec fn allows_for(hold: Hold, picture: Entry, end: Duration, settings: Settings) -> Bool {
-  seconds = config.seconds_to_wait(settings, footage.decoded_at(picture.header), end)
-  picture.header.kind is not :sound
-    and picture.position + seconds * settings.peak_bytes_per_second
-      <= hold.allowance_end * settings.chunk_size
-}
-
-// The ring holds the chunks from the earliest booking's first one onward, and no others.
-spec fn holds_just(waiting: Map<Booking, Hold>, ring: Ring) -> Bool {
-  (every _, hold in waiting { 0 < ring.opened - hold.first_chunk <= ring.held })
-    and (ring.held == 0 or any _, hold in waiting { ring.opened - hold.first_chunk == ring.held })
-}
-
-// If the ring holds the chunks that a packet of this size opens, the reserve still has its own.
-spec fn Store.can_hold(self, size: Size) -> Bool {
-  @waiting.is_empty() or @ring.chunks_to_open(size) <= @ring.unpinned - @reserved_chunks
 }

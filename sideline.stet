@@ -5,7 +5,8 @@
 
 pub module
 
-part bookings, calls/room, proofs/waiting, proofs/reserve
+part bookings, calls/room, calls/each_packet, calls/failures, calls/terms
+part proofs/waiting, proofs/reserve
 
 import ./proofs/trimming { has_first_key_frame }
 import ./store/camera { has_kept_to_peak, has_key_frame, keeps_peak, keeps_to, size_of }
@@ -47,55 +48,6 @@ type Saved { places: List<Place>, chunks: List<Size> }
   claim every i in 0..@chunks.size {
     every j in 0..i { @chunks[j] != @chunks[i] }
   }
-
-// Why some footage can't be played.
-pub type Unavailable =
-  | backwards
-  | no_history
-  | too_old(Duration)           // This has the earliest moment that's live.
-  | not_recorded_yet(Duration)  // This has the latest moment that's live.
-
-Unavailable is Shown {
-  fn text(self) -> Text {
-    match self {
-      :backwards => "the footage would end before it starts"
-      :no_history => "there's no live key frame with its sound"
-      :too_old(start) => "live history only goes back to {start}"
-      :not_recorded_yet(end) => "live history has only reached {end}"
-    }
-  }
-}
-
-// Keeping the clip would cut live history below the reserve. Both numbers count chunks that
-// aren't already pinned or set aside.
-pub data NoRoom { needed: Size, room: Size }
-
-NoRoom is Shown {
-  fn text(self) -> Text {
-    "the clip needs {@needed.with_noun("more chunk", "more chunks")}, and the reserve leaves {@room}"
-  }
-}
-
-// The clip has been released, or replaced by a trim.
-pub data NotSaved { number: Int }
-
-NotSaved is Shown {
-  fn text(self) -> Text { "clip {@number} isn't in the store" }
-}
-
-// Why a saved clip can't be trimmed.
-pub type BadTrim =
-  | backwards
-  | outside_clip(Span)  // This has the clip's span.
-
-BadTrim is Shown {
-  fn text(self) -> Text {
-    match self {
-      :backwards => "the clip would end before it starts"
-      :outside_clip(span) => "the clip only runs from {span.start} to {span.end}"
-    }
-  }
-}
 
 // It's unique so that gigabytes are never copied by accident.
 pub unique type Store {
@@ -576,49 +528,6 @@ pub fn Store.slice(self, clip: Clip, index: Int) -> Slice? fails NotSaved {
   @slice_at(try @places_of(clip).get(index))
 }
 
-// Calls visit with each whole packet in a list of slices. It only copies those that are split. It
-// panics, before any call, if the list starts or ends in the middle of a packet.
-pub fn each_packet<E>(slices: [Slice], visit: fn(Header, [u8]) fails E) fails E {
-  require slices.first()?.starts_packet else true
-  require slices.last()?.ends_packet else true
-  claim before give(header, bytes, _) {
-    packets_in(slices).get(give.calls.size) == Packet { header, bytes }
-  }
-
-  claim if succeeds { give.calls.size == packets_in(slices).size }
-
-  // For any unbroken run of a clip's or a replay's slices, each of those is a recorded packet.
-  claim before give(header, bytes, _) {
-    every recording: [Packet] {
-      if is_run_from(slices, recording) { recording.has(Packet { header, bytes }) }
-    }
-  }
-
-  proof run_is_recorded(slices)
-  var joined = List<u8>()
-  for index, slice in slices {
-    invariant joined == unfinished(slices[..index])
-    invariant give.calls.size == packets_in(slices[..index]).size
-
-    proof packets_come_in_order(slices, index + 1)
-    if slice.ends_packet and joined.is_empty() {
-      give(slice.header, slice.bytes, visit)
-      continue
-    }
-
-    joined.extend(slice.bytes)
-    if slice.ends_packet {
-      give(slice.header, joined, visit)
-      joined.clear()
-    }
-  }
-}
-
-// A claim can name this function's calls, but not a closure's.
-fn give<E>(header: Header, bytes: [u8], visit: fn(Header, [u8]) fails E) fails E {
-  visit(header, bytes)
-}
-
 fn Store.locate(self, from: Duration, to: Duration) -> List<Place> fails Unavailable {
   claim succeeds == @is_live(from, to)
   claim if succeeds { can_read(result, @ring) and @timeline.has_settled(to) }
@@ -671,52 +580,4 @@ fn Store.slice_at(self, place: Place) -> Slice {
     starts_packet: place.starts_packet,
     ends_packet: place.ends_packet,
   }
-}
-
-// Every packet that record has accepted, in order, whether or not the store still has it.
-pub spec fn Store.recording(self) -> [Packet] {
-  @timeline.added.map(entry => packet_of(entry, @ring.stream))
-}
-
-// If the clip was saved before, it still is, with the same headers and the same bytes.
-pub spec fn Store.has_kept(self, clip: Clip, before: Store) -> Bool {
-  saved = before.saved.get(clip) else return true
-  identical(@saved.get(clip), some(saved))
-    and every place in saved.places { @ring.has_kept(place.piece, before.ring) }
-}
-
-pub spec fn Store.is_live(self, from: Duration, to: Duration) -> Bool {
-  @live() is some(live) and live.start <= from <= to <= live.end
-}
-
-pub spec fn Store.awaits_key_frame(self) -> Bool { @timeline.unbroken_since is none }
-
-// The packet is the same as the last picture that was accepted, none of which has been overwritten.
-pub spec fn Store.is_live_repeat(self, offered: Packet) -> Bool {
-  any entry in @timeline.added {
-    entry.header == @timeline.last_picture
-      and entry.position >= @ring.start
-      and packet_of(entry, @ring.stream) == offered
-  }
-}
-
-pub spec fn Store.would_accept(self, header: Header, size: Size) -> Bool {
-  @rejection(header, size) is none
-}
-
-// The time of the last packet that record was given, whether or not it was accepted.
-pub spec fn Store.last_offered_time(self) -> Duration? { @timeline.last_offered_time }
-
-// It's in microseconds, since a Duration's arithmetic stops at the ends of its range.
-pub spec fn Store.is_too_far_ahead(self, time: Duration) -> Bool {
-  jump = @settings.longest_jump else return false
-  previous = @last_offered_time() else return false
-  @recording().size > 0
-    and time.micros() - previous.micros() > jump.micros()
-    and every packet in @recording() { time.micros() - packet.header.time.micros() > jump.micros() }
-}
-
-pub spec fn Store.is_greatest_time(self, time: Duration) -> Bool {
-  (any packet in @recording() { packet.header.time == time })
-    and every packet in @recording() { packet.header.time <= time }
 }
