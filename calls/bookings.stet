@@ -13,7 +13,7 @@ pub type BookingStatus =
   | waiting
   | saved(Clip)
   | cut_short(Clip)  // It's saved, but its clip ends earlier than was booked.
-  | gone             // It was cancelled, or its clip was released.
+  | gone             // It was cancelled, or its clip was released or trimmed.
 
 // What a waiting booking has of the ring, by the numbers that chunks get as they're opened. So its
 // allowance goes down as recording goes on, without being changed.

@@ -19,8 +19,7 @@ pub fn Store.live(self) -> Span? {
 // How much live history remains. Its float_seconds() is the number to put on the screen.
 pub fn Store.live_history(self) -> Duration {
   claim never panics
-  claim if @live() is some(live) { @is_live(live.end - result, live.end) } else { result == 0s }
-  claim if @live() is some(live) { result == live.end - live.start }
+  claim result == if @live() is some(live) { live.end - live.start } else { 0s }
 
   @live()?.length() else 0s
 }

@@ -1,4 +1,5 @@
-// What the store knows about a packet. It never looks at the packet's bytes.
+// What the store knows about a packet. It never decodes the packet's bytes, and only compares them
+// to tell whether a picture is a repeat.
 
 // A key frame can be shown by itself. Any other frame needs the pictures that were recorded before
 // it, back to the last key frame that's shown before it.
