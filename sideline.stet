@@ -18,8 +18,8 @@ import ./store/footage {
 import ./store/meter { Meter }
 import ./store/packet
 import ./store/places {
-  Place, are_held, can_read, chunks_of, is_within, packet_of, places_between, places_for,
-  plays_when_cut, reads_the_same, slices_at,
+  Place, are_held, can_read, chunks_of, is_within, packet_of, pins_move_no_bytes, places_between,
+  places_for, plays_the_same, plays_when_cut, reads_the_same, slices_at,
 }
 import ./store/ring { Ring }
 import ./store/settings as config
@@ -52,9 +52,7 @@ pub unique type Store {
   }
 
   // A chunk has a pin for each clip that has it.
-  claim every chunk: Size {
-    @ring.pins(chunk) == @saved.values().count(saved => saved.chunks.has(chunk))
-  }
+  claim pins_just(@saved, @ring)
 
   // The ring holds just the chunks that waiting bookings need, with all their footage so far.
   claim holds_just(@waiting, @ring)

@@ -218,23 +218,16 @@ fn Store.save_booking(edit self, booking: Booking) -> Clip {
   claim @ring.stream == old @ring.stream and @ring.unpinned >= old @ring.unpinned
 
   live = @live() else panic("held footage stays live")
-  span = Span { ..booking.span, end: min(booking.span.end, live.end) }
-  places = @locate(span.start, span.end) catch _ { panic("held footage stays live") }
-  chunks = chunks_of(places)
+  end = min(booking.span.end, live.end)
+  places = @locate(booking.span.start, end) catch _ { panic("held footage stays live") }
   proof starts_at_held_key_frame(self, booking, places[0].header.time)
-  prove every chunk in chunks { @ring.is_held(chunk) }
-  @ring.pin_all(chunks)
+  contents = Saved.new(places)
+  prove every chunk in contents.chunks { @ring.is_held(chunk) }
+  clip = save_clip(edit @saved, edit @ring, booking.number, contents, end)
   prove @ring.unpinned == old @ring.unpinned
-  clip = Clip { number: booking.number, span }
   prove not (old @saved).has(clip)
-  @saved[clip] = Saved { places, chunks }
   remove_booking(edit @waiting, edit @ring, booking)
-
-  // Changing pins and holds moves no bytes.
-  prove every _, saved in @saved {
-    slices_at(saved.places, @ring) == slices_at(saved.places, old @ring)
-  }
-
+  proof pins_move_no_bytes(@ring, old @ring)
   clip
 }
 

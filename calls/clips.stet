@@ -18,6 +18,11 @@ type Saved { places: List<Place>, chunks: List<Size> }
     every j in 0..i { @chunks[j] != @chunks[i] }
   }
 
+fn Saved.new(take places: List<Place>) -> Saved {
+  chunks = chunks_of(places)
+  Saved { places, chunks }
+}
+
 // Saves the footage that replay would return, by pinning its chunks, until the clip is released. A
 // refusal changes nothing.
 pub fn Store.mark(edit self, from: Duration, to: Duration) -> Clip fails Unavailable | NoRoom {
@@ -41,22 +46,29 @@ pub fn Store.mark(edit self, from: Duration, to: Duration) -> Clip fails Unavail
   claim @recording() == (old self).recording()
   claim every clip: Clip { @has_kept(clip, old self) }
 
-  places = @locate(from, to)
-  chunks = chunks_of(places)
-  needed = chunks.count(chunk => not @ring.is_pinned(chunk))
+  contents = Saved.new(@locate(from, to))
+  needed = contents.chunks.count(chunk => not @ring.is_pinned(chunk))
   room = @room_for_clips()
   if needed > room { fail NoRoom { needed, room } }
 
-  @ring.pin_all(chunks)
   @last_number += 1
-  clip = Clip { number: @last_number, span: Span { start: places[0].header.time, end: to } }
-  @saved[clip] = Saved { places, chunks }
+  save_clip(edit @saved, edit @ring, @last_number, contents, end: to)
+}
 
-  // Changing pins moves no bytes.
-  prove every _, each in @saved {
-    slices_at(each.places, @ring) == slices_at(each.places, old @ring)
-  }
-
+// Pins a clip's chunks and saves it. This takes just the fields that it changes, since a booking
+// that's being saved still waits, and the store's claims don't hold until it's removed. It's
+// inline so that each caller's proof sees these steps.
+inline fn save_clip(
+  edit saved: Map<Clip, Saved>,
+  edit ring: Ring,
+  number: Int,
+  take contents: Saved,
+  end: Duration,
+) -> Clip {
+  ring.pin_all(contents.chunks)
+  proof pins_move_no_bytes(ring, old ring)
+  clip = Clip { number, span: Span { start: contents.places[0].header.time, end } }
+  saved[clip] = contents
   clip
 }
 
@@ -75,11 +87,7 @@ pub fn Store.release(edit self, clip: Clip) fails NotSaved {
   saved = @saved.swap_remove(clip) else fail NotSaved { number: clip.number }
   prove every chunk in saved.chunks { @ring.pins(chunk) > 0 }
   @ring.unpin_all(saved.chunks)
-
-  // Changing pins moves no bytes.
-  prove every _, each in @saved {
-    slices_at(each.places, @ring) == slices_at(each.places, old @ring)
-  }
+  proof pins_move_no_bytes(@ring, old @ring)
 }
 
 // Replaces a clip with a new one, from the key frame for one of its moments up to another. That
@@ -128,24 +136,16 @@ pub fn Store.trim(edit self, clip: Clip, from: Duration, to: Duration) -> Clip
   if from < clip.span.start or to > clip.span.end { fail BadTrim.outside_clip(clip.span) }
 
   proof has_first_key_frame(slices_at(whole, @ring), @recording(), clip.span)
-  places = places_between(whole, from, to)
-  chunks = chunks_of(places)
+  contents = Saved.new(places_between(whole, from, to))
   prove key_frames_in_order(@recording())
-  proof plays_when_cut(places, whole, from, to, @ring, @recording(), clip.span)
+  proof plays_when_cut(contents.places, whole, from, to, @ring, @recording(), clip.span)
   prove every place in whole { @ring.pins(place.piece.chunk) > 0 }
-  prove every chunk in chunks { 0 < @ring.pins(chunk) <= Size.max_items() }
+  prove every chunk in contents.chunks { 0 < @ring.pins(chunk) <= Size.max_items() }
 
   // The new clip's pins go on first, or chunks that are no longer live would become spare.
-  @ring.pin_again(chunks)
   @last_number = @last_number.checked_add(1) else out_of_numbers()
-  trimmed = Clip { number: @last_number, span: Span { start: places[0].header.time, end: to } }
-  @saved[trimmed] = Saved { places, chunks }
-
-  // Changing pins moves no bytes.
-  prove every _, each in @saved {
-    slices_at(each.places, @ring) == slices_at(each.places, old @ring)
-  }
-
+  trimmed = save_clip(edit @saved, edit @ring, @last_number, contents, end: to)
+  prove @ring.unpinned == old @ring.unpinned
   @release(clip)
   trimmed
 }

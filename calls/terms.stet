@@ -92,6 +92,13 @@ spec fn allows_for(hold: Hold, picture: Entry, end: Duration, settings: Settings
       <= hold.allowance_end * settings.chunk_size
 }
 
+// A chunk has a pin for each clip that has it, and no others.
+spec fn pins_just(saved: Map<Clip, Saved>, ring: Ring) -> Bool {
+  every chunk: Size {
+    ring.pins(chunk) == saved.values().count(each => each.chunks.has(chunk))
+  }
+}
+
 // The ring holds the chunks from the earliest booking's first one onward, and no others.
 spec fn holds_just(waiting: Map<Booking, Hold>, ring: Ring) -> Bool {
   (every _, hold in waiting { 0 < ring.opened - hold.first_chunk <= ring.held })

@@ -166,6 +166,16 @@ pub spec fn slices_at(places: [Place], ring: Ring) -> [Slice] {
   })
 }
 
+pub spec fn plays_the_same(ring: Ring, before: Ring) -> Bool {
+  every places: [Place] { slices_at(places, ring) == slices_at(places, before) }
+}
+
+// Changing pins or holds leaves each chunk's bytes as they were, so no clip's slices change.
+pub proof fn pins_move_no_bytes(ring: Ring, before: Ring) {
+  require every chunk: Int { ring.contents(chunk) == before.contents(chunk) }
+  claim plays_the_same(ring, before)
+}
+
 pub proof fn reads_the_same(places: [Place], ring: Ring, before: Ring) {
   require can_read(places, before)
   require every place in places { ring.has_kept(place.piece, before) }

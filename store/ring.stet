@@ -18,6 +18,9 @@ type Chunk { bytes: List<u8>, pins: Size = 0, is_live: Bool = false, is_held: Bo
 
 fn Chunk.is_pinned(self) -> Bool { @pins > 0 or @is_held }
 
+// A spare chunk has nothing to keep. No list could hold enough clips to reach the limit on pins.
+fn Chunk.can_be_pinned(self) -> Bool { (@is_live or @pins > 0) and @pins <= Size.max_items() }
+
 pub type Ring {
   pub readonly chunk_size: ChunkSize,
   chunks: List<Chunk>,
@@ -183,7 +186,7 @@ pub fn Ring.is_pinned(self, chunk: Size) -> Bool { @chunks[chunk].is_pinned() }
 
 // Keeps the bytes of a live or pinned chunk. If it's the newest, the rest of it is still filled.
 pub fn Ring.pin(edit self, chunk: Size) {
-  require @chunks[chunk].is_live or @chunks[chunk].pins > 0
+  require @chunks[chunk].can_be_pinned()
   claim every other: Int { @pins(other) == (old self).pins(other) + Int(other == chunk) }
   claim every other: Int { @contents(other) == (old self).contents(other) }
   claim every other: Int { @is_held(other) == (old self).is_held(other) }
@@ -206,41 +209,30 @@ pub fn Ring.unpin(edit self, chunk: Size) {
 }
 
 pub fn Ring.pin_all(edit self, chunks: [Size]) {
+  require every chunk in chunks { chunk < @chunks.size and @chunks[chunk].can_be_pinned() }
   proved require every i in 0..chunks.size {
     every j in 0..i { chunks[j] != chunks[i] }
   }
 
-  claim every chunk: Size {
-    @pins(chunk) == (old self).pins(chunk) + Int(chunks.has(chunk))
-  }
-
-  claim every chunk: Int { @contents(chunk) == (old self).contents(chunk) }
-  claim @unpinned == old @unpinned - chunks.count(chunk => (old self).is_unpinned(chunk))
-
-  for index, chunk in chunks {
-    invariant every later in chunks[index..] { @pins(later) == (old self).pins(later) }
-
-    @pin(chunk)
-  }
-}
-
-// Adds a pin to chunks that have one, whether or not they're live. That takes no room.
-pub fn Ring.pin_again(edit self, chunks: [Size]) {
-  proved require every i in 0..chunks.size {
-    every j in 0..i { chunks[j] != chunks[i] }
-  }
-
-  proved require every chunk in chunks { 0 < @pins(chunk) <= Size.max_items() }
   claim never panics
   claim every chunk: Size {
     @pins(chunk) == (old self).pins(chunk) + Int(chunks.has(chunk))
   }
 
   claim every chunk: Int { @contents(chunk) == (old self).contents(chunk) }
-  claim every chunk: Size { @is_unpinned(chunk) == (old self).is_unpinned(chunk) }
-  claim @unpinned == old @unpinned
+  claim @unpinned == old @unpinned - chunks.count(chunk => (old self).is_unpinned(chunk))
+  claim every chunk: Size {
+    @is_unpinned(chunk) == ((old self).is_unpinned(chunk) and not chunks.has(chunk))
+  }
 
-  @pin_all(chunks)
+  for index, chunk in chunks {
+    invariant every later in chunks[index..] { @pins(later) == (old self).pins(later) }
+    invariant every later in chunks[index..] {
+      later < @chunks.size and @chunks[later].can_be_pinned()
+    }
+
+    @pin(chunk)
+  }
 }
 
 pub fn Ring.unpin_all(edit self, chunks: [Size]) {
