@@ -3,11 +3,11 @@
 // A position counts bytes from the start of the stream. The live bytes are those from start up to
 // end, and they fill their chunks with no gaps, so a division finds the chunk for a position.
 //
-// A pinned chunk leaves the live bytes in its turn, but it isn't reused until its last pin is gone.
-// Nothing is ever moved, so a Piece of a pinned chunk stays valid.
-//
-// The newest chunks can also be held. That pins them, and each one that's opened after them, so
-// they all stay live. For this, chunks are numbered from 0 in the order in which they're opened.
+// A chunk is pinned if it has a pin or is held. It's then never reused, and nothing is ever moved,
+// so a Piece of it stays valid.
+// - A chunk that only has pins still leaves the live bytes in its turn.
+// - A hold covers the newest chunks and each one that's opened after them, so they all stay live.
+//   For this, chunks are numbered from 0 in the order in which they're opened.
 
 pub type ChunkSize = Size where it >= 1
 
@@ -26,7 +26,7 @@ pub type Ring {
   chunks: List<Chunk>,
   live: Deque<Size>,            // The chunks that hold the live bytes, oldest first.
   spare: List<Size>,            // The chunks that are neither live nor pinned.
-  pub readonly unpinned: Size,  // How many chunks have no pin, and aren't held.
+  pub readonly unpinned: Size,  // How many chunks aren't pinned.
   pub readonly held: Size = 0,  // How many of the newest chunks are held.
   pub readonly opened: Size = 0,
   pub readonly start: Int = 0,
@@ -107,7 +107,7 @@ pub fn Ring.append(edit self, bytes: [u8]) {
   require @held == 0 or @chunks_to_open(bytes.size) <= @unpinned
   claim @stream == old @stream + bytes
   claim @opened == old @opened + (old self).chunks_to_open(bytes.size)
-  claim @keeps_pinned_bytes(old self) and @keeps_all_it_can(old self) and @keeps_holding(old self)
+  claim @keeps_each_pin(old self) and @keeps_all_it_can(old self) and @keeps_holding(old self)
 
   var done: Size = 0
   while done < bytes.size {
@@ -115,7 +115,7 @@ pub fn Ring.append(edit self, bytes: [u8]) {
     invariant done <= bytes.size and @stream == old @stream + bytes[..done]
     invariant @opened == old @opened
       or (@opened > old @opened and (@opened - 1) * @chunk_size < @end)
-    invariant @keeps_pinned_bytes(old self) and @keeps_all_it_can(old self)
+    invariant @keeps_each_pin(old self) and @keeps_all_it_can(old self)
     invariant @keeps_holding(old self)
 
     if @room_in_newest() == 0 { @open_chunk() }
@@ -141,11 +141,11 @@ fn Ring.open_chunk(edit self) {
   proved require @end - @start == @live.size * @chunk_size
   claim @end - @start == (@live.size - 1) * @chunk_size and @stream == old @stream
   claim @opened == old @opened + 1
-  claim @keeps_pinned_bytes(old self) and @keeps_all_it_can(old self) and @keeps_holding(old self)
+  claim @keeps_each_pin(old self) and @keeps_all_it_can(old self) and @keeps_holding(old self)
 
   while @spare.is_empty() {
     invariant @end - @start == @live.size * @chunk_size and @stream == old @stream
-    invariant @keeps_pinned_bytes(old self) and @keeps_all_it_can(old self)
+    invariant @keeps_each_pin(old self) and @keeps_all_it_can(old self)
     invariant @keeps_holding(old self)
 
     @give_up_oldest_chunk()
@@ -167,7 +167,7 @@ fn Ring.give_up_oldest_chunk(edit self) {
   proved require @held == 0 or @unpinned > 0
   proved require @end - @start == @live.size * @chunk_size and @spare.is_empty()
   claim @end - @start == @live.size * @chunk_size and @stream == old @stream
-  claim @keeps_pinned_bytes(old self) and @keeps_all_it_can(old self) and @keeps_holding(old self)
+  claim @keeps_each_pin(old self) and @keeps_all_it_can(old self) and @keeps_holding(old self)
 
   // With no spare chunks, an unpinned one has to be live. So the oldest isn't held.
   prove @unpinned + @held <= @live.size + @spare.size
@@ -371,8 +371,9 @@ pub spec fn Ring.keeps_holding(self, before: Ring) -> Bool {
   added >= 0 and @held == before.held + added and @unpinned == before.unpinned - added
 }
 
-// No pin has changed, and each pinned chunk still begins with all the bytes that it had.
-pub spec fn Ring.keeps_pinned_bytes(self, before: Ring) -> Bool {
+// No pin has changed, and each chunk that has one still begins with all the bytes that it had.
+// keeps_holding covers those that are only held.
+pub spec fn Ring.keeps_each_pin(self, before: Ring) -> Bool {
   @chunks.size == before.chunks.size and every i, chunk in before.chunks {
     @chunks[i].pins == chunk.pins
       and if chunk.pins > 0 {
