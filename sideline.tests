@@ -1,3 +1,5 @@
+import ./tests/support/packets { shown }
+
 fn at(kind: Kind, seconds: Int) -> Header { Header { kind, time: seconds * 1s, duration: 1s } }
 
 // The reserve takes 8 chunks: 2 for its own seconds, 3 for a key frame, 2 for lag and 1 being
@@ -24,12 +26,6 @@ fn Store.film(edit self, from: Int, to: Int, key_frame_seconds: Int = 3) {
 
     @record(at(:sound, second), "s{number}")
   }
-}
-
-fn shown(slices: [Slice]) -> Text {
-  var packets = List<Text>()
-  each_packet(slices, (_, bytes) => packets.push(bytes.utf8_lossy()))
-  packets.join(" ")
 }
 
 test "a replay goes back to the key frame, and has its sound" {

@@ -1,7 +1,7 @@
 // Bookings, on a store of the size that README.md gives.
 
 import sideline { Booking, Clip, NoRoom, NotWaiting, Span }
-import ./recorder { Recorder, tick }
+import ./support/recorder { Recorder, tick }
 
 fn after_a_minute(chunk_count: Int = 256) -> Recorder {
   var recorder = Recorder.new(chunk_count: chunk_count)

@@ -2,7 +2,7 @@
 
 import random
 import sideline { Header, Kind, Settings, Span, Store }
-import ./recorder { Dropped, Recorder, tick, too_far_ahead, waiting_frames }
+import ./support/recorder { Dropped, Recorder, tick, too_far_ahead, waiting_frames }
 
 test "a packet that's stamped an hour ahead is dropped, and recording carries on" {
   kind = each(Kind.frame, Kind.sound)

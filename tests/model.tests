@@ -2,10 +2,9 @@
 
 import random
 import sideline {
-  Booking, Header, Kind, NoRoom, NotSaved, NotWaiting, Settings, Slice, Span, Store, Unavailable,
+  Booking, Header, Kind, NoRoom, NotSaved, NotWaiting, Settings, Span, Store, Unavailable,
 }
-
-data Packet { header: Header, bytes: List<u8> }
+import ./support/packets { Packet, packets_in }
 
 // Chunks are numbered in the order that they're filled, and never reused.
 type Recorded { packet: Packet, position: Int, chunks: List<Int> }
@@ -390,12 +389,6 @@ fn Model.room_for_clips(self) -> Int {
   measured = max(forecast, if is_short { live_size } else { @bytes_in_use_by_reserve(window) })
   reserved = max(max(promised, measured), @steady_need()).ceil_div(chunk_size) + 1
   max(0, max(0, chunk_count - reserved - @pinned().size) - @set_aside())
-}
-
-fn packets_in(slices: [Slice]) -> List<Packet> {
-  var packets = List<Packet>()
-  sideline.each_packet(slices, (header, bytes) => packets.push(Packet { header, bytes }))
-  packets
 }
 
 fn expect_clips(store: Store, model: Model) {

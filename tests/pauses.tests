@@ -2,7 +2,7 @@
 
 import random
 import sideline { Header, Kind, Settings, Span, Store }
-import ./recorder { Dropped, Recorder }
+import ./support/recorder { Dropped, Recorder }
 
 test "half time costs no room, even if the first pictures after it are decoded before it" {
   var recorder = Recorder.new()
@@ -77,15 +77,12 @@ test "no pause costs any room, however many pictures after it are decoded before
 
 test "resuming with a key frame keeps the reserve, and resuming just after one does not" {
   (kind, least) = each((Kind.key_frame, 62.68s), (Kind.frame, 53s))
-  var recorder = Recorder {
-    store: Store.new(Settings {
-      chunk_count: 256,
-      reserve: 60s,
-      peak_bytes_per_second: 1_515_000,
-      key_frame_interval: 10s,
-    }),
+  var recorder = Recorder.with_settings(Settings {
+    chunk_count: 256,
+    reserve: 60s,
+    peak_bytes_per_second: 1_515_000,
     key_frame_interval: 10s,
-  }
+  })
 
   recorder.film(0s, 200s)
   _ = recorder.store.mark(40s, 143s)

@@ -1,7 +1,7 @@
 // Pictures that are delivered twice.
 
 import sideline { Header, Kind, Span }
-import ./recorder { Dropped, Recorder, tick, too_far_ahead, waiting_frames }
+import ./support/recorder { Dropped, Recorder, tick, too_far_ahead, waiting_frames }
 
 fn out_of_order(kind: Kind, time: Duration) -> Dropped {
   Dropped { kind, time, reason: :out_of_order(Header { kind, time, duration: tick }) }

@@ -3,12 +3,7 @@
 import sideline { Header, Settings, Slice, Store }
 import sim
 import tasks
-
-fn packets_in(slices: [Slice]) -> List<Text> {
-  var packets = List<Text>()
-  sideline.each_packet(slices, (_, bytes) => packets.push(bytes.utf8_lossy()))
-  packets
-}
+import ./support/packets { texts_in }
 
 data HandedOver { bytes: Text }
 
@@ -34,9 +29,9 @@ test "a list of whole packets is played" {
   clip = store.mark(0s, 0s)
   slices = store.slices(clip)
   expect slices.map(slice => slice.starts_packet) == [true, false, false, true]
-  expect packets_in(slices) == ["0123456789", "ab"]
-  expect packets_in(slices[3..]) == ["ab"]
-  expect packets_in(slices[4..]).is_empty()
+  expect texts_in(slices) == ["0123456789", "ab"]
+  expect texts_in(slices[3..]) == ["ab"]
+  expect texts_in(slices[4..]).is_empty()
 }
 
 test "a list that starts or ends in the middle of a packet is refused" {
@@ -74,7 +69,7 @@ test "any run of slices gives whole packets, or is refused" (
     for to in from + 1..=slices.size {
       if whole_count(packets, slices[..from]) is some(first)
           and whole_count(packets, slices[..to]) is some(last) {
-        expect packets_in(slices[from..to]) == packets[first..last]
+        expect texts_in(slices[from..to]) == packets[first..last]
       } else {
         expect_refused(slices[from..to])
       }

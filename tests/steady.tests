@@ -2,22 +2,21 @@
 
 import random
 import sideline { Header, Kind, NoRoom, Settings, Store }
-import ./recorder { Recorder, tick }
+import ./support/recorder { Recorder, tick }
 
 fn with_large_key_frames(peak_bytes_per_second: Int) -> Recorder {
-  Recorder {
-    store: Store.new(Settings {
-      chunk_count: 256,
-      chunk_size: 128 << 10,
-      reserve: 45s,
-      peak_bytes_per_second,
-      key_frame_interval: 10s,
-      longest_jump: 10s,
-    }),
-    picture: List.filled(4_000, u8(1)),
-    key_picture: List.filled(400_000, u8(3)),
+  var recorder = Recorder.with_settings(Settings {
+    chunk_count: 256,
+    chunk_size: 128 << 10,
+    reserve: 45s,
+    peak_bytes_per_second,
     key_frame_interval: 10s,
-  }
+    longest_jump: 10s,
+  })
+
+  recorder.picture = List.filled(4_000, u8(1))
+  recorder.key_picture = List.filled(400_000, u8(3))
+  recorder
 }
 
 fn Recorder.expect_reserve_from(edit self, now: Duration, has_sound: Bool) {

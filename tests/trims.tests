@@ -1,7 +1,8 @@
 // Trims, on a store of the size that README.md gives.
 
-import sideline { Clip, Header, NoRoom, NotSaved, Span }
-import ./recorder { Recorder }
+import sideline { Clip, NoRoom, NotSaved, Span }
+import ./support/packets { packets_in }
+import ./support/recorder { Recorder }
 
 // Marks 10 to 35 s, and films until that has left live history.
 fn with_old_clip(chunk_count: Int = 256) -> (Recorder, Clip) {
@@ -15,12 +16,6 @@ fn with_old_clip(chunk_count: Int = 256) -> (Recorder, Clip) {
   (recorder, clip)
 }
 
-fn Recorder.packets(self, clip: Clip) -> List<(Header, List<u8>)> {
-  var packets = List<(Header, List<u8>)>()
-  sideline.each_packet(@store.slices(clip), (header, bytes) => packets.push((header, copy bytes)))
-  packets
-}
-
 test "a trim replaces a clip that's no longer live, and its room comes back at once" {
   var (recorder, whole) = with_old_clip()
   live = Span { start: 150s, end: 299.96s }
@@ -32,9 +27,9 @@ test "a trim replaces a clip that's no longer live, and its room comes back at o
   expect recorder.store.slices(whole) fails NotSaved { number: 1 }
   expect recorder.store.room_for_clips() == 116 and recorder.store.live() == live
 
-  packets = recorder.packets(clip)
+  packets = packets_in(recorder.store.slices(clip))
   recorder.film(300s, 600s)
-  expect recorder.packets(clip) == packets
+  expect packets_in(recorder.store.slices(clip)) == packets
   expect recorder.store.live() == Span { start: 434s, end: 599.96s }
 }
 
@@ -65,10 +60,11 @@ test "a trim is refused for the first reason that applies, and that changes noth
 
 test "a clip can be trimmed again and again, from its whole span down to a moment" {
   var (recorder, first) = with_old_clip()
-  packets = recorder.packets(first)
+  packets = packets_in(recorder.store.slices(first))
   second = recorder.store.trim(first, 10s, 35s)
   expect second.number == 2 and second.span == first.span
-  expect recorder.packets(second) == packets and recorder.store.room_for_clips() == 95
+  expect packets_in(recorder.store.slices(second)) == packets
+    and recorder.store.room_for_clips() == 95
 
   third = recorder.store.trim(second, 22s - 1us, 30.02s)
   expect third.number == 3 and third.span == Span { start: 20s, end: 30.02s }
@@ -78,7 +74,8 @@ test "a clip can be trimmed again and again, from its whole span down to a momen
 
   fourth = recorder.store.trim(third, 22s, 22s)
   expect fourth.number == 4 and recorder.store.room_for_clips() == 131
-  expect recorder.packets(fourth).map(((header, _)) => header.kind) == [:key_frame, :sound]
+  expect packets_in(recorder.store.slices(fourth)).map(packet => packet.header.kind)
+    == [:key_frame, :sound]
 }
 
 test "trimming a booked clip ends its booking, and what was live can still be replayed" {

@@ -1,4 +1,4 @@
-// A store of the size that README.md gives, and a camera to fill it.
+// A store of a real size, and a camera that fills it at 25 pictures a second.
 
 import sideline { Clip, Header, Kind, Rejected, Settings, Store }
 
@@ -22,17 +22,21 @@ pub data Recorder {
   store: Store,
   picture: List<u8> = List.filled(60_000, u8(1)),
   key_picture: List<u8>? = none,  // If it's left out, key frames are like the others.
-  key_frame_interval: Duration = 2s,
+  key_frame_interval: Duration,
   sound: List<u8> = List.filled(600, u8(2)),
   sound_lag: Duration = 0s,
   decode_lead: Duration = 0s,
   dropped: List<Dropped> = [],
 }
 
+// This has the settings of README.md's example.
 pub fn Recorder.new(longest_jump: Duration? = 10s, chunk_count: Int = 256) -> Recorder {
   settings = Settings { chunk_count, reserve: 60s, peak_bytes_per_second: 2_000_000, longest_jump }
+  Recorder.with_settings(settings)
+}
 
-  Recorder { store: Store.new(settings) }
+pub fn Recorder.with_settings(settings: Settings) -> Recorder {
+  Recorder { store: Store.new(settings), key_frame_interval: settings.key_frame_interval }
 }
 
 pub fn Recorder.offer(edit self, kind: Kind, time: Duration, duration: Duration = tick) {
