@@ -180,14 +180,14 @@ test "a camera that's busier than was promised gets the room that it really need
   expect store.room_for_clips() == 12
 }
 
-test "so does one whose key frames are further apart" {
+test "a camera whose key frames are too far apart gets the room that it really needs" {
   var store = Store.new(small(20))
   store.film(0, 0)
   for second in 1..=11 { store.record(at(:frame, second), "8 bytes!") }
   expect store.room_for_clips() == 7
 }
 
-test "so does one whose sound is further ahead" {
+test "a camera whose sound is too far ahead gets the room that it really needs" {
   var store = Store.new(small(30))
   for second in 0..=9 { store.record(at(:sound, second), "8 bytes!") }
   store.record(at(:key_frame, 0), "8 bytes!")
@@ -207,7 +207,7 @@ test "pictures that have lost their key frame still show how busy the camera is"
   expect Set.of(store.clips().map(clip => clip.span.start.seconds())).size == 4
 }
 
-test "so does a large picture whose start has been overwritten" {
+test "a large picture whose start has been overwritten still shows how busy the camera is" {
   var store = Store.new(Settings { ..small(12), peak_bytes_per_second: 1 })
   store.record(at(:key_frame, 0), "x".repeat(80))
   store.film(3, 5)

@@ -129,7 +129,7 @@ test "a camera that exceeds its settings cuts a booking short when the room runs
   expect recorder.store.slices(clip) == recorder.store.replay(44s, 63.72s)
 }
 
-test "with room to spare, that booking is saved whole" {
+test "a camera that exceeds its settings has its booking saved whole, if there's room to spare" {
   var recorder = after_a_minute()
   booking = recorder.store.book(45s, 65s)
   recorder.picture = List.filled(180_000, u8(3))

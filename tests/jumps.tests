@@ -28,7 +28,7 @@ test "a frame with a bad stamp costs the frames up to the next key frame" {
   expect recorder.dropped == [too_far_ahead(:frame, 3661s, 60.96s)] + waiting_frames(61.04s, 24)
 }
 
-test "it costs no more with the shortest jump that's allowed, and sound that's behind" {
+test "a bad stamp costs only the frames that need it, with the shortest jump and lagging sound" {
   expect Recorder.new(longest_jump: 0.5s) fails :jump_too_short(3s)
   var recorder = Recorder.new(longest_jump: 3s)
   recorder.sound_lag = 0.8s

@@ -33,13 +33,15 @@ type Outcome = accepted | too_far_ahead(Duration) | otherwise_rejected
 
 fn decoded(header: Header) -> Duration { header.time - header.decode_lead }
 
-fn Model.last(self, is_sound: Bool) -> Header? {
-  @recorded.last_where(each => (each.packet.header.kind == :sound) == is_sound)?.packet.header
+fn Model.last_sound(self) -> Header? {
+  @recorded.last_where(each => each.packet.header.kind == :sound)?.packet.header
 }
 
-fn Model.last_picture(self) -> Recorded? {
+fn Model.last_picture(self) -> read Recorded? {
   @recorded.last_where(each => each.packet.header.kind != :sound)
 }
+
+fn Model.pictures_end(self) -> Duration? { decoded(try @last_picture()?.packet.header) }
 
 fn Model.key_frames(self) -> List<Duration> {
   @recorded
@@ -72,14 +74,13 @@ fn Model.save_booking(edit self, index: Size, is_cut_short: Bool) {
 }
 
 fn Model.is_in_order(self, header: Header) -> Bool {
-  picture = @last(false)
   if header.kind == :sound {
-    if picture is some(last) and decoded(last) - header.time >= @settings.max_lag { return false }
-    last = @last(true) else return true
+    if @pictures_end() is some(now) and now - header.time >= @settings.max_lag { return false }
+    last = @last_sound() else return true
     return last.time < header.time and last.time + last.duration <= header.time + header.duration
   }
 
-  if picture is some(last) and decoded(header) <= decoded(last) { return false }
+  if @pictures_end() is some(now) and decoded(header) <= now { return false }
   header.kind == :frame or @key_frames().all(time => time < header.time)
 }
 
@@ -134,7 +135,7 @@ fn Model.record(edit self, packet: Packet) -> Outcome {
 
   for edit waiting in @waiting { waiting.allowance = max(0, waiting.allowance - started) }
   if header.kind == :key_frame { @key_frames_since_loss.push(header.time) }
-  if header.kind != :sound and @last(false) is some(last) and decoded(header) - decoded(last) > 1s {
+  if header.kind != :sound and @pictures_end() is some(last) and decoded(header) - last > 1s {
     @cycles[@cycles.size - 1].is_interrupted = true
   }
 
@@ -180,8 +181,8 @@ fn Model.is_live_from(self, key_frame: Duration) -> Bool {
 
 fn Model.live(self) -> Span? {
   start = try @key_frames().first_where(time => @is_live_from(time))
-  pictures_end = decoded(try @last(false))
-  sound_end = max(@last(true)?.time else -99h, pictures_end - @settings.max_lag)
+  pictures_end = try @pictures_end()
+  sound_end = max(@last_sound()?.time else -99h, pictures_end - @settings.max_lag)
   end = min(pictures_end, sound_end)
   if start <= end { Span { start, end } } else { none }
 }
@@ -197,7 +198,7 @@ fn Model.span_for(self, from: Duration, to: Duration) -> Span? {
 fn Model.bytes_in_use_by_reserve(self, window: Duration) -> Int {
   live = @live() else return 0
   span = @span_for(max(live.start, live.end - @settings.reserve), live.end) else panic("it's live")
-  now = decoded(@last(false) else panic("history has a picture"))
+  now = @pictures_end() else panic("history has a picture")
   pictures = @recorded.filter(each => {
     each.packet.header.kind != :sound and decoded(each.packet.header) > now - window
   })
@@ -425,8 +426,8 @@ fn next_packet(edit rng: random.Rng, model: Model) -> Packet {
   }
 
   kind = [Kind.key_frame, :key_frame, :frame, :frame, :frame, :sound, :sound, :sound][rng.below(8)]
-  now = model.last(false).map(last => decoded(last)) else 0s
-  previous = if kind == :sound { max(model.last(true)?.time else 0s, now - 5s) } else { now }
+  now = model.pictures_end() else 0s
+  previous = if kind == :sound { max(model.last_sound()?.time else 0s, now - 5s) } else { now }
   step = [0, 1, 1, 1, 1, 1, 1, 1, 1, 2, 2, 6][rng.below(12)] * 1s
   decode_lead = if kind == :sound { 0s } else { [0s, 0s, 0s, 1s, 2s][rng.below(5)] }
   duration = (1 + rng.below(3)) * 1s
@@ -532,7 +533,7 @@ fn Model.quote(self, span: Span) -> (Waiting, Int) {
     (kind == :key_frame and time == span.start) or (kind == :sound and time + duration > span.start)
   }) else panic("a booking starts at a key frame")
 
-  now = decoded(@last(false) else panic("history has a picture"))
+  now = @pictures_end() else panic("history has a picture")
   seconds = (span.end + max_lag - now).round_up(1s).seconds() + 1
   allowance = (seconds * peak_bytes_per_second).ceil_div(chunk_size)
   waiting = Waiting { number: @last_number + 1, span, first_chunk: first.chunks[0], allowance }
@@ -600,12 +601,12 @@ test "the store agrees with a plain list of packets" (seed: u32) {
   expect_agreement(seed, has_bad_stamps: each(false, true), has_bookings: false)
 }
 
-test "it still agrees when clips are booked" (seed: u32) {
+test "the store agrees with a plain list of packets when clips are booked" (seed: u32) {
   set_time_limit(120s)
   expect_agreement(seed, has_bad_stamps: seed % 2 == 0, has_bookings: true)
 }
 
-test "it still agrees when clips are trimmed" (seed: u32) {
+test "the store agrees with a plain list of packets when clips are booked and trimmed" (seed: u32) {
   set_time_limit(120s)
   expect_agreement(seed, has_bad_stamps: seed % 2 == 0, has_bookings: true, has_trims: true)
 }
@@ -654,9 +655,8 @@ fn expect_agreement(seed: u32, has_bad_stamps: Bool, has_bookings: Bool, has_tri
   }
 }
 
-fn record_in_both(edit store: Store, edit model: Model, header: Header, size: Size) {
-  packet = Packet { header, bytes: List.filled(size, u8(1)) }
-  store.record(header, packet.bytes)
+fn record_in_both(edit store: Store, edit model: Model, packet: Packet) {
+  store.record(packet.header, packet.bytes)
   expect model.record(packet) is :accepted
 }
 
@@ -759,8 +759,7 @@ fn expect_reserve_is_kept(seed: u32, trial: Trial) {
   var camera = HardCamera.new(edit rng, trial)
   for now in 0..120 {
     for packet in camera.film(edit rng, now) {
-      store.record(packet.header, packet.bytes)
-      expect model.record(packet) is :accepted
+      record_in_both(edit store, edit model, packet)
       if now >= 4 {
         live = store.live() else panic("there's no live history")
         expect store.live_history() >= min(settings.reserve, live.end)
@@ -790,7 +789,7 @@ test "clips never cut live history below the reserve, and get all the rest" (see
   })
 }
 
-test "nor do they for a steady camera that's busier than its settings" (seed: u32) {
+test "clips never cut into the reserve of a camera that's steadily over its peak" (seed: u32) {
   set_time_limit(120s)
   expect_reserve_is_kept(seed, Trial {
     has_b_frames: each(false, true),
@@ -799,7 +798,7 @@ test "nor do they for a steady camera that's busier than its settings" (seed: u3
   })
 }
 
-test "nor for one whose key frames are steadily further apart" (seed: u32) {
+test "clips never cut into the reserve if key frames are steadily too far apart" (seed: u32) {
   set_time_limit(120s)
   expect_reserve_is_kept(seed, Trial {
     has_b_frames: each(false, true),
@@ -831,7 +830,7 @@ test "after a surge, a release gives back all that the reserve can spare" (seed:
   for now in 0..160 + rng.below(8) {
     for packet in camera.film(edit rng, now) {
       size = packet.bytes.size * if now < 120 { 1 } else { surge }
-      record_in_both(edit store, edit model, packet.header, size)
+      record_in_both(edit store, edit model, Packet { ..packet, bytes: List.filled(size, u8(1)) })
     }
 
     if now < 120 and now % 8 == 0 and store.live() is some(live) {

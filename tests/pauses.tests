@@ -22,7 +22,7 @@ test "half time costs no room, even if the first pictures after it are decoded b
   expect recorder.store.room_for_clips() == 115
 }
 
-test "nor does a pause of just over a second, which fits in a lead of less than one" {
+test "a pause of just over a second costs no room, even if it fits in a lead of less than one" {
   var recorder = Recorder.new()
   recorder.picture = List.filled(79_400, u8(1))
   recorder.film(0s, 10s)

@@ -40,7 +40,7 @@ test "a clip can't take the reserve of a camera with large key frames" {
 
 // The reserve needs 56 seconds from a key frame, which take 62 chunks. The shorter pause halves a
 // cycle, so the average has six key frames in 57 seconds, which take one chunk more.
-test "nor can it once that camera has paused, or lost some frames" {
+test "a camera with large key frames keeps its reserve's room after a pause or lost frames" {
   (is_lost, from, to, room) =
     each((false, 280s, 290s, 194), (false, 285s, 290s, 193), (true, 299.2s, 299.2s, 194))
 
@@ -172,7 +172,7 @@ fn allow_for(edit settings: Settings, film: [Sent]) {
   }
 }
 
-test "one that only just keeps to its settings has all the room that they leave" (seed: u32) {
+test "a steady camera at the limits of its settings has all the room that they leave" (seed: u32) {
   set_time_limit(120s)
   var rng = random.new(seed)
   film = film_steadily(edit rng)
