@@ -1,6 +1,8 @@
 // Bookings, on a store of the size that README.md gives.
 
-import sideline { Booking, Clip, NoRoom, NotWaiting, Span }
+import random
+import sideline { Booking, Clip, NoRoom, NotWaiting, Settings, Span, Store }
+import ./support/hard_camera { HardCamera, Trial }
 import ./support/recorder { Recorder, tick }
 
 fn after_a_minute(chunk_count: Int = 256) -> Recorder {
@@ -176,4 +178,65 @@ test "stopping a booking saves what's live" {
   expect recorder.store.cancel(booking) fails NotWaiting { number: 1 }
   expect recorder.store.status(booking) == :cut_short(clip) and recorder.store.clips() == [clip]
   expect recorder.pictures_and_sounds(clip) == (450, 450) and recorder.store.room_for_clips() == 105
+}
+
+// This doesn't work out the allowance. The volunteer books and marks all that they can.
+test "a camera that keeps to its settings loses neither a booking nor its reserve" (seed: u32) {
+  set_time_limit(120s)
+  has_trims = each(false, true)
+  var rng = random.new(seed)
+  var settings = Settings {
+    chunk_count: 1000,
+    chunk_size: 1 + rng.below(30),
+    reserve: rng.below(5) * 1s,
+    peak_bytes_per_second: 24,
+  }
+
+  settings.chunk_count = settings.reserved_chunks() + (150 + rng.below(300)) / settings.chunk_size
+  var store = Store.new(settings), waiting = List<Booking>()
+  var camera = HardCamera.new(edit rng, Trial {
+    has_b_frames: each(false, true),
+    has_pauses: each(false, true),
+  })
+
+  for now in 0..120 {
+    for packet in camera.film(edit rng, now) {
+      store.record(packet.header, packet.bytes)
+      live = store.live() else {
+        expect now < 4 and waiting.is_empty()
+        continue
+      }
+
+      expect store.live_history() >= min(settings.reserve, live.end)
+      for booking in waiting { expect_on_course(store, booking, live.end) }
+      waiting.retain(booking => booking.span.end > live.end)
+    }
+
+    live = store.live() else continue
+    if rng.below(8) == 0 {
+      for clip in store.clips() { store.release(clip) }
+    }
+
+    if has_trims and rng.choice(store.clips()) is some(clip) {
+      _ = store.trim(clip, clip.span.end, clip.span.end)
+    }
+
+    from = max(live.start, live.end - rng.below(12) * hard_camera.tick)
+    waiting.push(
+      store.book(from, live.end + (1 + rng.below(16)) * hard_camera.tick)
+    ) catch NoRoom(_) {}
+    for _ in 0..3 {
+      moment = live.start + live.length() * rng.below(101) / 100
+      _ = store.mark(moment, moment) catch NoRoom(_) { continue }
+    }
+  }
+}
+
+fn expect_on_course(store: Store, booking: Booking, live_end: Duration) {
+  footage = store.replay(booking.span.start, min(booking.span.end, live_end))
+  if booking.span.end > live_end {
+    expect store.status(booking) is :waiting
+  } else {
+    expect store.status(booking) is :saved(clip) and store.slices(clip) == footage
+  }
 }

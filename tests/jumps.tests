@@ -2,6 +2,8 @@
 
 import random
 import sideline { Header, Kind, Settings, Span, Store }
+import ./support/hard_camera { HardCamera, Trial }
+import ./support/packets { Packet, offer, packets_in }
 import ./support/recorder { Dropped, Recorder, tick, too_far_ahead, waiting_frames }
 
 test "a packet that's stamped an hour ahead is dropped, and recording carries on" {
@@ -193,4 +195,49 @@ test "with any jump that's accepted, a bad stamp costs only the frames that need
       }
     }
   }
+}
+
+// This doesn't use the rule for what's too far ahead. It knows which packets it has spoiled.
+test "a lone bad stamp costs only its packet, and frames up to the next key frame" (seed: u32) {
+  set_time_limit(120s)
+  var rng = random.new(seed)
+  var store = Store.new(Settings {
+    chunk_count: 60,
+    chunk_size: 8,
+    reserve: 2s,
+    peak_bytes_per_second: 24,
+    longest_jump: 3s,
+  })
+
+  var camera =
+    HardCamera.new(edit rng, Trial { has_b_frames: each(false, true), has_pauses: false })
+  var follows_good_packet = false, playable_from: Duration? = none
+  for now in 0..120 {
+    for packet in camera.film(edit rng, now) {
+      Header { kind, time, .. } = packet.header
+      if follows_good_packet and rng.below(15) == 0 {
+        header = Header { ..packet.header, time: time + [5s, 1h, 99_999h][rng.below(3)] }
+        expect_dropped_without_trace(edit store, Packet { ..packet, header })
+        follows_good_packet = false
+        if kind != :sound { playable_from = none }
+        continue
+      }
+
+      if kind == :key_frame and playable_from is none { playable_from = time }
+      is_playable = kind != :frame or (playable_from is some(from) and from <= time)
+      expect offer(edit store, packet) == if is_playable { :accepted } else { :otherwise_rejected }
+      follows_good_packet = true
+    }
+  }
+}
+
+fn expect_dropped_without_trace(edit store: Store, packet: Packet) {
+  before = (store.live(), live_packets(store), store.room_for_clips())
+  expect offer(edit store, packet) is not :accepted
+  expect (store.live(), live_packets(store), store.room_for_clips()) == before
+}
+
+fn live_packets(store: Store) -> List<Packet> {
+  live = store.live() else return []
+  packets_in(store.replay(live.start, live.end))
 }

@@ -4,7 +4,8 @@ import random
 import sideline {
   Booking, Header, Kind, NoRoom, NotSaved, NotWaiting, Settings, Span, Store, Unavailable,
 }
-import ./support/packets { Packet, packets_in }
+import ./support/hard_camera { HardCamera, Trial, tick }
+import ./support/packets { Outcome, Packet, decoded, offer, packets_in }
 
 // Chunks are numbered in the order that they're filled, and never reused.
 type Recorded { packet: Packet, position: Int, chunks: List<Int> }
@@ -28,10 +29,6 @@ type Model {
   offered: List<Duration> = [],
   cycles: List<Cycle> = [],
 }
-
-type Outcome = accepted | too_far_ahead(Duration) | otherwise_rejected
-
-fn decoded(header: Header) -> Duration { header.time - header.decode_lead }
 
 fn Model.last_sound(self) -> Header? {
   @recorded.last_where(each => each.packet.header.kind == :sound)?.packet.header
@@ -450,15 +447,6 @@ fn repeat_or_near_miss(edit rng: random.Rng, take packet: Packet) -> Packet {
   packet
 }
 
-fn offer(edit store: Store, packet: Packet) -> Outcome {
-  store.record(packet.header, packet.bytes) catch reason {
-    :too_far_ahead(greatest) = reason else return :otherwise_rejected
-    return :too_far_ahead(greatest)
-  }
-
-  :accepted
-}
-
 fn mark_in_both(edit store: Store, edit model: Model, from: Duration, to: Duration) {
   span = model.span_for(from, to) else {
     expect store.mark(from, to) fails Unavailable(_)
@@ -660,83 +648,6 @@ fn record_in_both(edit store: Store, edit model: Model, packet: Packet) {
   expect model.record(packet) is :accepted
 }
 
-const tick = 250ms
-
-// This camera is as hard on the reserve as it can be, with less than a second of lag. It sends 24
-// bytes in every second, unevenly, and its sound runs early, runs late or stops. If it has pauses,
-// the recording's clock runs on through them.
-type HardCamera {
-  sizes: [Int; 4],
-  leads: List<Duration>,
-  key_frame_steps: List<Duration>,
-  next_pause: Int?,
-  paused: Duration = 0s,
-  next_key: Header = Header { kind: :key_frame, time: 0s, duration: tick },
-  next_sound: Int = 0,
-  sound_offset: Int = 0,
-}
-
-data Trial {
-  has_b_frames: Bool,
-  has_pauses: Bool,
-  promised_rate: Int = 24,
-  key_frame_seconds: Int = 2,  // The settings always promise 2.
-}
-
-fn HardCamera.new(edit rng: random.Rng, trial: Trial) -> HardCamera {
-  HardCamera {
-    sizes: [[6, 6, 6, 6], [18, 2, 2, 2], [2, 2, 2, 18]][rng.below(3)],
-    leads: if trial.has_b_frames { [0s, 250ms, 750ms, 999ms] } else { [0s] },
-    key_frame_steps: if trial.key_frame_seconds == 2 {
-      [2s, 2s, 2s, 750ms]
-    } else {
-      [trial.key_frame_seconds * 1s]
-    },
-    next_pause: if trial.has_pauses { 5 + rng.below(40) } else { none },
-  }
-}
-
-fn HardCamera.picture(edit self, edit rng: random.Rng, now: Duration) -> Header {
-  decode_lead = @leads[rng.below(@leads.size)]
-  key = @next_key
-  if now < decoded(key) {
-    return Header { kind: :frame, time: now + decode_lead, duration: tick, decode_lead }
-  }
-
-  latest = key.time + @key_frame_steps[rng.below(@key_frame_steps.size)]
-  time = max(now + tick, (latest - decode_lead).round_down(tick)) + decode_lead
-  @next_key = Header { ..key, time, decode_lead }
-  key
-}
-
-// Returns the packets of one tick.
-fn HardCamera.film(edit self, edit rng: random.Rng, now: Int) -> List<Packet> {
-  if @next_pause == now {
-    @paused += [1s, 2.5s, 10m][rng.below(3)]
-    @next_pause = now + 30 + rng.below(10)
-  }
-
-  var packets = @packets(edit rng, now)
-  for edit packet in packets { packet.header.time += @paused }
-  packets
-}
-
-fn HardCamera.packets(edit self, edit rng: random.Rng, now: Int) -> List<Packet> {
-  picture = @picture(edit rng, now * tick)
-  size = @sizes[now % 4]
-  if rng.below(6) == 0 { @sound_offset = [-3, 0, 2, -999][rng.below(4)] }
-  if now + @sound_offset < @next_sound {
-    return [Packet { header: picture, bytes: List.filled(size, u8(1)) }]
-  }
-
-  @next_sound = now + @sound_offset + 1
-  sound = Header { kind: :sound, time: (now + @sound_offset) * tick, duration: 490ms }
-  [
-    Packet { header: picture, bytes: List.filled(size - 1, u8(1)) },
-    Packet { header: sound, bytes: [1] },
-  ]
-}
-
 // The volunteer marks all that they can, as soon as the camera has filmed a whole second. If its
 // key frames are further apart than was promised, they wait for the second of those.
 fn expect_reserve_is_kept(seed: u32, trial: Trial) {
@@ -842,108 +753,4 @@ test "after a surge, a release gives back all that the reserve can spare" (seed:
     release_in_both(edit store, edit model, rng.below(model.kept.size))
     expect store.room_for_clips() == max(0, room - model.pinned().size)
   }
-}
-
-// This doesn't use the model, or the allowance. The volunteer books and marks all that they can.
-test "a camera that keeps to its settings loses neither a booking nor its reserve" (seed: u32) {
-  set_time_limit(120s)
-  has_trims = each(false, true)
-  var rng = random.new(seed)
-  var settings = Settings {
-    chunk_count: 1000,
-    chunk_size: 1 + rng.below(30),
-    reserve: rng.below(5) * 1s,
-    peak_bytes_per_second: 24,
-  }
-
-  settings.chunk_count = settings.reserved_chunks() + (150 + rng.below(300)) / settings.chunk_size
-  var store = Store.new(settings), waiting = List<Booking>()
-  var camera = HardCamera.new(edit rng, Trial {
-    has_b_frames: each(false, true),
-    has_pauses: each(false, true),
-  })
-
-  for now in 0..120 {
-    for packet in camera.film(edit rng, now) {
-      store.record(packet.header, packet.bytes)
-      live = store.live() else {
-        expect now < 4 and waiting.is_empty()
-        continue
-      }
-
-      expect store.live_history() >= min(settings.reserve, live.end)
-      for booking in waiting { expect_on_course(store, booking, live.end) }
-      waiting.retain(booking => booking.span.end > live.end)
-    }
-
-    live = store.live() else continue
-    if rng.below(8) == 0 {
-      for clip in store.clips() { store.release(clip) }
-    }
-
-    if has_trims and rng.choice(store.clips()) is some(clip) {
-      _ = store.trim(clip, clip.span.end, clip.span.end)
-    }
-
-    from = max(live.start, live.end - rng.below(12) * tick)
-    waiting.push(store.book(from, live.end + (1 + rng.below(16)) * tick)) catch NoRoom(_) {}
-    for _ in 0..3 {
-      moment = live.start + live.length() * rng.below(101) / 100
-      _ = store.mark(moment, moment) catch NoRoom(_) { continue }
-    }
-  }
-}
-
-fn expect_on_course(store: Store, booking: Booking, live_end: Duration) {
-  footage = store.replay(booking.span.start, min(booking.span.end, live_end))
-  if booking.span.end > live_end {
-    expect store.status(booking) is :waiting
-  } else {
-    expect store.status(booking) is :saved(clip) and store.slices(clip) == footage
-  }
-}
-
-// This doesn't use the model, or the rule. It knows which packets it has spoiled.
-test "a lone bad stamp costs only its packet, and frames up to the next key frame" (seed: u32) {
-  set_time_limit(120s)
-  var rng = random.new(seed)
-  var store = Store.new(Settings {
-    chunk_count: 60,
-    chunk_size: 8,
-    reserve: 2s,
-    peak_bytes_per_second: 24,
-    longest_jump: 3s,
-  })
-
-  var camera =
-    HardCamera.new(edit rng, Trial { has_b_frames: each(false, true), has_pauses: false })
-  var follows_good_packet = false, playable_from: Duration? = none
-  for now in 0..120 {
-    for packet in camera.film(edit rng, now) {
-      Header { kind, time, .. } = packet.header
-      if follows_good_packet and rng.below(15) == 0 {
-        header = Header { ..packet.header, time: time + [5s, 1h, 99_999h][rng.below(3)] }
-        expect_dropped_without_trace(edit store, Packet { ..packet, header })
-        follows_good_packet = false
-        if kind != :sound { playable_from = none }
-        continue
-      }
-
-      if kind == :key_frame and playable_from is none { playable_from = time }
-      is_playable = kind != :frame or (playable_from is some(from) and from <= time)
-      expect offer(edit store, packet) == if is_playable { :accepted } else { :otherwise_rejected }
-      follows_good_packet = true
-    }
-  }
-}
-
-fn expect_dropped_without_trace(edit store: Store, packet: Packet) {
-  before = (store.live(), live_packets(store), store.room_for_clips())
-  expect offer(edit store, packet) is not :accepted
-  expect (store.live(), live_packets(store), store.room_for_clips()) == before
-}
-
-fn live_packets(store: Store) -> List<Packet> {
-  live = store.live() else return []
-  packets_in(store.replay(live.start, live.end))
 }

@@ -1,8 +1,21 @@
-// Plays slices into whole packets that a test can compare.
+// Whole packets, which a test can offer to a store, and compare with what it plays.
 
-import sideline { Header, Slice }
+import sideline { Header, Slice, Store }
 
 pub data Packet { header: Header, bytes: List<u8> }
+
+pub fn decoded(header: Header) -> Duration { header.time - header.decode_lead }
+
+pub type Outcome = accepted | too_far_ahead(Duration) | otherwise_rejected
+
+pub fn offer(edit store: Store, packet: Packet) -> Outcome {
+  store.record(packet.header, packet.bytes) catch reason {
+    :too_far_ahead(greatest) = reason else return :otherwise_rejected
+    return :too_far_ahead(greatest)
+  }
+
+  :accepted
+}
 
 pub fn packets_in(slices: [Slice]) -> List<Packet> {
   var packets = List<Packet>()
