@@ -1,22 +1,24 @@
-// Compares the store with a plain version, which keeps every packet for ever and searches them all.
+// A plain version of the store, which keeps every packet for ever and searches them all. It calls
+// none of the store's code, so that one slip can't change both.
 
-import random
-import sideline {
-  Booking, Header, Kind, NoRoom, NotSaved, NotWaiting, Settings, Span, Store, Unavailable,
-}
-import ./support/hard_camera { HardCamera, Trial, tick }
-import ./support/packets { Outcome, Packet, decoded, offer, packets_in }
+import sideline { Booking, Header, Settings, Span }
+import ../support/packets { Outcome, Packet, decoded }
 
 // Chunks are numbered in the order that they're filled, and never reused.
-type Recorded { packet: Packet, position: Int, chunks: List<Int> }
-type Kept { number: Int, span: Span, recorded: List<Recorded>, is_cut_short: Bool = false }
-type Waiting { number: Int, span: Span, first_chunk: Int, allowance: Int }
+pub data Recorded { packet: Packet, position: Int, chunks: List<Int> }
+pub data Kept { number: Int, span: Span, recorded: List<Recorded>, is_cut_short: Bool = false }
+pub data Waiting { number: Int, span: Span, first_chunk: Int, allowance: Int }
 
 // What's sent from one key frame up to the next. Need is set when that one comes, if it could
 // repeat.
-type Cycle { packets: List<Packet>, position: Int, is_interrupted: Bool = false, need: Int? = none }
+pub data Cycle {
+  packets: List<Packet>,
+  position: Int,
+  is_interrupted: Bool = false,
+  need: Int? = none,
+}
 
-type Model {
+pub data Model {
   settings: Settings,
   recorded: List<Recorded> = [],
   size: Int = 0,
@@ -30,17 +32,17 @@ type Model {
   cycles: List<Cycle> = [],
 }
 
-fn Model.last_sound(self) -> Header? {
+pub fn Model.last_sound(self) -> Header? {
   @recorded.last_where(each => each.packet.header.kind == :sound)?.packet.header
 }
 
-fn Model.last_picture(self) -> read Recorded? {
+pub fn Model.last_picture(self) -> read Recorded? {
   @recorded.last_where(each => each.packet.header.kind != :sound)
 }
 
-fn Model.pictures_end(self) -> Duration? { decoded(try @last_picture()?.packet.header) }
+pub fn Model.pictures_end(self) -> Duration? { decoded(try @last_picture()?.packet.header) }
 
-fn Model.key_frames(self) -> List<Duration> {
+pub fn Model.key_frames(self) -> List<Duration> {
   @recorded
     .map(each => each.packet.header)
     .filter(header => header.kind == :key_frame)
@@ -51,18 +53,18 @@ fn Model.chunks_from(self, first: Int) -> List<Int> {
   List.filled_by(@size.ceil_div(@settings.chunk_size) - first, i => first + i)
 }
 
-fn Model.pinned(self) -> Set<Int> {
+pub fn Model.pinned(self) -> Set<Int> {
   saved = @kept.flat_map(kept => kept.recorded.flat_map(each => each.chunks))
   Set.of(saved + @waiting.flat_map(waiting => @chunks_from(waiting.first_chunk)))
 }
 
 fn Model.set_aside(self) -> Int { @waiting.map(waiting => waiting.allowance).max() else 0 }
 
-fn Model.has_reached(self, moment: Duration) -> Bool {
+pub fn Model.has_reached(self, moment: Duration) -> Bool {
   @live() is some(live) and moment <= live.end
 }
 
-fn Model.save_booking(edit self, index: Size, is_cut_short: Bool) {
+pub fn Model.save_booking(edit self, index: Size, is_cut_short: Bool) {
   Waiting { number, span, .. } = @waiting.remove(index)
   end = if is_cut_short { @live()?.end else panic("a booking is live") } else { span.end }
   recorded = @footage(span.start, end)
@@ -94,7 +96,7 @@ fn Model.lose_picture(edit self) {
   if edit @cycles.last() is some(cycle) { cycle.is_interrupted = true }
 }
 
-fn Model.record(edit self, packet: Packet) -> Outcome {
+pub fn Model.record(edit self, packet: Packet) -> Outcome {
   Packet { header, bytes } = packet
   Settings { chunk_size, chunk_count, .. } = @settings
   jumped_from = @jumped_from(header.time)
@@ -154,7 +156,7 @@ fn Model.record(edit self, packet: Packet) -> Outcome {
   :accepted
 }
 
-fn Model.footage(self, start: Duration, end: Duration) -> List<Recorded> {
+pub fn Model.footage(self, start: Duration, end: Duration) -> List<Recorded> {
   key = @recorded.find_where(each => {
     each.packet.header.kind == :key_frame and each.packet.header.time == start
   }) else panic("footage starts at a key frame")
@@ -176,7 +178,7 @@ fn Model.is_live_from(self, key_frame: Duration) -> Bool {
   @footage(key_frame, 99h).all(each => each.chunks[0] >= @oldest_live_chunk)
 }
 
-fn Model.live(self) -> Span? {
+pub fn Model.live(self) -> Span? {
   start = try @key_frames().first_where(time => @is_live_from(time))
   pictures_end = try @pictures_end()
   sound_end = max(@last_sound()?.time else -99h, pictures_end - @settings.max_lag)
@@ -184,7 +186,7 @@ fn Model.live(self) -> Span? {
   if start <= end { Span { start, end } } else { none }
 }
 
-fn Model.span_for(self, from: Duration, to: Duration) -> Span? {
+pub fn Model.span_for(self, from: Duration, to: Duration) -> Span? {
   live = try @live()
   if not live.start <= from <= to <= live.end { return none }
   Span { start: try @key_frames().last_where(time => time <= from), end: to }
@@ -374,7 +376,7 @@ fn Model.forecast(self, window: Duration) -> Int {
   max((sizes.sum() * wanted).ceil_div(recent.size), by_cycles)
 }
 
-fn Model.room_for_clips(self) -> Int {
+pub fn Model.room_for_clips(self) -> Int {
   Settings { chunk_count, chunk_size, reserve, key_frame_interval, max_lag, .. } = @settings
   history = @live().map(live => live.end - live.start) else 0s
   is_short = history < reserve and @key_frames().any(time => not @is_live_from(time))
@@ -389,132 +391,8 @@ fn Model.room_for_clips(self) -> Int {
   max(0, max(0, chunk_count - reserved - @pinned().size) - @set_aside())
 }
 
-fn expect_clips(store: Store, model: Model) {
-  clips = store.clips()
-  expect clips.map(clip => (clip.number, clip.span))
-    == model.kept.map(kept => (kept.number, kept.span))
-  for position, clip in clips {
-    slices = store.slices(clip)
-    expect packets_in(slices) == model.kept[position].recorded.map(each => each.packet)
-    for index in -1..=slices.size { expect store.slice(clip, index) == slices.get(index) }
-  }
-}
-
-fn expect_bookings(store: Store, model: Model) {
-  expect store.bookings().map(booking => (booking.number, booking.span))
-    == model.waiting.map(waiting => (waiting.number, waiting.span))
-  for booking in model.bookings {
-    status = store.status(booking)
-    if model.kept.find_where(kept => kept.number == booking.number) is some(index) {
-      clip = store.clips()[index]
-      expect status == if model.kept[index].is_cut_short { :cut_short(clip) } else { :saved(clip) }
-    } else if model.waiting.any(waiting => waiting.number == booking.number) {
-      expect status is :waiting and store.replay(booking.span.start, booking.span.start) succeeds
-    } else {
-      expect status is :gone
-    }
-  }
-}
-
-// This camera is a bad one: it bursts, pauses, drops out and repeats itself.
-fn next_packet(edit rng: random.Rng, model: Model) -> Packet {
-  if rng.below(10) == 0 and model.last_picture() is some(last) {
-    return repeat_or_near_miss(edit rng, last.packet)
-  }
-
-  kind = [Kind.key_frame, :key_frame, :frame, :frame, :frame, :sound, :sound, :sound][rng.below(8)]
-  now = model.pictures_end() else 0s
-  previous = if kind == :sound { max(model.last_sound()?.time else 0s, now - 5s) } else { now }
-  step = [0, 1, 1, 1, 1, 1, 1, 1, 1, 2, 2, 6][rng.below(12)] * 1s
-  decode_lead = if kind == :sound { 0s } else { [0s, 0s, 0s, 1s, 2s][rng.below(5)] }
-  duration = (1 + rng.below(3)) * 1s
-  size = 1 + rng.below(if rng.below(25) == 0 { 60 } else { 4 })
-  Packet {
-    header: Header { kind, time: previous + step + decode_lead, duration, decode_lead },
-    bytes: List.filled_by(size, _ => u8(rng.below(256))),
-  }
-}
-
-fn repeat_or_near_miss(edit rng: random.Rng, take packet: Packet) -> Packet {
-  match rng.below(10) {
-    0 => packet.bytes[rng.below(packet.bytes.size)] ^= 1
-    1 => packet.bytes.push(0)
-    2 => packet.bytes.truncate(max(1, packet.bytes.size - 1))
-    3 => packet.header.duration += 1us
-    else => {}
-  }
-
-  packet
-}
-
-fn mark_in_both(edit store: Store, edit model: Model, from: Duration, to: Duration) {
-  span = model.span_for(from, to) else {
-    expect store.mark(from, to) fails Unavailable(_)
-    return
-  }
-
-  recorded = model.footage(span.start, span.end)
-  expect packets_in(store.replay(from, to)) == recorded.map(each => each.packet)
-
-  needed = Set.of(recorded.flat_map(each => each.chunks)).difference(model.pinned()).size
-  room = model.room_for_clips()
-  if needed > room {
-    expect store.mark(from, to) fails NoRoom(refusal) and refusal == NoRoom { needed, room }
-    expect store.room_for_clips() == room
-    return
-  }
-
-  clip = store.mark(from, to)
-  model.last_number += 1
-  expect clip.number == model.last_number and clip.span == span
-  model.kept.push(Kept { number: clip.number, span, recorded })
-}
-
-fn release_in_both(edit store: Store, edit model: Model, index: Size) {
-  store.release(store.clips()[index])
-  model.kept.remove(index)
-}
-
-// The model takes the new clip from the whole recording, and not from the old clip.
-fn trim_in_both(edit store: Store, edit model: Model, index: Size, from: Duration, to: Duration) {
-  whole = store.clips()[index]
-  if to < from {
-    expect store.trim(whole, from, to) fails :backwards
-    return
-  }
-
-  if not [from, to].all(time => whole.span.start <= time <= whole.span.end) {
-    expect store.trim(whole, from, to) fails :outside_clip(span) and span == whole.span
-    return
-  }
-
-  start = model.key_frames().last_where(time => time <= from) else panic("a clip has a key frame")
-  pinned = model.pinned()
-  model.kept.remove(index)
-  model.last_number += 1
-  model.kept.push(Kept {
-    number: model.last_number,
-    span: Span { start, end: to },
-    recorded: model.footage(start, to),
-  })
-
-  expect pinned.has_all(model.pinned())
-  clip = store.trim(whole, from, to)
-  expect store.clips().last() == clip
-  expect store.trim(whole, from, to) fails NotSaved(_)
-}
-
-fn try_trim(edit store: Store, edit model: Model, edit rng: random.Rng) {
-  if model.kept.is_empty() { return }
-  index = rng.below(model.kept.size)
-  span = model.kept[index].span
-  choices = span.length() / 1s + 4
-  from = span.start + (rng.below(choices) - 1) * 0.5s
-  trim_in_both(edit store, edit model, index, from, span.end - (rng.below(choices) - 1) * 0.5s)
-}
-
 // What a booking would have if it were accepted, and how many chunks that would need.
-fn Model.quote(self, span: Span) -> (Waiting, Int) {
+pub fn Model.quote(self, span: Span) -> (Waiting, Int) {
   Settings { chunk_size, max_lag, peak_bytes_per_second, .. } = @settings
   first = @recorded.first_where(each => {
     Header { kind, time, duration, .. } = each.packet.header
@@ -533,224 +411,4 @@ fn Model.quote(self, span: Span) -> (Waiting, Int) {
 
   added = if @has_reached(span.end) { 0 } else { max(0, allowance - @set_aside()) }
   (waiting, Set.of(chunks).difference(@pinned()).size + added)
-}
-
-fn book_in_both(edit store: Store, edit model: Model, from: Duration, to: Duration) {
-  span = model.span_for(from, min(from, to)) else {
-    expect store.book(from, to) fails Unavailable(_)
-    return
-  }
-
-  (waiting, needed) = model.quote(Span { ..span, end: to })
-  room = model.room_for_clips()
-  if needed > room {
-    expect store.book(from, to) fails NoRoom(refusal) and refusal == NoRoom { needed, room }
-    return
-  }
-
-  booking = store.book(from, to)
-  expect booking.number == waiting.number and booking.span == waiting.span
-  model.last_number += 1
-  model.bookings.push(booking)
-  model.waiting.push(waiting)
-  if model.has_reached(to) {
-    model.save_booking(model.waiting.size - 1, is_cut_short: false)
-  }
-}
-
-fn stop_or_cancel_in_both(edit store: Store, edit model: Model, booking: Booking, is_stop: Bool) {
-  index = model.waiting.find_where(waiting => waiting.number == booking.number) else {
-    expect store.stop(booking) fails NotWaiting(_)
-    expect store.cancel(booking) fails NotWaiting(_)
-    return
-  }
-
-  if is_stop {
-    clip = store.stop(booking)
-    expect store.status(booking) == :cut_short(clip)
-    model.save_booking(index, is_cut_short: true)
-  } else {
-    store.cancel(booking)
-    model.waiting.remove(index)
-  }
-}
-
-fn try_bookings(edit store: Store, edit model: Model, edit rng: random.Rng) {
-  if rng.below(5) > 0 {
-    from = (store.live()?.end else 0s) + (1 - rng.below(10)) * 0.5s
-    book_in_both(edit store, edit model, from, from + (rng.below(30) - 1) * 0.5s)
-  } else if rng.choice(model.bookings.last_items(3)) is some(booking) {
-    stop_or_cancel_in_both(edit store, edit model, booking, is_stop: rng.below(2) == 0)
-  }
-}
-
-test "the store agrees with a plain list of packets" (seed: u32) {
-  set_time_limit(120s)
-  expect_agreement(seed, has_bad_stamps: each(false, true), has_bookings: false)
-}
-
-test "the store agrees with a plain list of packets when clips are booked" (seed: u32) {
-  set_time_limit(120s)
-  expect_agreement(seed, has_bad_stamps: seed % 2 == 0, has_bookings: true)
-}
-
-test "the store agrees with a plain list of packets when clips are booked and trimmed" (seed: u32) {
-  set_time_limit(120s)
-  expect_agreement(seed, has_bad_stamps: seed % 2 == 0, has_bookings: true, has_trims: true)
-}
-
-fn expect_agreement(seed: u32, has_bad_stamps: Bool, has_bookings: Bool, has_trims: Bool = false) {
-  var rng = random.new(seed)
-  max_lag = (1 + rng.below(4)) * 1s
-  settings = Settings {
-    chunk_count: 12 + rng.below(if has_bookings { 36 } else { 12 }),
-    chunk_size: 2 + rng.below(6),
-    reserve: [0s, 2s, 2s, 2s, 4.5s, 7s, 10s][rng.below(7)],
-    peak_bytes_per_second: 1,
-    max_lag,
-    longest_jump: if has_bad_stamps { max_lag * 2 + (1 + rng.below(3)) * 1s } else { none },
-  }
-
-  var store = Store.new(settings), model = Model { settings }
-  for _ in 0..120 {
-    action = rng.below(if has_bookings { 25 } else { 20 })
-    if has_trims and rng.below(8) == 0 {
-      try_trim(edit store, edit model, edit rng)
-    } else if action < 15 {
-      var packet = next_packet(edit rng, model)
-      if has_bad_stamps and rng.below(10) == 0 { packet.header.time += (rng.below(40) - 10) * 1s }
-      if has_bad_stamps and rng.below(30) == 0 { packet.header.duration *= 4 }
-      expect offer(edit store, packet) == model.record(packet)
-    } else if action < 19 {
-      to = (store.live()?.end else 0s) + (1 - rng.below(20)) * 0.5s
-      mark_in_both(edit store, edit model, to + (1 - rng.below(10)) * 0.5s, to)
-    } else if action > 20 {
-      try_bookings(edit store, edit model, edit rng)
-    } else if not model.kept.is_empty() {
-      release_in_both(edit store, edit model, rng.below(model.kept.size))
-    }
-
-    expect store.live() == model.live()
-    expect store.room_for_clips() == model.room_for_clips()
-    expect_clips(store, model)
-    expect_bookings(store, model)
-  }
-
-  // No packet that was recorded after a clip was marked should have been in it.
-  for kept in model.kept {
-    now = model.footage(kept.span.start, kept.span.end)
-    expect now.map(each => each.packet) == kept.recorded.map(each => each.packet)
-  }
-}
-
-fn record_in_both(edit store: Store, edit model: Model, packet: Packet) {
-  store.record(packet.header, packet.bytes)
-  expect model.record(packet) is :accepted
-}
-
-// The volunteer marks all that they can, as soon as the camera has filmed a whole second. If its
-// key frames are further apart than was promised, they wait for the second of those.
-fn expect_reserve_is_kept(seed: u32, trial: Trial) {
-  first_mark = (if trial.key_frame_seconds == 2 { 1s } else { trial.key_frame_seconds * 1s }) / tick
-  var rng = random.new(seed)
-  chunk_size = 1 + rng.below(30)
-  reserve = rng.below(5)
-  reserved_chunks = ((reserve + trial.key_frame_seconds + 1 + 1) * 24).ceil_div(chunk_size) + 1
-  room = rng.below(reserved_chunks)
-  settings = Settings {
-    chunk_count: reserved_chunks + room,
-    chunk_size,
-    reserve: reserve * 1s,
-    peak_bytes_per_second: trial.promised_rate,
-    key_frame_interval: 2s,
-    max_lag: 1s,
-  }
-
-  var store = Store.new(settings), model = Model { settings }
-  var camera = HardCamera.new(edit rng, trial)
-  for now in 0..120 {
-    for packet in camera.film(edit rng, now) {
-      record_in_both(edit store, edit model, packet)
-      if now >= 4 {
-        live = store.live() else panic("there's no live history")
-        expect store.live_history() >= min(settings.reserve, live.end)
-      }
-    }
-
-    if now >= first_mark {
-      moment = (store.live()?.end else panic("there's no live history")) - rng.below(12) * tick
-      mark_in_both(edit store, edit model, moment, moment)
-    }
-
-    if rng.below(30) == 0 and not model.kept.is_empty() {
-      release_in_both(edit store, edit model, 0)
-    }
-
-    if now >= first_mark or (trial.promised_rate == 24 and trial.key_frame_seconds == 2) {
-      expect store.room_for_clips() == room - model.pinned().size
-    }
-  }
-}
-
-test "clips never cut live history below the reserve, and get all the rest" (seed: u32) {
-  set_time_limit(120s)
-  expect_reserve_is_kept(seed, Trial {
-    has_b_frames: each(false, true),
-    has_pauses: each(false, true),
-  })
-}
-
-test "clips never cut into the reserve of a camera that's steadily over its peak" (seed: u32) {
-  set_time_limit(120s)
-  expect_reserve_is_kept(seed, Trial {
-    has_b_frames: each(false, true),
-    has_pauses: each(false, true),
-    promised_rate: 1,
-  })
-}
-
-test "clips never cut into the reserve if key frames are steadily too far apart" (seed: u32) {
-  set_time_limit(120s)
-  expect_reserve_is_kept(seed, Trial {
-    has_b_frames: each(false, true),
-    has_pauses: each(false, true),
-    promised_rate: [1, 24][seed % 2],
-    key_frame_seconds: 3 + seed % 5,
-  })
-}
-
-test "after a surge, a release gives back all that the reserve can spare" (seed: u32) {
-  set_time_limit(120s)
-  var rng = random.new(seed)
-  chunk_size = 1 + rng.below(30)
-  reserve = 1 + rng.below(4)
-  surge = 2 + rng.below(3)
-  reserved_chunks = ((reserve + 2 + 1 + 1) * 24 * surge).ceil_div(chunk_size) + 1
-  room = rng.below(8)
-  settings = Settings {
-    chunk_count: reserved_chunks + room,
-    chunk_size,
-    reserve: reserve * 1s,
-    peak_bytes_per_second: 24,
-  }
-
-  var store = Store.new(settings), model = Model { settings }
-  var camera = HardCamera.new(edit rng, Trial { has_b_frames: seed % 2 == 0, has_pauses: false })
-
-  // Clips fill the store for half a minute, and then the camera is busy for over a window.
-  for now in 0..160 + rng.below(8) {
-    for packet in camera.film(edit rng, now) {
-      size = packet.bytes.size * if now < 120 { 1 } else { surge }
-      record_in_both(edit store, edit model, Packet { ..packet, bytes: List.filled(size, u8(1)) })
-    }
-
-    if now < 120 and now % 8 == 0 and store.live() is some(live) {
-      mark_in_both(edit store, edit model, max(live.start, live.end - 2s), live.end)
-    }
-  }
-
-  while not model.kept.is_empty() {
-    release_in_both(edit store, edit model, rng.below(model.kept.size))
-    expect store.room_for_clips() == max(0, room - model.pinned().size)
-  }
 }
