@@ -8,6 +8,7 @@ import ./model/both {
   stop_or_cancel_in_both, trim_in_both,
 }
 import ./model/model { Model }
+import ./model/room { room_for_clips }
 import ./support/packets { offer }
 
 test "the store agrees with a plain list of packets" (seed: u32) {
@@ -57,7 +58,7 @@ fn expect_agreement(seed: u32, has_bad_stamps: Bool, has_bookings: Bool, has_tri
     }
 
     expect store.live() == model.live()
-    expect store.room_for_clips() == model.room_for_clips()
+    expect store.room_for_clips() == room_for_clips(model)
     expect_clips(store, model)
     expect_bookings(store, model)
   }

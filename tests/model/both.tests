@@ -3,6 +3,7 @@
 import sideline { Booking, NoRoom, NotSaved, NotWaiting, Span, Store, Unavailable }
 import ../support/packets { Packet, packets_in }
 import ./model { Kept, Model }
+import ./room { room_for_clips }
 
 pub fn record_in_both(edit store: Store, edit model: Model, packet: Packet) {
   store.record(packet.header, packet.bytes)
@@ -19,7 +20,7 @@ pub fn mark_in_both(edit store: Store, edit model: Model, from: Duration, to: Du
   expect packets_in(store.replay(from, to)) == recorded.map(each => each.packet)
 
   needed = Set.of(recorded.flat_map(each => each.chunks)).difference(model.pinned()).size
-  room = model.room_for_clips()
+  room = room_for_clips(model)
   if needed > room {
     expect store.mark(from, to) fails NoRoom(refusal) and refusal == NoRoom { needed, room }
     expect store.room_for_clips() == room
@@ -79,7 +80,7 @@ pub fn book_in_both(edit store: Store, edit model: Model, from: Duration, to: Du
   }
 
   (waiting, needed) = model.quote(Span { ..span, end: to })
-  room = model.room_for_clips()
+  room = room_for_clips(model)
   if needed > room {
     expect store.book(from, to) fails NoRoom(refusal) and refusal == NoRoom { needed, room }
     return
