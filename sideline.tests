@@ -1,36 +1,9 @@
 import ./tests/support/packets { shown }
-
-fn at(kind: Kind, seconds: Int) -> Header { Header { kind, time: seconds * 1s, duration: 1s } }
-
-// The reserve takes 8 chunks: 2 for its own seconds, 3 for a key frame, 2 for lag and 1 being
-// filled.
-fn small(chunk_count: Int) -> Settings {
-  Settings {
-    chunk_count,
-    chunk_size: 8,
-    reserve: 2s,
-    peak_bytes_per_second: 8,
-    key_frame_interval: 3s,
-  }
-}
-
-// Each second has a picture and a sound of four bytes each, which fill one of small's chunks.
-fn Store.film(edit self, from: Int, to: Int, key_frame_seconds: Int = 3) {
-  for second in from..=to {
-    number = second.zero_pad(3)
-    if second % key_frame_seconds == 0 {
-      @record(at(:key_frame, second), "K{number}")
-    } else {
-      @record(at(:frame, second), "f{number}")
-    }
-
-    @record(at(:sound, second), "s{number}")
-  }
-}
+import ./tests/support/small_store { at, film, film_reordered, small }
 
 test "a replay goes back to the key frame, and has its sound" {
   var store = Store.new(small(10))
-  store.film(0, 7)
+  film(edit store, 0, 7)
   expect shown(store.replay(4.5s, 6s)) == "K003 s003 f004 s004 f005 s005 K006 s006"
   expect shown(store.replay(6s, 6s)) == "K006 s006"
 }
@@ -38,18 +11,18 @@ test "a replay goes back to the key frame, and has its sound" {
 test "live history counts only what can be played" {
   var store = Store.new(small(10))
   expect store.live_history() == 0s
-  store.film(0, 9)
+  film(edit store, 0, 9)
   expect store.live_history() == 9s
 
   // Seconds 1 and 2 are still in memory, but their key frame isn't.
-  store.film(10, 10)
+  film(edit store, 10, 10)
   expect store.live() == Span { start: 3s, end: 10s } and store.live_history() == 7s
 }
 
 test "footage that isn't live is refused, and not cut short" {
   var store = Store.new(small(10))
   expect store.replay(0s, 0s) fails :no_history
-  store.film(0, 10)
+  film(edit store, 0, 10)
   expect store.replay(3s - 1us, 5s) fails :too_old(3s)
   expect store.replay(5s, 10s + 1us) fails :not_recorded_yet(10s)
   expect store.replay(5s, 4s) fails :backwards
@@ -68,34 +41,34 @@ test "a packet can span several chunks" {
 test "frames are rejected until there's a key frame that they can be shown from" {
   var store = Store.new(small(10))
   expect store.record(at(:frame, -1), "f") fails :needs_key_frame
-  store.film(0, 0)
+  film(edit store, 0, 0)
   expect store.record(at(:frame, 1), "x".repeat(73)) fails :too_large(72)
   expect store.record(at(:frame, 2), "f") fails :needs_key_frame
-  store.film(3, 4)
+  film(edit store, 3, 4)
   expect shown(store.replay(0s, 4s)) == "K000 s000 K003 s003 f004 s004"
 }
 
 test "rejected sound and empty packets cost no pictures" {
   var store = Store.new(small(10))
-  store.film(0, 0)
+  film(edit store, 0, 0)
   expect store.record(at(:sound, 0), "again") fails :out_of_order(_)
   expect store.record(at(:frame, 1), "") fails :empty
-  store.film(1, 1)
+  film(edit store, 1, 1)
   expect shown(store.replay(0s, 1s)) == "K000 s000 f001 s001"
 }
 
 test "an empty key frame is a lost one" {
   var store = Store.new(small(10))
-  store.film(0, 2)
+  film(edit store, 0, 2)
   expect store.record(at(:key_frame, 3), "") fails :empty
   expect store.record(at(:frame, 4), "f004") fails :needs_key_frame
-  store.film(6, 7)
+  film(edit store, 6, 7)
   expect shown(store.replay(4s, 7s)) == "K000 s000 f001 s001 f002 s002 K006 s006 f007 s007"
 }
 
 test "a repeat costs no frames, even if clips have made it too large" {
   var store = Store.new(small(24))
-  store.film(0, 0)
+  film(edit store, 0, 0)
   booking = store.book(0s, 3s)
   store.record(at(:frame, 1), "x".repeat(96))
   expect store.status(booking) is :waiting
@@ -105,7 +78,7 @@ test "a repeat costs no frames, even if clips have made it too large" {
 
 test "a repeat of a picture that has been overwritten counts as a lost one" {
   var store = Store.new(small(10))
-  store.film(0, 0)
+  film(edit store, 0, 0)
   for second in 1..=10 { store.record(at(:sound, second), "8 bytes!") }
   expect store.record(at(:key_frame, 0), "K000") fails :out_of_order(_)
   expect store.record(at(:frame, 1), "f001") fails :needs_key_frame
@@ -115,7 +88,7 @@ data Stop {}
 
 test "each_packet stops at its closure's first failure" {
   var store = Store.new(small(10)), visits = 0
-  store.film(0, 1)
+  film(edit store, 0, 1)
   expect each_packet(store.replay(0s, 1s), (_, _) => {
     visits += 1
     fail Stop {}
@@ -176,13 +149,13 @@ test "a store has to be large enough for its reserve" {
 test "a camera that's busier than was promised gets the room that it really needs" {
   var store = Store.new(Settings { ..small(20), peak_bytes_per_second: 1 })
   expect store.room_for_clips() == 18
-  store.film(0, 30)
+  film(edit store, 0, 30)
   expect store.room_for_clips() == 12
 }
 
 test "a camera whose key frames are too far apart gets the room that it really needs" {
   var store = Store.new(small(20))
-  store.film(0, 0)
+  film(edit store, 0, 0)
   for second in 1..=11 { store.record(at(:frame, second), "8 bytes!") }
   expect store.room_for_clips() == 7
 }
@@ -196,9 +169,9 @@ test "a camera whose sound is too far ahead gets the room that it really needs" 
 
 test "pictures that have lost their key frame still show how busy the camera is" {
   var store = Store.new(Settings { ..small(12), peak_bytes_per_second: 1 })
-  store.film(0, 30)
+  film(edit store, 0, 30)
   for second in 31..=90 {
-    store.film(second, second)
+    film(edit store, second, second)
     expect store.live_history() >= 2s
     key_frame = (second - second % 3) * 1s
     _ = store.mark(key_frame, key_frame) catch NoRoom(_) { continue }
@@ -210,41 +183,41 @@ test "pictures that have lost their key frame still show how busy the camera is"
 test "a large picture whose start has been overwritten still shows how busy the camera is" {
   var store = Store.new(Settings { ..small(12), peak_bytes_per_second: 1 })
   store.record(at(:key_frame, 0), "x".repeat(80))
-  store.film(3, 5)
+  film(edit store, 3, 5)
   expect store.live_history() == 2s and store.room_for_clips() == 0
 }
 
 test "a clip that a busy camera has no room for is still refused after half time" {
   var store = Store.new(Settings { ..small(12), peak_bytes_per_second: 1 })
-  store.film(0, 30)
+  film(edit store, 0, 30)
   _ = store.mark(24s, 27s)
   expect store.mark(27s, 30s) fails NoRoom { needed: 3, room: 0 }
-  store.film(600, 601)
+  film(edit store, 600, 601)
   expect store.mark(27s, 30s) fails NoRoom { needed: 3, room: 0 }
 }
 
 test "an early clip can't take what a busy camera will need" {
   var store = Store.new(Settings { ..small(24), reserve: 15s, peak_bytes_per_second: 1 })
-  store.film(0, 10)
+  film(edit store, 0, 10)
   expect store.mark(0s, 10s) fails NoRoom { needed: 11, room: 3 }
 }
 
 test "a clip can't take what the reserve needs while it waits for a distant key frame" {
   var store = Store.new(small(20))
-  store.film(0, 20, key_frame_seconds: 9)
+  film(edit store, 0, 20, key_frame_seconds: 9)
 
   // Just now the reserve starts at a key frame, but in 8 seconds it will still need that one.
   expect store.mark(9s, 20s) fails NoRoom { needed: 12, room: 6 }
   _ = store.mark(9s, 14s)
   for second in 21..=60 {
-    store.film(second, second, key_frame_seconds: 9)
+    film(edit store, second, second, key_frame_seconds: 9)
     expect store.live_history() >= 2s
   }
 }
 
 test "there's no room for clips while history is short of the reserve" {
   var store = Store.new(Settings { ..small(20), reserve: 19s, peak_bytes_per_second: 1 })
-  store.film(0, 20)
+  film(edit store, 0, 20)
   expect store.live_history() == 17s and store.room_for_clips() == 0
 }
 
@@ -254,13 +227,13 @@ test "releasing clips makes room at once, even if history has yet to grow back" 
   // This clip takes most of the store, and then the camera gets four times as busy.
   for second in -128..0 { store.record(at(:key_frame, second), "zz") }
   large = store.mark(-128s, -2s)
-  store.film(0, 31)
+  film(edit store, 0, 31)
   expect store.live_history() == 7s and store.room_for_clips() == 0
 
   store.release(large)
   expect store.room_for_clips() == 24
   _ = store.mark(30s, 31s)
-  store.film(32, 99)
+  film(edit store, 32, 99)
   expect store.live_history() == 36s
 }
 
@@ -271,50 +244,50 @@ test "history that's exactly the reserve leaves room, and a microsecond less doe
   // Newer footage pushes out this key frame, and then the burst can't be played.
   store.record(at(:key_frame, -20), "8 bytes!")
   store.record(at(:frame, -19), "x".repeat(152))
-  store.film(3, 6)
+  film(edit store, 3, 6)
   store.record(at(:frame, 7), "8 bytes!")
   expect store.live_history() == 3s and store.room_for_clips() == room
 }
 
 test "the key frame that the reserve starts from is kept, however long ago it was" {
   var store = Store.new(small(20))
-  store.film(0, 0)
+  film(edit store, 0, 0)
   store.record(at(:frame, 6), "x".repeat(88))
 
   // History ends at this key frame, but its last two seconds start from the one before.
-  store.film(12, 12)
+  film(edit store, 12, 12)
   expect store.room_for_clips() == 6
-  store.film(13, 13)
+  film(edit store, 13, 13)
   expect store.room_for_clips() == 5
-  store.film(14, 14)
+  film(edit store, 14, 14)
   expect store.room_for_clips() == 12
 }
 
 test "one late key frame doesn't take room from clips for ever" {
   var store = Store.new(small(20))
-  store.film(0, 12, key_frame_seconds: 12)
+  film(edit store, 0, 12, key_frame_seconds: 12)
   for second in 13..=21 {
-    store.film(second, second)
+    film(edit store, second, second)
     expect store.room_for_clips() == 3
   }
 
   // A whole window has now been filmed since a key frame came on time.
-  store.film(22, 23)
+  film(edit store, 22, 23)
   expect store.room_for_clips() == 12
 }
 
 test "sound from before the camera started takes no room from clips" {
   var store = Store.new(small(20))
   for second in -99..0 { store.record(at(:sound, second), "hum.") }
-  store.film(0, 1)
+  film(edit store, 0, 1)
   expect store.room_for_clips() == 12
 }
 
 test "a clip stays in place while recording goes round many times" {
   var store = Store.new(small(12))
-  store.film(0, 7)
+  film(edit store, 0, 7)
   clip = store.mark(4s, 5s)
-  store.film(8, 200)
+  film(edit store, 8, 200)
   expect clip.span == Span { start: 3s, end: 5s }
   expect shown(store.slices(clip)) == "K003 s003 f004 s004 f005 s005"
   expect store.live() == Span { start: 192s, end: 200s }
@@ -322,7 +295,7 @@ test "a clip stays in place while recording goes round many times" {
 
 test "overlapping clips share chunks, and each keeps its own" {
   var store = Store.new(small(12))
-  store.film(0, 7)
+  film(edit store, 0, 7)
   run = store.mark(3s, 5s)
   expect store.room_for_clips() == 1
   dive = store.mark(4s, 6s)
@@ -333,7 +306,7 @@ test "overlapping clips share chunks, and each keeps its own" {
   expect store.clips() == [dive, again]
   store.release(dive)
   expect store.room_for_clips() == 1
-  store.film(8, 99)
+  film(edit store, 8, 99)
   expect shown(store.slices(again)) == "K003 s003 f004 s004 f005 s005"
   store.release(again)
   expect store.room_for_clips() == 4
@@ -341,7 +314,7 @@ test "overlapping clips share chunks, and each keeps its own" {
 
 test "a clip that would cut into the reserve is refused until another is released" {
   var store = Store.new(small(12))
-  store.film(0, 7)
+  film(edit store, 0, 7)
   first = store.mark(0s, 2s)
   expect store.mark(6s, 7s) fails NoRoom { needed: 2, room: 1 }
   expect store.clips() == [first] and store.room_for_clips() == 1
@@ -361,24 +334,24 @@ test "a chunk that has none of a clip's packets isn't pinned" {
 
 test "releasing a clip twice can't unpin another" {
   var store = Store.new(small(12))
-  store.film(0, 2)
+  film(edit store, 0, 2)
   released = store.mark(0s, 1s)
   store.release(released)
   kept = store.mark(0s, 1s)
   expect store.release(released) fails NotSaved { number: 1 }
   expect store.slices(released) fails NotSaved { number: 1 }
   expect store.slice(released, 0) fails NotSaved { number: 1 }
-  store.film(3, 99)
+  film(edit store, 3, 99)
   expect shown(store.slices(kept)) == "K000 s000 f001 s001"
 }
 
 test "a clip can be played a slice at a time while recording continues" {
   var store = Store.new(small(12)), played = List<Text>()
-  store.film(0, 2)
+  film(edit store, 0, 2)
   clip = store.mark(0s, 1s)
   while store.slice(clip, played.size) is some(slice) {
     played.push(slice.bytes.utf8_lossy())
-    store.film(played.size * 30, played.size * 30 + 29)
+    film(edit store, played.size * 30, played.size * 30 + 29)
   }
 
   expect played == ["K000", "s000", "f001", "s001"]
@@ -403,18 +376,9 @@ test "a player that takes a slice at a time is told where a split packet starts 
   expect store.slice(clip, each(Int.min_value(), -1, 3, Int.max_value())) is none
 }
 
-// Records pictures that are decoded a second apart. A name's number is the second that it's shown.
-fn Store.film_reordered(edit self, first_decoded: Int, names: [Str]) {
-  for index, name in names {
-    second = name[1..].to_int() else panic("a name ends with a number")
-    kind = if name.starts_with("K") { Kind.key_frame } else { :frame }
-    @record(Header { ..at(kind, second), decode_lead: (second - first_decoded - index) * 1s }, name)
-  }
-}
-
 test "reordered frames come with the later pictures that they need" {
   var store = Store.new(small(12))
-  store.film_reordered(-1, ["K0", "P3", "B1", "B2", "K6", "B4", "B5", "P9", "B7", "B8"])
+  film_reordered(edit store, -1, ["K0", "P3", "B1", "B2", "K6", "B4", "B5", "P9", "B7", "B8"])
   expect shown(store.replay(1s, 1s)) == "K0 P3 B1"
 
   // K6 is decoded before this moment, but it's shown after it.
@@ -426,17 +390,17 @@ test "reordered frames come with the later pictures that they need" {
 
 test "joining a reordered stream loses only the frames that look back past the key frame" {
   var store = Store.new(small(12))
-  store.film_reordered(3, ["K6"])
-  expect store.film_reordered(4, ["B4"]) fails :needs_key_frame
-  store.film_reordered(6, ["P9", "B7", "B8"])
+  film_reordered(edit store, 3, ["K6"])
+  expect film_reordered(edit store, 4, ["B4"]) fails :needs_key_frame
+  film_reordered(edit store, 6, ["P9", "B7", "B8"])
   expect shown(store.replay(6s, 7s)) == "K6 P9 B7"
 }
 
 test "key frames are shown in order, and nothing is shown before it's decoded" {
   var store = Store.new(small(12))
-  store.film_reordered(0, ["K3"])
-  expect store.film_reordered(1, ["K3"]) fails :out_of_order(_)
-  expect store.film_reordered(9, ["K8"]) fails :bad_timing
+  film_reordered(edit store, 0, ["K3"])
+  expect film_reordered(edit store, 1, ["K3"]) fails :out_of_order(_)
+  expect film_reordered(edit store, 9, ["K8"]) fails :bad_timing
   expect store.record(Header { ..at(:sound, 9), decode_lead: 1us }, "s") fails :bad_timing
 }
 
@@ -453,7 +417,7 @@ test "any other reason for rejection is given ahead of a jump" {
   )
 
   var store = with_longest_jump(5s)
-  store.film(0, 1)
+  film(edit store, 0, 1)
   expect store.record(header, "x".repeat(size)) fails Rejected(given) and given == reason
 
   // That packet was still offered, so the next one isn't alone.
@@ -462,7 +426,7 @@ test "any other reason for rejection is given ahead of a jump" {
 
 test "an empty frame costs no others, however far ahead it is" {
   var store = with_longest_jump(5s)
-  store.film(0, 0)
+  film(edit store, 0, 0)
   expect store.record(at(:frame, 99), "") fails :empty
   expect store.record(at(:frame, 1), "f001") succeeds
 }
@@ -475,10 +439,10 @@ test "nothing is too far ahead until a packet has been accepted" {
 
 test "a jump goes by when pictures are shown, and not by when they're decoded" {
   var store = with_longest_jump(5s)
-  store.film_reordered(-1, ["K0", "P3", "B1"])
-  expect store.film_reordered(2, ["P9"]) fails :too_far_ahead(3s)
-  expect store.film_reordered(2, ["B2"]) fails :needs_key_frame
-  expect store.film_reordered(3, ["K8"]) succeeds
+  film_reordered(edit store, -1, ["K0", "P3", "B1"])
+  expect film_reordered(edit store, 2, ["P9"]) fails :too_far_ahead(3s)
+  expect film_reordered(edit store, 2, ["B2"]) fails :needs_key_frame
+  expect film_reordered(edit store, 3, ["K8"]) succeeds
 }
 
 test "a jump can be longer than any Duration" {
@@ -500,7 +464,7 @@ test "a booking keeps the sound that was recorded ahead of its key frame" {
 
   // It pins three chunks, and three seconds are set aside.
   expect store.room_for_clips() == 6
-  store.film(1, 99)
+  film(edit store, 1, 99)
   :saved(clip) = store.status(booking) else panic("its end is live")
   expect shown(store.slices(clip)) == "K000 an early sound.. f001 s001"
 }
@@ -508,7 +472,7 @@ test "a booking keeps the sound that was recorded ahead of its key frame" {
 test "a packet may use all that's set aside and all the room, and a byte more cuts every booking" {
   (size, waiting) = each((48, 2), (49, 0))
   var store = Store.new(small(15))
-  store.film(0, 0)
+  film(edit store, 0, 0)
   _ = store.book(0s, 1s)
   _ = store.book(0s, 2s)
   expect store.room_for_clips() == 2
@@ -524,10 +488,10 @@ test "a packet may use all that's set aside and all the room, and a byte more cu
 
 test "a waiting booking's footage stays live, while older footage is overwritten" {
   var store = Store.new(small(20))
-  store.film(0, 40)
+  film(edit store, 0, 40)
   booking = store.book(39s, 48s)
   expect store.room_for_clips() == 0
-  store.film(41, 47)
+  film(edit store, 41, 47)
   expect store.bookings() == [booking] and store.live() == Span { start: 30s, end: 47s }
   expect store.replay(39s, 47s).size == 18
 }
@@ -545,15 +509,15 @@ test "a booking whose allowance is more than can be counted is refused" {
 
 test "a trim keeps split packets whole, and puts its key frame ahead of that frame's sound" {
   var store = Store.new(small(20))
-  store.film(0, 1)
+  film(edit store, 0, 1)
   store.record(Header { ..at(:sound, 2), duration: 1s + 1us }, "a long sound")
   store.record(at(:frame, 2), "f002")
   store.record(at(:key_frame, 3), "a big picture")
-  store.film(4, 5)
+  film(edit store, 4, 5)
   whole = store.mark(0s, 5s)
-  store.film(6, 99)
+  film(edit store, 6, 99)
   clip = store.trim(whole, 3s, 4s)
-  store.film(100, 199)
+  film(edit store, 100, 199)
   expect shown(store.slices(clip)) == "a big picture a long sound f004 s004"
 }
 
@@ -562,7 +526,7 @@ test "a trim of reordered frames goes by when its key frame is shown" {
     each((1s, 1s, "K0 P3 B1"), (5s, 5s, "K0 P3 B1 B2 K6 B4 B5"), (6s, 7s, "K6 P9 B7"))
 
   var store = Store.new(small(12))
-  store.film_reordered(-1, ["K0", "P3", "B1", "B2", "K6", "B4", "B5", "P9", "B7", "B8"])
+  film_reordered(edit store, -1, ["K0", "P3", "B1", "B2", "K6", "B4", "B5", "P9", "B7", "B8"])
   whole = store.mark(0s, 7s)
   clip = store.trim(whole, from, to)
   expect shown(store.slices(clip)) == expected
@@ -570,7 +534,7 @@ test "a trim of reordered frames goes by when its key frame is shown" {
 
 test "a trim doesn't give back what another clip or a waiting booking has" {
   var store = Store.new(small(22))
-  store.film(0, 9)
+  film(edit store, 0, 9)
   whole = store.mark(0s, 9s)
   other = store.mark(0s, 1s)
   booking = store.book(9s, 10s)
@@ -579,7 +543,7 @@ test "a trim doesn't give back what another clip or a waiting booking has" {
   // That frees second 2, and seconds 5 to 8.
   clip = store.trim(whole, 3s, 4s)
   expect clip.number == 4 and store.room_for_clips() == 6 and store.bookings() == [booking]
-  store.film(10, 99)
+  film(edit store, 10, 99)
   expect store.clips().map(each => shown(store.slices(each)))
     == ["K000 s000 f001 s001", "K009 s009 f010 s010", "K003 s003 f004 s004"]
 }
@@ -618,8 +582,8 @@ test "times from anywhere in a Duration's range are safe" (headers: List<Header>
 
 test "a pause counts as history, and a clip from inside it starts at the key frame before" {
   var store = Store.new(small(20))
-  store.film(0, 1)
-  store.film(600, 601)
+  film(edit store, 0, 1)
+  film(edit store, 600, 601)
   expect store.live_history() == 601s
   expect shown(store.replay(300s, 600s)) == "K000 s000 f001 s001 K600 s600"
 }
