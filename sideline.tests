@@ -66,24 +66,6 @@ test "an empty key frame is a lost one" {
   expect shown(store.replay(4s, 7s)) == "K000 s000 f001 s001 f002 s002 K006 s006 f007 s007"
 }
 
-test "a repeat costs no frames, even if clips have made it too large" {
-  var store = Store.new(small(24))
-  film(edit store, 0, 0)
-  booking = store.book(0s, 3s)
-  store.record(at(:frame, 1), "x".repeat(96))
-  expect store.status(booking) is :waiting
-  expect store.record(at(:frame, 1), "x".repeat(96)) fails :too_large(80)
-  expect store.record(at(:frame, 2), "f002") succeeds
-}
-
-test "a repeat of a picture that has been overwritten counts as a lost one" {
-  var store = Store.new(small(10))
-  film(edit store, 0, 0)
-  for second in 1..=10 { store.record(at(:sound, second), "8 bytes!") }
-  expect store.record(at(:key_frame, 0), "K000") fails :out_of_order(_)
-  expect store.record(at(:frame, 1), "f001") fails :needs_key_frame
-}
-
 data Stop {}
 
 test "each_packet stops at its closure's first failure" {
@@ -106,30 +88,6 @@ test "impossible settings are refused" {
   expect Store.new(Settings { ..small(10), key_frame_interval: 0s }) fails :not_positive(_)
   expect Store.new(Settings { ..small(10), peak_bytes_per_second: 0 }) fails :not_positive(_)
   expect Store.new(Settings { ..small(10), peak_bytes_per_second: 1 << 62 }) fails :too_much_memory
-}
-
-test "the longest jump has to be more than zero" {
-  settings = Settings { ..small(10), longest_jump: each(0s, -1us) }
-  expect Store.new(settings) fails :not_positive("longest_jump")
-}
-
-test "the longest jump has to be at least twice the lag, and a second more" {
-  (max_lag, shortest) = each((1s, 3s), (0.1s, 1.2s))
-  settings = Settings { ..small(10), max_lag, longest_jump: each(1us, 0.5s, shortest - 1us) }
-  expect Store.new(settings) fails :jump_too_short(given) and given == shortest
-  expect Store.new(Settings { ..settings, longest_jump: shortest }) succeeds
-}
-
-test "any other reason to refuse settings is given ahead of a short jump" {
-  settings = Settings {
-    chunk_count: 100,
-    reserve: 60s,
-    peak_bytes_per_second: 2_000_000,
-    longest_jump: 0.5s,
-  }
-
-  expect Store.new(settings) fails :too_few_chunks(124)
-  expect Store.new(Settings { ..settings, peak_bytes_per_second: 1 << 62 }) fails :too_much_memory
 }
 
 test "a store has to be large enough for its reserve" {
@@ -185,15 +143,6 @@ test "a large picture whose start has been overwritten still shows how busy the 
   store.record(at(:key_frame, 0), "x".repeat(80))
   film(edit store, 3, 5)
   expect store.live_history() == 2s and store.room_for_clips() == 0
-}
-
-test "a clip that a busy camera has no room for is still refused after half time" {
-  var store = Store.new(Settings { ..small(12), peak_bytes_per_second: 1 })
-  film(edit store, 0, 30)
-  _ = store.mark(24s, 27s)
-  expect store.mark(27s, 30s) fails NoRoom { needed: 3, room: 0 }
-  film(edit store, 600, 601)
-  expect store.mark(27s, 30s) fails NoRoom { needed: 3, room: 0 }
 }
 
 test "an early clip can't take what a busy camera will need" {
@@ -404,150 +353,6 @@ test "key frames are shown in order, and nothing is shown before it's decoded" {
   expect store.record(Header { ..at(:sound, 9), decode_lead: 1us }, "s") fails :bad_timing
 }
 
-fn with_longest_jump(longest_jump: Duration) -> Store {
-  Store.new(Settings { ..small(12), longest_jump })
-}
-
-test "any other reason for rejection is given ahead of a jump" {
-  (header, size, reason) = each(
-    (at(:sound, 99), 0, Rejected.empty),
-    (at(:key_frame, 99), 89, Rejected.too_large(88)),
-    (Header { ..at(:sound, 99), duration: 0s }, 1, Rejected.bad_timing),
-    (Header { ..at(:frame, 99), decode_lead: 99s }, 1, Rejected.out_of_order(at(:frame, 1))),
-  )
-
-  var store = with_longest_jump(5s)
-  film(edit store, 0, 1)
-  expect store.record(header, "x".repeat(size)) fails Rejected(given) and given == reason
-
-  // That packet was still offered, so the next one isn't alone.
-  expect store.record(at(:sound, 104), "s104") succeeds
-}
-
-test "an empty frame costs no others, however far ahead it is" {
-  var store = with_longest_jump(5s)
-  film(edit store, 0, 0)
-  expect store.record(at(:frame, 99), "") fails :empty
-  expect store.record(at(:frame, 1), "f001") succeeds
-}
-
-test "nothing is too far ahead until a packet has been accepted" {
-  var store = with_longest_jump(5s)
-  expect store.record(at(:frame, 0), "f000") fails :needs_key_frame
-  expect store.record(at(:key_frame, 99), "K099") succeeds
-}
-
-test "a jump goes by when pictures are shown, and not by when they're decoded" {
-  var store = with_longest_jump(5s)
-  film_reordered(edit store, -1, ["K0", "P3", "B1"])
-  expect film_reordered(edit store, 2, ["P9"]) fails :too_far_ahead(3s)
-  expect film_reordered(edit store, 2, ["B2"]) fails :needs_key_frame
-  expect film_reordered(edit store, 3, ["K8"]) succeeds
-}
-
-test "a jump can be longer than any Duration" {
-  ages = (1 << 60) * 1us
-  var store = with_longest_jump(ages)
-  store.record(Header { kind: :key_frame, time: -ages, duration: 0s }, "K")
-  expect store.record(
-    Header { kind: :key_frame, time: 1us, duration: 0s },
-    "K",
-  ) fails :too_far_ahead(_)
-}
-
-test "a booking keeps the sound that was recorded ahead of its key frame" {
-  var store = Store.new(small(20))
-  store.record(at(:sound, -1), "too soon")
-  store.record(at(:sound, 0), "an early sound..")
-  store.record(at(:key_frame, 0), "K000")
-  booking = store.book(0s, 1s)
-
-  // It pins three chunks, and three seconds are set aside.
-  expect store.room_for_clips() == 6
-  film(edit store, 1, 99)
-  :saved(clip) = store.status(booking) else panic("its end is live")
-  expect shown(store.slices(clip)) == "K000 an early sound.. f001 s001"
-}
-
-test "a packet may use all that's set aside and all the room, and a byte more cuts every booking" {
-  (size, waiting) = each((48, 2), (49, 0))
-  var store = Store.new(small(15))
-  film(edit store, 0, 0)
-  _ = store.book(0s, 1s)
-  _ = store.book(0s, 2s)
-  expect store.room_for_clips() == 2
-
-  // A packet that's rejected opens no chunk.
-  expect store.record(at(:sound, 0), "x".repeat(99)) fails :out_of_order(_)
-  expect store.bookings().size == 2
-
-  store.record(at(:sound, 1), "x".repeat(size))
-  expect store.bookings().size == waiting and store.clips().size == 2 - waiting
-  for clip in store.clips() { expect shown(store.slices(clip)) == "K000 s000" }
-}
-
-test "a waiting booking's footage stays live, while older footage is overwritten" {
-  var store = Store.new(small(20))
-  film(edit store, 0, 40)
-  booking = store.book(39s, 48s)
-  expect store.room_for_clips() == 0
-  film(edit store, 41, 47)
-  expect store.bookings() == [booking] and store.live() == Span { start: 30s, end: 47s }
-  expect store.replay(39s, 47s).size == 18
-}
-
-test "a booking whose allowance is more than can be counted is refused" {
-  ages = (1 << 60) * 1us
-  var store =
-    Store.new(Settings { ..small(9), chunk_size: 1 << 16, peak_bytes_per_second: 1 << 16 })
-  store.record(Header { kind: :key_frame, time: -ages, duration: 0s }, "K")
-  expect store.book(-ages, ages) fails NoRoom { needed: 2_305_843_009_217, room: 1 }
-
-  settings = Settings { ..small(8), chunk_size: 1, peak_bytes_per_second: each(1 << 10, 1 << 40) }
-  expect config.allowance(settings, -ages, ages) == Size.max_items()
-}
-
-test "a trim keeps split packets whole, and puts its key frame ahead of that frame's sound" {
-  var store = Store.new(small(20))
-  film(edit store, 0, 1)
-  store.record(Header { ..at(:sound, 2), duration: 1s + 1us }, "a long sound")
-  store.record(at(:frame, 2), "f002")
-  store.record(at(:key_frame, 3), "a big picture")
-  film(edit store, 4, 5)
-  whole = store.mark(0s, 5s)
-  film(edit store, 6, 99)
-  clip = store.trim(whole, 3s, 4s)
-  film(edit store, 100, 199)
-  expect shown(store.slices(clip)) == "a big picture a long sound f004 s004"
-}
-
-test "a trim of reordered frames goes by when its key frame is shown" {
-  (from, to, expected) =
-    each((1s, 1s, "K0 P3 B1"), (5s, 5s, "K0 P3 B1 B2 K6 B4 B5"), (6s, 7s, "K6 P9 B7"))
-
-  var store = Store.new(small(12))
-  film_reordered(edit store, -1, ["K0", "P3", "B1", "B2", "K6", "B4", "B5", "P9", "B7", "B8"])
-  whole = store.mark(0s, 7s)
-  clip = store.trim(whole, from, to)
-  expect shown(store.slices(clip)) == expected
-}
-
-test "a trim doesn't give back what another clip or a waiting booking has" {
-  var store = Store.new(small(22))
-  film(edit store, 0, 9)
-  whole = store.mark(0s, 9s)
-  other = store.mark(0s, 1s)
-  booking = store.book(9s, 10s)
-  expect store.room_for_clips() == 1
-
-  // That frees second 2, and seconds 5 to 8.
-  clip = store.trim(whole, 3s, 4s)
-  expect clip.number == 4 and store.room_for_clips() == 6 and store.bookings() == [booking]
-  film(edit store, 10, 99)
-  expect store.clips().map(each => shown(store.slices(each)))
-    == ["K000 s000 f001 s001", "K009 s009 f010 s010", "K003 s003 f004 s004"]
-}
-
 test "a refusal tells the volunteer what's wrong" {
   expect "{NoRoom { needed: 2, room: 1 }}"
     == "the clip needs 2 more chunks, and the reserve leaves 1"
@@ -578,12 +383,4 @@ test "times from anywhere in a Duration's range are safe" (headers: List<Header>
     trimmed = store.trim(again, live.end, live.end)
     expect store.slices(trimmed) == store.replay(live.end, live.end)
   }
-}
-
-test "a pause counts as history, and a clip from inside it starts at the key frame before" {
-  var store = Store.new(small(20))
-  film(edit store, 0, 1)
-  film(edit store, 600, 601)
-  expect store.live_history() == 601s
-  expect shown(store.replay(300s, 600s)) == "K000 s000 f001 s001 K600 s600"
 }

@@ -1,9 +1,11 @@
-// Bookings, on a store of the size that README.md gives.
+// Clips that are booked before they end.
 
 import random
-import sideline { Booking, Clip, NoRoom, NotWaiting, Settings, Span, Store }
+import sideline { Booking, Clip, Header, NoRoom, NotWaiting, Settings, Span, Store }
 import ./support/hard_camera { HardCamera, Trial }
+import ./support/packets { shown }
 import ./support/recorder { Recorder, tick }
+import ./support/small_store { at, film, small }
 
 fn after_a_minute(chunk_count: Int = 256) -> Recorder {
   var recorder = Recorder.new(chunk_count: chunk_count)
@@ -239,4 +241,53 @@ fn expect_on_course(store: Store, booking: Booking, live_end: Duration) {
   } else {
     expect store.status(booking) is :saved(clip) and store.slices(clip) == footage
   }
+}
+
+test "a booking keeps the sound that was recorded ahead of its key frame" {
+  var store = Store.new(small(20))
+  store.record(at(:sound, -1), "too soon")
+  store.record(at(:sound, 0), "an early sound..")
+  store.record(at(:key_frame, 0), "K000")
+  booking = store.book(0s, 1s)
+
+  // It pins three chunks, and three seconds are set aside.
+  expect store.room_for_clips() == 6
+  film(edit store, 1, 99)
+  :saved(clip) = store.status(booking) else panic("its end is live")
+  expect shown(store.slices(clip)) == "K000 an early sound.. f001 s001"
+}
+
+test "a packet may use all that's set aside and all the room, and a byte more cuts every booking" {
+  (size, waiting) = each((48, 2), (49, 0))
+  var store = Store.new(small(15))
+  film(edit store, 0, 0)
+  _ = store.book(0s, 1s)
+  _ = store.book(0s, 2s)
+  expect store.room_for_clips() == 2
+
+  // A packet that's rejected opens no chunk.
+  expect store.record(at(:sound, 0), "x".repeat(99)) fails :out_of_order(_)
+  expect store.bookings().size == 2
+
+  store.record(at(:sound, 1), "x".repeat(size))
+  expect store.bookings().size == waiting and store.clips().size == 2 - waiting
+  for clip in store.clips() { expect shown(store.slices(clip)) == "K000 s000" }
+}
+
+test "a waiting booking's footage stays live, while older footage is overwritten" {
+  var store = Store.new(small(20))
+  film(edit store, 0, 40)
+  booking = store.book(39s, 48s)
+  expect store.room_for_clips() == 0
+  film(edit store, 41, 47)
+  expect store.bookings() == [booking] and store.live() == Span { start: 30s, end: 47s }
+  expect store.replay(39s, 47s).size == 18
+}
+
+test "a booking whose allowance is more than can be counted is refused" {
+  ages = (1 << 60) * 1us
+  var store =
+    Store.new(Settings { ..small(9), chunk_size: 1 << 16, peak_bytes_per_second: 1 << 16 })
+  store.record(Header { kind: :key_frame, time: -ages, duration: 0s }, "K")
+  expect store.book(-ages, ages) fails NoRoom { needed: 2_305_843_009_217, room: 1 }
 }

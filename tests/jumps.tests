@@ -1,10 +1,11 @@
-// Bad time stamps and long pauses, mostly on a store of the size that README.md gives.
+// The longest jump, and what it makes of bad time stamps and long pauses.
 
 import random
-import sideline { Header, Kind, Settings, Span, Store }
+import sideline { Header, Kind, Rejected, Settings, Span, Store }
 import ./support/hard_camera { HardCamera, Trial }
 import ./support/packets { Packet, offer, packets_in }
 import ./support/recorder { Dropped, Recorder, tick, too_far_ahead, waiting_frames }
+import ./support/small_store { at, film, film_reordered, small }
 
 test "a packet that's stamped an hour ahead is dropped, and recording carries on" {
   kind = each(Kind.frame, Kind.sound)
@@ -240,4 +241,79 @@ fn expect_dropped_without_trace(edit store: Store, packet: Packet) {
 fn live_packets(store: Store) -> List<Packet> {
   live = store.live() else return []
   packets_in(store.replay(live.start, live.end))
+}
+
+fn with_longest_jump(longest_jump: Duration) -> Store {
+  Store.new(Settings { ..small(12), longest_jump })
+}
+
+test "any other reason for rejection is given ahead of a jump" {
+  (header, size, reason) = each(
+    (at(:sound, 99), 0, Rejected.empty),
+    (at(:key_frame, 99), 89, Rejected.too_large(88)),
+    (Header { ..at(:sound, 99), duration: 0s }, 1, Rejected.bad_timing),
+    (Header { ..at(:frame, 99), decode_lead: 99s }, 1, Rejected.out_of_order(at(:frame, 1))),
+  )
+
+  var store = with_longest_jump(5s)
+  film(edit store, 0, 1)
+  expect store.record(header, "x".repeat(size)) fails Rejected(given) and given == reason
+
+  // That packet was still offered, so the next one isn't alone.
+  expect store.record(at(:sound, 104), "s104") succeeds
+}
+
+test "an empty frame costs no others, however far ahead it is" {
+  var store = with_longest_jump(5s)
+  film(edit store, 0, 0)
+  expect store.record(at(:frame, 99), "") fails :empty
+  expect store.record(at(:frame, 1), "f001") succeeds
+}
+
+test "nothing is too far ahead until a packet has been accepted" {
+  var store = with_longest_jump(5s)
+  expect store.record(at(:frame, 0), "f000") fails :needs_key_frame
+  expect store.record(at(:key_frame, 99), "K099") succeeds
+}
+
+test "a jump goes by when pictures are shown, and not by when they're decoded" {
+  var store = with_longest_jump(5s)
+  film_reordered(edit store, -1, ["K0", "P3", "B1"])
+  expect film_reordered(edit store, 2, ["P9"]) fails :too_far_ahead(3s)
+  expect film_reordered(edit store, 2, ["B2"]) fails :needs_key_frame
+  expect film_reordered(edit store, 3, ["K8"]) succeeds
+}
+
+test "a jump can be longer than any Duration" {
+  ages = (1 << 60) * 1us
+  var store = with_longest_jump(ages)
+  store.record(Header { kind: :key_frame, time: -ages, duration: 0s }, "K")
+  expect store.record(
+    Header { kind: :key_frame, time: 1us, duration: 0s },
+    "K",
+  ) fails :too_far_ahead(_)
+}
+
+test "the longest jump has to be more than zero" {
+  settings = Settings { ..small(10), longest_jump: each(0s, -1us) }
+  expect Store.new(settings) fails :not_positive("longest_jump")
+}
+
+test "the longest jump has to be at least twice the lag, and a second more" {
+  (max_lag, shortest) = each((1s, 3s), (0.1s, 1.2s))
+  settings = Settings { ..small(10), max_lag, longest_jump: each(1us, 0.5s, shortest - 1us) }
+  expect Store.new(settings) fails :jump_too_short(given) and given == shortest
+  expect Store.new(Settings { ..settings, longest_jump: shortest }) succeeds
+}
+
+test "any other reason to refuse settings is given ahead of a short jump" {
+  settings = Settings {
+    chunk_count: 100,
+    reserve: 60s,
+    peak_bytes_per_second: 2_000_000,
+    longest_jump: 0.5s,
+  }
+
+  expect Store.new(settings) fails :too_few_chunks(124)
+  expect Store.new(Settings { ..settings, peak_bytes_per_second: 1 << 62 }) fails :too_much_memory
 }

@@ -1,8 +1,10 @@
-// The room for clips after a pause.
+// Live history and the room for clips after a pause.
 
 import random
-import sideline { Header, Kind, Settings, Span, Store }
+import sideline { Header, Kind, NoRoom, Settings, Span, Store }
+import ./support/packets { shown }
 import ./support/recorder { Dropped, Recorder }
+import ./support/small_store { film, small }
 
 test "half time costs no room, even if the first pictures after it are decoded before it" {
   var recorder = Recorder.new()
@@ -97,4 +99,21 @@ test "resuming with a key frame keeps the reserve, and resuming just after one d
   }
 
   expect history == least and recorder.dropped.is_empty()
+}
+
+test "a clip that a busy camera has no room for is still refused after half time" {
+  var store = Store.new(Settings { ..small(12), peak_bytes_per_second: 1 })
+  film(edit store, 0, 30)
+  _ = store.mark(24s, 27s)
+  expect store.mark(27s, 30s) fails NoRoom { needed: 3, room: 0 }
+  film(edit store, 600, 601)
+  expect store.mark(27s, 30s) fails NoRoom { needed: 3, room: 0 }
+}
+
+test "a pause counts as history, and a clip from inside it starts at the key frame before" {
+  var store = Store.new(small(20))
+  film(edit store, 0, 1)
+  film(edit store, 600, 601)
+  expect store.live_history() == 601s
+  expect shown(store.replay(300s, 600s)) == "K000 s000 f001 s001 K600 s600"
 }

@@ -1,7 +1,8 @@
 // Pictures that are delivered twice.
 
-import sideline { Header, Kind, Span }
+import sideline { Header, Kind, Span, Store }
 import ./support/recorder { Dropped, Recorder, tick, too_far_ahead, waiting_frames }
+import ./support/small_store { at, film, small }
 
 fn out_of_order(kind: Kind, time: Duration) -> Dropped {
   Dropped { kind, time, reason: :out_of_order(Header { kind, time, duration: tick }) }
@@ -60,4 +61,22 @@ test "a repeat counts as the packet that was offered just before, in judging a j
   clip = recorder.store.mark(180.5s, 185s)
   expect clip.span == Span { start: 58s, end: 185s }
   expect recorder.pictures_and_sounds(clip) == (126, 176)
+}
+
+test "a repeat costs no frames, even if clips have made it too large" {
+  var store = Store.new(small(24))
+  film(edit store, 0, 0)
+  booking = store.book(0s, 3s)
+  store.record(at(:frame, 1), "x".repeat(96))
+  expect store.status(booking) is :waiting
+  expect store.record(at(:frame, 1), "x".repeat(96)) fails :too_large(80)
+  expect store.record(at(:frame, 2), "f002") succeeds
+}
+
+test "a repeat of a picture that has been overwritten counts as a lost one" {
+  var store = Store.new(small(10))
+  film(edit store, 0, 0)
+  for second in 1..=10 { store.record(at(:sound, second), "8 bytes!") }
+  expect store.record(at(:key_frame, 0), "K000") fails :out_of_order(_)
+  expect store.record(at(:frame, 1), "f001") fails :needs_key_frame
 }

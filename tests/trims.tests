@@ -1,8 +1,9 @@
-// Trims, on a store of the size that README.md gives.
+// Trimming saved clips.
 
-import sideline { Clip, NoRoom, NotSaved, Span }
-import ./support/packets { packets_in }
+import sideline { Clip, Header, NoRoom, NotSaved, Span, Store }
+import ./support/packets { packets_in, shown }
 import ./support/recorder { Recorder }
+import ./support/small_store { at, film, film_reordered, small }
 
 // Marks 10 to 35 s, and films until that has left live history.
 fn with_old_clip(chunk_count: Int = 256) -> (Recorder, Clip) {
@@ -126,4 +127,45 @@ test "a trim from inside a pause starts at the key frame before it" {
   clip = recorder.store.trim(whole, 62s, 67s)
   expect clip.number == 2 and clip.span == Span { start: 58s, end: 67s }
   expect recorder.pictures_and_sounds(clip) == (101, 101) and recorder.store.room_for_clips() == 125
+}
+
+test "a trim keeps split packets whole, and puts its key frame ahead of that frame's sound" {
+  var store = Store.new(small(20))
+  film(edit store, 0, 1)
+  store.record(Header { ..at(:sound, 2), duration: 1s + 1us }, "a long sound")
+  store.record(at(:frame, 2), "f002")
+  store.record(at(:key_frame, 3), "a big picture")
+  film(edit store, 4, 5)
+  whole = store.mark(0s, 5s)
+  film(edit store, 6, 99)
+  clip = store.trim(whole, 3s, 4s)
+  film(edit store, 100, 199)
+  expect shown(store.slices(clip)) == "a big picture a long sound f004 s004"
+}
+
+test "a trim of reordered frames goes by when its key frame is shown" {
+  (from, to, expected) =
+    each((1s, 1s, "K0 P3 B1"), (5s, 5s, "K0 P3 B1 B2 K6 B4 B5"), (6s, 7s, "K6 P9 B7"))
+
+  var store = Store.new(small(12))
+  film_reordered(edit store, -1, ["K0", "P3", "B1", "B2", "K6", "B4", "B5", "P9", "B7", "B8"])
+  whole = store.mark(0s, 7s)
+  clip = store.trim(whole, from, to)
+  expect shown(store.slices(clip)) == expected
+}
+
+test "a trim doesn't give back what another clip or a waiting booking has" {
+  var store = Store.new(small(22))
+  film(edit store, 0, 9)
+  whole = store.mark(0s, 9s)
+  other = store.mark(0s, 1s)
+  booking = store.book(9s, 10s)
+  expect store.room_for_clips() == 1
+
+  // That frees second 2, and seconds 5 to 8.
+  clip = store.trim(whole, 3s, 4s)
+  expect clip.number == 4 and store.room_for_clips() == 6 and store.bookings() == [booking]
+  film(edit store, 10, 99)
+  expect store.clips().map(each => shown(store.slices(each)))
+    == ["K000 s000 f001 s001", "K009 s009 f010 s010", "K003 s003 f004 s004"]
 }
