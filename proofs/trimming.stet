@@ -166,7 +166,7 @@ proof fn is_footage_when_trimmed(
 
   prove pictures_in_order(packets)
   prove keys.size == 1 and keys[0].header == key
-  filter_keeps_order(packets[1..], key, end)
+  filter_keeps_order(packets[1..], key, end)  // Leaving packets out doesn't reorder the rest.
 }
 
 proof fn filter_keeps_order(packets: [Packet], key: Header, end: Duration) {

@@ -227,9 +227,6 @@ pub fn Ring.pin_all(edit self, chunks: [Size]) {
 
   for index, chunk in chunks {
     invariant every later in chunks[index..] { @pins(later) == (old self).pins(later) }
-    invariant every later in chunks[index..] {
-      later < @chunks.size and @chunks[later].can_be_pinned()
-    }
 
     @pin(chunk)
   }
